@@ -1,0 +1,59 @@
+// A tenant's weekly timetable, and the moments that it stands for in the building's time zone.
+import json { Json }
+import time
+import zone
+
+// Anything outside this range comes from a broken sensor or a typing mistake.
+pub type Celsius = Decimal(1) where -40 <= it <= 60
+
+pub type Weekday = mon | tue | wed | thu | fri | sat | sun
+
+// A period that doesn't end later than it starts runs on into the next day.
+pub data Period is Json {
+  days: List<Weekday>,
+  from: time.TimeOfDay,
+  to: time.TimeOfDay,
+  celsius: Celsius,
+}
+
+// A stretch of time in which an apartment should be at least this warm.
+pub data Span { start: Moment, end: Moment, target: Celsius }
+
+// Returns the spans that are under way, or that start later today or tomorrow.
+pub fn upcoming(periods: [Period], local: zone.Zone, now: Moment) -> List<Span> {
+  today = local.to_local(now).date
+  var spans = List<Span>()
+  for date in add_days(today, -1).through(add_days(today, 1)) {
+    for period in periods {
+      if not period.days.has(Weekday.all[date.weekday() - 1]) { continue }
+      span = period.on(date, local)
+      if now < span.end { spans.push(span) }
+    }
+  }
+
+  spans
+}
+
+fn Period.on(self, date: time.Date, local: zone.Zone) -> Span {
+  runs_overnight = @to.ms_since_midnight() <= @from.ms_since_midnight()
+  end_date = if runs_overnight { add_days(date, 1) } else { date }
+  Span {
+    start: moment_at(local, date, @from),
+    end: moment_at(local, end_date, @to),
+    target: @celsius,
+  }
+}
+
+// When the clocks change, a time that comes twice means its first turn, and one that's skipped is
+// read as if they hadn't changed yet.
+fn moment_at(local: zone.Zone, date: time.Date, time_of_day: time.TimeOfDay) -> Moment {
+  match local.to_moment(zone.LocalTime { date, time: time_of_day }) {
+    :unique(moment) => moment
+    :ambiguous(one, other) => min(one, other)
+    :skipped(one, other) => max(one, other)
+  }
+}
+
+fn add_days(date: time.Date, days: Int) -> time.Date {
+  date.plus_days(days) else panic("the date is between the years 1 and 9998")
+}
