@@ -1,0 +1,67 @@
+// What the minder knows about one apartment's valve.
+
+// A device carries out an order within this long of getting it, or not at all. So an order that got
+// no answer may still take effect, even after a later one.
+pub const order_lifetime = 30s
+
+// A valve's word that it's open is only good for the round in which it was given.
+pub const confirmation_lifetime = 20s
+
+// `leave` sends nothing, so the valve stays as it is.
+pub type Order = open | close | leave
+
+// When a call to a device began and ended.
+pub data Call { began: MonotonicTime, ended: MonotonicTime }
+
+pub type Valve {
+  // The end of the last call that could have closed it.
+  pub readonly last_closing: MonotonicTime,
+  // The start of the latest call, if that confirmed it open.
+  pub readonly confirmed_at: MonotonicTime? = none,
+  // How long it has been told to open without confirming.
+  pub readonly opening_since: MonotonicTime? = none,
+}
+  // A valve doesn't count as open while an order to close could still reach it.
+  claim if @confirmed_at is some(at) { at - @last_closing >= order_lifetime }
+
+// An earlier run may have told the valve to close just before `started`.
+pub fn Valve.new(started: MonotonicTime) -> Valve {
+  claim result.confirmed_at is none and result.last_closing == started
+
+  Valve { last_closing: started }
+}
+
+// Notes how an order went. `says_open` is false if the valve didn't answer.
+pub fn Valve.record(edit self, order: Order, says_open: Bool, call: Call) {
+  claim @confirmed_at
+    == if order is :open and says_open and call.began - @last_closing >= order_lifetime {
+      some(call.began)
+    } else {
+      none
+    }
+
+  claim @last_closing == if order is :close { call.ended } else { old @last_closing }
+
+  @confirmed_at = none
+  match order {
+    :open if says_open and call.began - @last_closing >= order_lifetime => {
+      @confirmed_at = call.began
+      @opening_since = none
+    }
+    :open => @opening_since = @opening_since else call.began
+    :close => {
+      @last_closing = call.ended
+      @opening_since = none
+    }
+    :leave => @opening_since = none
+  }
+}
+
+pub fn Valve.is_open(self, now: MonotonicTime) -> Bool {
+  @confirmed_at is some(at) and now - at <= confirmation_lifetime
+}
+
+// Whether it has had all of `patience` to open, and hasn't.
+pub fn Valve.is_stuck(self, patience: Duration, now: MonotonicTime) -> Bool {
+  @opening_since is some(since) and now - since >= patience
+}
