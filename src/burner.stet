@@ -1,0 +1,123 @@
+// What the minder knows about the boiler's burner, and when it may be lit.
+//
+// Every time here is from the monotonic clock, so setting the date can't shorten a rest.
+import ./valve { Call, confirmation_lifetime, order_lifetime }
+
+// An order to fire lasts this long, so the boiler goes out by itself if the minder dies.
+pub const lease = 2m
+
+// A renewal has to land before the lease runs out, or it would relight a boiler that had just gone
+// out. This leaves time to send it, and for it to be carried out late.
+const renewal_margin = order_lifetime + 10s
+
+pub type Order = fire | stop
+
+// What the boiler says of itself. `fired_seconds` is its running total.
+pub data Report { is_firing: Bool, fired_seconds: Size }
+
+pub type Phase =
+  | firing(lit_until: MonotonicTime)
+  | stopping  // It's owed an order to stop.
+  | settling  // It should be out, but hasn't been seen to be out for good.
+  | resting(since: MonotonicTime)
+
+pub type Burner {
+  pub readonly min_rest: Duration,
+  pub readonly phase: Phase = :settling,
+  // The end of the last call whose order may or may not have been carried out.
+  pub readonly last_doubt: MonotonicTime,
+  // When the latest report was asked for.
+  pub readonly seen_at: MonotonicTime? = none,
+  fired_seconds: Size = 0,
+}
+
+// An earlier run may have sent an order to fire just before `started`, so every run begins by
+// waiting for the boiler to be out, and then gives it a whole rest.
+pub fn Burner.new(min_rest: Duration, started: MonotonicTime) -> Burner {
+  claim result.phase is :settling and result.last_doubt == started and result.min_rest == min_rest
+
+  Burner { min_rest, last_doubt: started }
+}
+
+pub fn Burner.observe(edit self, report: Report, call: Call) {
+  // A rest only counts from a report that the boiler is out, and that no late order can undo.
+  claim if @phase is :resting(since) {
+    not report.is_firing
+      and (old @phase is :resting(_) or call.began - @last_doubt >= order_lifetime)
+      and (@phase == old @phase or since == call.ended)
+  }
+
+  claim if @phase is :firing(_) { @phase == old @phase and report.is_firing }
+
+  @phase = match @phase {
+    :firing(_) => if report.is_firing { @phase } else { :stopping }
+    :stopping => :stopping
+    :settling | :resting(_) if report.is_firing => :stopping
+    :settling if call.began - @last_doubt >= order_lifetime => :resting(call.ended)
+    :settling => :settling
+    // Something else has fired it since the last report.
+    :resting(_) if report.fired_seconds != @fired_seconds => :resting(call.ended)
+    :resting(_) => @phase
+  }
+
+  @seen_at = call.began
+  @fired_seconds = report.fired_seconds
+}
+
+// Returns the order to send now, if any. Pass its outcome to `record` before anything else.
+pub fn Burner.next_order(edit self, wants_heat: Bool, now: MonotonicTime) -> Order? {
+  claim if result == :fire { wants_heat and @phase is :firing(_) }
+
+  // An order to fire either follows a whole rest, or lands while the boiler is still alight.
+  claim if result == :fire {
+    match old @phase {
+      :resting(since) => now - since >= @min_rest
+      :firing(lit_until) => lit_until - now > order_lifetime
+      :stopping | :settling => false
+    }
+  }
+
+  // An order to stop can't be overtaken by a late order to fire.
+  claim if result == :stop { now - @last_doubt >= order_lifetime }
+
+  // A rested boiler that has just reported is lit as soon as heat is wanted.
+  claim if wants_heat and old @phase is :resting(since) and now - since >= @min_rest {
+    if @seen_at == now { result == :fire }
+  }
+
+  may_fire = wants_heat and @seen_at is some(at) and now - at <= confirmation_lifetime
+  match @phase {
+    :resting(since) if may_fire and now - since >= @min_rest => {
+      @phase = :firing(now + lease)
+      :fire
+    }
+    :firing(lit_until) if wants_heat and lit_until - now >= renewal_margin => if may_fire {
+      :fire
+    } else {
+      none
+    }
+    :firing(_) | :stopping => {
+      @phase = :stopping
+      if now - @last_doubt >= order_lifetime { :stop } else { none }
+    }
+    :resting(_) | :settling => none
+  }
+}
+
+pub fn Burner.record(edit self, order: Order, is_confirmed: Bool, call: Call) {
+  claim if not is_confirmed { @last_doubt == call.ended and @phase == old @phase }
+  claim if @phase != old @phase { @phase is :settling or @phase == :firing(call.began + lease) }
+
+  if not is_confirmed {
+    @last_doubt = call.ended
+  } else if order is :fire and @phase is :firing(_) {
+    @phase = :firing(call.began + lease)
+  } else if order is :stop and @phase is :stopping {
+    @phase = :settling
+  }
+}
+
+// Whether it's known to have been out for this long.
+pub fn Burner.has_rested(self, time: Duration, now: MonotonicTime) -> Bool {
+  @phase is :resting(since) and now - since >= time
+}
