@@ -1,0 +1,104 @@
+// The interlock between the valves and the boiler. The rest of the program says which apartments
+// it wants heated, and this decides what each device may be told.
+import ./burner { Burner, Report }
+import ./valve { Call, Valve }
+
+pub data Timing {
+  min_rest: Duration,
+  pump_overrun: Duration,
+  valve_wait: Duration,  // how long a firing is held back for a slow valve
+}
+
+// `wanted`, wherever it's passed, has an item for each valve.
+pub type Plant {
+  pub readonly timing: Timing,
+  pub readonly burner: Burner,
+  pub readonly valves: List<Valve>,
+}
+  claim @burner.min_rest == @timing.min_rest
+
+pub fn Plant.new(timing: Timing, valve_count: Size, started: MonotonicTime) -> Plant {
+  claim result.timing == timing
+  claim result.burner.phase is :settling and result.burner.last_doubt == started
+
+  Plant {
+    timing,
+    burner: Burner.new(timing.min_rest, started),
+    valves: List.filled(valve_count, Valve.new(started)),
+  }
+}
+
+pub fn Plant.valve_order(self, index: Size, wanted: [Bool], now: MonotonicTime) -> valve.Order {
+  require index < @valves.size, wanted.size == @valves.size
+  claim (result is :open) == wanted[index]
+
+  // Until the pump has stopped, a valve is only closed if another is open and is staying open.
+  claim if result is :close {
+    (@burner.phase is :resting(since) and now - since >= @timing.pump_overrun)
+      or any other in 0..@valves.size {
+        other != index and wanted[other] and @valves[other].confirmed_at is not none
+      }
+  }
+
+  if wanted[index] { return :open }
+  if @burner.has_rested(@timing.pump_overrun, now) { return :close }
+
+  // After a firing, the valves stay as they are, to take the heat that the pump carries off.
+  if @burner.phase is not :firing(_) { return :leave }
+  for other, each in @valves {
+    if wanted[other] and each.confirmed_at is not none { return :close }
+  }
+
+  :leave
+}
+
+pub fn Plant.record_valve(edit self, index: Size, order: valve.Order, says_open: Bool, call: Call) {
+  require index < @valves.size
+  claim @burner == old @burner
+
+  // Only a valve's own answer to an order to open confirms it.
+  claim every other in 0..@valves.size {
+    if other != index { @valves[other] == (old @valves)[other] }
+  }
+
+  claim if @valves[index].confirmed_at is some(at) {
+    order is :open and says_open and at == call.began
+  }
+
+  @valves[index].record(order, says_open, call)
+}
+
+pub fn Plant.observe_boiler(edit self, report: Report, call: Call) { @burner.observe(report, call) }
+
+// Returns the order to send the boiler now, if any. Pass its outcome to `record_boiler`.
+pub fn Plant.boiler_order(edit self, wanted: [Bool], now: MonotonicTime) -> burner.Order? {
+  require wanted.size == @valves.size
+
+  // The boiler is never asked to fire without a valve confirmed open.
+  claim if result == :fire {
+    any each in @valves { each.confirmed_at is some(at) and now - at <= 20s }
+  }
+
+  // Nor is it lit before it has had its rest.
+  claim if result == :fire and old @burner.phase is not :firing(_) {
+    old @burner.phase is :resting(since) and now - since >= @timing.min_rest
+  }
+
+  var is_any_open = false, is_any_opening = false
+  for index, each in @valves {
+    if not wanted[index] { continue }
+    if each.is_open(now) {
+      is_any_open = true
+    } else if not each.is_stuck(@timing.valve_wait, now) {
+      is_any_opening = true
+    }
+  }
+
+  // A firing waits to start until the slower valves can share it, but doesn't pause for them.
+  is_held_back = is_any_opening and @burner.phase is not :firing(_)
+  @burner.next_order(is_any_open and not is_held_back, now)
+}
+
+pub fn Plant.record_boiler(edit self, order: burner.Order, is_confirmed: Bool, call: Call) {
+  @burner.record(order, is_confirmed, call)
+}

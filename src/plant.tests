@@ -1,0 +1,67 @@
+import ./burner { Report }
+import ./valve { Call }
+
+const timing = Timing { min_rest: 10m, pump_overrun: 3m, valve_wait: 5m }
+
+// A plant of two valves, with a boiler that does as it's told.
+type Rig { plant: Plant, now: MonotonicTime, is_firing: Bool = false }
+data Orders { valves: List<valve.Order>, boiler: burner.Order? }
+
+fn Rig.round(edit self, wanted: [Bool], says_open: [Bool]) -> Orders {
+  @now += 30s
+  call = Call { began: @now, ended: @now }
+  valves = List.filled_by(2, index => @plant.valve_order(index, wanted, @now))
+  for index, order in valves { @plant.record_valve(index, order, says_open[index], call) }
+  @plant.observe_boiler(Report { is_firing: @is_firing, fired_seconds: 0 }, call)
+  boiler = @plant.boiler_order(wanted, @now)
+  if boiler is some(order) {
+    @plant.record_boiler(order, true, call)
+    @is_firing = order is :fire
+  }
+
+  Orders { valves, boiler }
+}
+
+fn rested() -> Rig {
+  now = Clock.monotonic()
+  var rig = Rig { plant: Plant.new(timing, 2, now), now }
+  for _ in 0..30 { _ = rig.round([false, false], [false, false]) }
+  rig
+}
+
+test "the boiler waits for the slower of two valves" {
+  var rig = rested()
+  expect rig.round([true, true], [false, false]) == Orders { valves: [:open, :open], boiler: none }
+  for _ in 0..5 { expect rig.round([true, true], [true, false]).boiler is none }
+  expect rig.round([true, true], [true, true]).boiler == :fire
+}
+
+test "a stuck valve holds the others back only for a while, and never fires the boiler itself" {
+  var rig = rested()
+  for _ in 0..10 { expect rig.round([true, true], [true, false]).boiler is none }
+  expect rig.round([true, true], [true, false]).boiler == :fire
+  expect rig.round([false, true], [true, false]).boiler == :stop
+  for _ in 0..60 {
+    expect rig.round([false, true], [false, false]).boiler is none
+  }
+}
+
+test "a firing goes on while another valve opens, and stops if none is confirmed" {
+  var rig = rested()
+  expect rig.round([true, false], [true, false]).boiler == :fire
+  expect rig.round([true, true], [true, false]).boiler == :fire
+  expect rig.round([true, true], [false, false]).boiler == :stop
+}
+
+test "the first apartment to finish is shut off, and the last stays open for the pump" {
+  var rig = rested()
+  expect rig.round([true, true], [true, true]).boiler == :fire
+  expect rig.round([false, true], [true, true]) == Orders { valves: [:close, :open], boiler: :fire }
+  expect rig.round([false, false], [false, true])
+    == Orders { valves: [:leave, :leave], boiler: :stop }
+  for _ in 0..6 {
+    expect rig.round([false, false], [false, true]).valves == [:leave, :leave]
+  }
+
+  expect rig.round([false, false], [false, true]).valves == [:close, :close]
+}
