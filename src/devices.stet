@@ -1,0 +1,68 @@
+// The calls to the thermostats, the valves and the boiler's relay. README.md describes their HTTP.
+import error
+import json { Json }
+import settings
+import system { Setting }
+import web
+import ./burner { Report }
+import ./timetable { Celsius }
+
+// Two attempts have to fit well inside the life of a valve's confirmation.
+const timeout = 4s
+const one_retry = web.Retry { max_attempts: 2, time_limit: 9s, budget: false }
+
+fn client(address: Setting, retry: web.Retry?) -> web.Client {
+  url = settings.parse_url(address) else fail error.other("{address} isn't an http or https URL")
+  web.Client { site: web.site(url), timeout, retry }
+}
+
+pub type Thermostat { api: web.Client }
+data Temperature is Json { celsius: F64 }
+
+pub fn Thermostat.new(address: Setting) -> Thermostat { Thermostat { api: client(address, none) } }
+
+pub fn Thermostat.read(self) -> Celsius {
+  celsius = @api.get_json<Temperature>("/").celsius
+  tenths = (celsius * 10.0).round().to_int(-400, 600)
+    else fail error.other("no room is at {celsius} degrees")
+  Celsius.units(tenths)
+}
+
+pub type Valve { api: web.Client }
+data ValveState is Json { position: Position }
+type Position = open | moving | closed
+
+pub fn Valve.new(address: Setting) -> Valve { Valve { api: client(address, one_retry) } }
+
+// Tells the valve which way to go, and returns whether it says that it's fully open.
+pub fn Valve.drive(self, to_open: Bool) -> Bool {
+  body = json.object().put("open", to_open).finish()
+  state =
+    @api.request("/", web.Request { method: "PUT", body: :json(body) }).parse_json<ValveState>()
+  state.position is :open
+}
+
+// An order is never retried here, since a lost attempt has to be waited out even if the next one
+// gets through.
+pub type Boiler { reports: web.Client, orders: web.Client, pump_overrun: Duration }
+data BoilerState is Json { firing: Bool, fired_seconds: Size }
+
+pub fn Boiler.new(address: Setting, pump_overrun: Duration) -> Boiler {
+  Boiler { reports: client(address, one_retry), orders: client(address, none), pump_overrun }
+}
+
+pub fn Boiler.read(self) -> Report {
+  state = @reports.get_json<BoilerState>("/")
+  Report { is_firing: state.firing, fired_seconds: state.fired_seconds }
+}
+
+// Sets the relay's two timers. The pump's outlasts the burner's, so the pump runs on after a firing
+// even if the minder has died.
+pub fn Boiler.send(self, order: burner.Order) {
+  burn = if order is :fire { burner.lease } else { 0s }
+  body = json.object()
+    .put("burner_seconds", burn.seconds())
+    .put("pump_seconds", (burn + @pump_overrun).seconds())
+    .finish()
+  _ = @orders.request("/", web.Request { method: "PUT", body: :json(body), effect: :once })
+}

@@ -1,0 +1,40 @@
+fn read_thermostat(body: Str) -> Celsius? {
+  with Http = web.FakeHttp { replies: [web.reply(200, body)] } {
+    Thermostat.new("http://flat/thermostat").read() catch _ { none }
+  }
+}
+
+test read_thermostat {
+  `{"celsius": 19.54, "battery": 80}` => 19.5
+  `{"celsius": -3}`                   => -3
+  `{"celsius": 85}`                   => none
+  `{"celsius": 1e300}`                => none
+  `{"celsius": null}`                 => none
+  `<html>`                            => none
+}
+
+fn is_open_after(status: u16, body: Str) -> Bool? {
+  with Http = web.FakeHttp { replies: [web.reply(status, body)] } {
+    Valve.new("http://flat/valve").drive(true) catch _ { none }
+  }
+}
+
+test is_open_after {
+  200, `{"position": "open"}`   => true
+  200, `{"position": "moving"}` => false
+  200, `{"position": "closed"}` => false
+  200, `{}`                     => none
+  500, `{"position": "open"}`   => none
+}
+
+test "the pump's timer outlasts the burner's, and an order is sent only once" {
+  var http = web.FakeHttp { replies: [web.reply(204), web.reply(503)] }
+  boiler = Boiler.new("http://boiler", 3m)
+  with Http = edit http {
+    boiler.send(:fire)
+    expect boiler.send(:stop) fails _
+  }
+
+  expect http.sent.map(request => request.body.utf8_lossy())
+    == [`{"burner_seconds":120,"pump_seconds":300}`, `{"burner_seconds":0,"pump_seconds":180}`]
+}
