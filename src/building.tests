@@ -1,0 +1,114 @@
+// A building of six apartments for the scenario tests. It checks the safety rules at every order,
+// from what its own boiler and valves are really doing.
+import json
+import server/scenarios { FakeResponse, PeerRequest, Peers }
+
+pub const min_rest = 4m
+pub const pump_overrun = 2m
+pub const names: List<Text> = ["Ada", "Bo", "Cy", "Di", "Ed", "Flo"]
+
+pub data Flat {
+  celsius: F64 = 20.5,
+  minutes_per_degree: F64 = 10.0,
+  degrees_lost_per_hour: F64 = 0.0,
+  is_silent: Bool = false,
+  valve_travel: Duration = 1m,
+  opened_at: MonotonicTime? = none,  // when its valve was told to open
+  heated: Duration = 0s,
+}
+
+fn Flat.is_open(self, now: MonotonicTime) -> Bool {
+  @opened_at is some(at) and now - at >= @valve_travel
+}
+
+pub shared data Building {
+  flats: List<Flat> = List.filled(6, Flat {}),
+  now: MonotonicTime? = none,
+  burner_until: MonotonicTime = MonotonicTime.distant_past(),
+  pump_until: MonotonicTime = MonotonicTime.distant_past(),
+  fired: Duration = 0s,
+  firings: Int = 0,
+}
+
+pub Building is Peers {
+  fn respond(edit self, request: PeerRequest) -> FakeResponse {
+    now = @advance()
+    match request.route {
+      ["GET", "boiler"] => {
+        state =
+          json.object().put("firing", now < @burner_until).put("fired_seconds", @fired.seconds())
+        FakeResponse { body: state.finish() }
+      }
+      ["PUT", "boiler"] => {
+        @set_timers(1s * request.int_at("burner_seconds"), 1s * request.int_at("pump_seconds"), now)
+        FakeResponse {}
+      }
+      ["GET", "thermostat", name] => {
+        flat = @flats[index_of(name)]
+        if flat.is_silent { return FakeResponse { status: 0 } }
+        FakeResponse { body: json.object().put("celsius", flat.celsius).finish() }
+      }
+      ["PUT", "valve", name] => {
+        position = @drive_valve(index_of(name), request.body == `{"open":true}`, now)
+        FakeResponse { body: json.object().put("position", position).finish() }
+      }
+      else => FakeResponse { status: 404 }
+    }
+  }
+}
+
+fn index_of(name: Str) -> Int {
+  names.find_where(each => each == name) else panic("no apartment has that name")
+}
+
+// Brings the temperatures and the boiler's total up to date.
+pub fn Building.advance(edit self) -> MonotonicTime {
+  now = Clock.monotonic()
+  since = @now else now
+  burned = max(min(now, @burner_until) - since, 0s)
+  @fired += burned
+  for edit flat in @flats {
+    flat.celsius -= flat.degrees_lost_per_hour * (now - since).float_seconds() / 3600.0
+    if flat.is_open(since) {
+      flat.celsius += burned.float_seconds() / 60.0 / flat.minutes_per_degree
+      flat.heated += burned
+    }
+  }
+
+  @now = now
+  now
+}
+
+fn Building.set_timers(edit self, burner: Duration, pump: Duration, now: MonotonicTime) {
+  if burner > 0s {
+    expect @flats.any(flat => flat.is_open(now))
+    if now >= @burner_until {
+      expect now - @burner_until >= min_rest
+      @firings += 1
+    }
+  }
+
+  if burner > 0s or now < @burner_until { @burner_until = now + burner }
+  @pump_until = now + pump
+  expect @pump_until - @burner_until >= pump_overrun
+}
+
+fn Building.drive_valve(edit self, index: Int, to_open: Bool, now: MonotonicTime) -> Text {
+  was_open = @flats[index].is_open(now)
+  @flats[index].opened_at = if to_open { @flats[index].opened_at else now } else { none }
+  if was_open and now < @pump_until { expect @flats.any(flat => flat.is_open(now)) }
+  if @flats[index].is_open(now) { "open" } else if to_open { "moving" } else { "closed" }
+}
+
+// Every apartment has the same timetable. Scenes begin on a Monday, at 09:00.
+pub fn config_text(site: Str, from: Str, to: Str, count: Int) -> Text {
+  days = `["mon", "tue", "wed", "thu", "fri", "sat", "sun"]`
+  apartments = names[..count].map(name => """
+    \{"name": "{name}", "thermostat": "{site}/thermostat/{name}", "valve": "{site}/valve/{name}",
+     "timetable": [\{"days": {days}, "from": "{from}", "to": "{to}", "celsius": 20}]}
+    """)
+  """
+    \{"boiler": "{site}/boiler", "min_rest_minutes": {min_rest / 1m},
+     "pump_overrun_minutes": {pump_overrun / 1m}, "apartments": [{apartments.join(", ")}]}
+    """
+}
