@@ -17,7 +17,7 @@ pub data Flat {
   heated: Duration = 0s,
 }
 
-fn Flat.is_open(self, now: MonotonicTime) -> Bool {
+pub fn Flat.is_open(self, now: MonotonicTime) -> Bool {
   @opened_at is some(at) and now - at >= @valve_travel
 }
 

@@ -1,8 +1,8 @@
 // These tests run the real main against the building in building.tests, on simulated time.
-import ./building { Building, config_text }
+import ./building { Building, Flat, config_text }
 import server/scenarios {
-  CommandResult, HostProcess, Peers, becomes_true, peer_address, run_command, start_command, wait,
-  write_file,
+  CommandResult, HostProcess, Peers, becomes_true, move_clock, peer_address, power_loss, read_file,
+  run_command, set_peer, start_command, wait, write_file,
 }
 
 with scenarios, Peers = Building {}
@@ -38,5 +38,135 @@ test "a cold apartment is warmed to its target, and the others are left alone" {
     expect Peers.flats.count(flat => flat.heated > 0s) == 1
     expect Peers.flats.all(flat => flat.opened_at is none)
     expect minder.stderr().contains("firing for Cy")
+  })
+}
+
+// ## Sharing a firing
+
+test "small needs wait for a pressing one, and then all share one firing" {
+  with_building(() => {
+    for index in [0, 1] { Peers.flats[index].celsius = 19.7 }
+    _ = start_minder()
+    pass_minutes(10)
+    expect Peers.firings == 0
+
+    Peers.flats[5].celsius = 19.4
+    Peers.flats[5].valve_travel = 4m
+    expect becomes_true(10m, is_firing)
+    expect Peers.flats[5].is_open(Clock.monotonic())
+
+    pass_minutes(15)
+    expect Peers.firings == 1 and not is_firing()
+    expect Peers.flats.all(flat => flat.celsius > 20.2)
+  })
+}
+
+test "a stuck valve is reported, never fires the boiler, and doesn't keep a neighbor cold" {
+  with_building(count: 2, () => {
+    Peers.flats[0] = Flat { celsius: 15.0, valve_travel: forever }
+    minder = start_minder()
+    pass_minutes(15)
+    expect Peers.firings == 0 and minder.stderr().count("the valve hasn't opened") == 1
+
+    Peers.flats[1].celsius = 19.0
+    expect becomes_true(4m, is_firing)
+  })
+}
+
+// ## Stopping and starting
+
+// Starts the minder with one apartment far too cold, and returns once the boiler is firing.
+fn start_firing() -> HostProcess {
+  Peers.flats[0].celsius = 10.0
+  minder = start_minder()
+  expect becomes_true(10m, is_firing)
+  minder
+}
+
+test "SIGTERM stops the boiler, and leaves the pump running and the valve open" {
+  with_building(count: 2, () => {
+    minder = start_firing()
+    minder.signal(:term)
+    expect minder.wait_for_exit(1m) == 0
+    expect not is_firing() and Clock.monotonic() < Peers.pump_until
+    expect Peers.flats[0].is_open(Clock.monotonic())
+  })
+}
+
+test "the boiler goes out by itself if the minder is killed" {
+  with_building(count: 2, () => {
+    start_firing().signal(:kill)
+    pass_minutes(2)
+    expect not is_firing() and Clock.monotonic() < Peers.pump_until
+  })
+}
+
+// The building fails the test if the second firing comes too soon.
+test "the rest is honored across a restart, whatever the date does" {
+  downtime = each(0s, 100s, 130s)
+  jump = each(0h, -1h, 1h)
+  with_building(count: 2, () => {
+    _ = start_firing()
+    power_loss()
+    wait(downtime)
+    move_clock(jump)
+    _ = start_minder()
+    wait(1m)
+    move_clock(jump)
+    expect becomes_true(8m, () => Peers.firings == 2)
+  })
+}
+
+test "a firing ends in an outage, and starts again after a rest" {
+  outage = each(70s, 119s, 5m)
+  with_building(count: 2, () => {
+    minder = start_firing()
+    set_peer("building", :stall)
+    wait(outage)
+    set_peer("building", :ok)
+    expect becomes_true(8m, () => Peers.firings == 2)
+    expect minder.stderr().contains("the boiler: working again")
+  })
+}
+
+// Calls are lost, refused, or carried out up to 30 s late, while the tenants open their windows.
+test "the safety rules hold on a bad network" (chilled: [Bool; 8], loss: Percent) {
+  set_time_limit(120s)
+  with_building(count: 2, () => {
+    _ = start_firing()
+    set_peer("building", :flaky(loss), optional: true)
+    for step, is_chilled in chilled {
+      Peers.flats[step % 2].celsius = if is_chilled { 19.0 } else { 21.0 }
+      pass_minutes(4)
+    }
+
+    set_peer("building", :ok)
+    Peers.flats[0].celsius = 10.0
+    pass_minutes(10)
+    expect is_firing()
+  })
+}
+
+type Percent = Int where 5 <= it <= 40
+
+// ## The config
+
+test "a mistake in the config is named, and nothing is called" {
+  (right, wrong, message) = each(
+    (`"celsius": 20`, `"celsius": 200`, "celsius"),
+    (`"from": "06:00"`, `"from": "6am"`, "from"),
+    (`"name": "Bo"`, `"name": "Ada"`, "the same name"),
+    ("valve/Bo", "valve/Ada", "the same name, thermostat or valve"),
+    (`"name": "Bo"`, `"name": " "`, "not blank"),
+    (`"min_rest_minutes": 4`, `"min_rest_minutes": 0`, "min_rest_minutes"),
+    ("min_rest_minutes", "min_rest", "min_rest"),
+    (`"valve": "http`, `"valve": "ftp`, "isn't an http or https URL"),
+  )
+  with_building(() => {
+    text = read_file("building.json") else panic("the scene has a config")
+    write_file("building.json", text.replace(right, wrong))
+    refused = run_command(run_arguments)
+    expect refused.exit_code == 2 and refused.stderr.contains(message)
+    expect Peers.now is none
   })
 }
