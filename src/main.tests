@@ -1,4 +1,5 @@
 // These tests run the real main against the building in building.tests, on simulated time.
+import time
 import ./building { Building, Flat, config_text }
 import server/scenarios {
   CommandResult, HostProcess, Peers, becomes_true, move_clock, peer_address, power_loss, read_file,
@@ -70,6 +71,32 @@ test "a stuck valve is reported, never fires the boiler, and doesn't keep a neig
 
     Peers.flats[1].celsius = 19.0
     expect becomes_true(4m, is_firing)
+  })
+}
+
+// ## Learning
+
+// Lets the first apartment start from 17 degrees at 09:00 on the scene's nth day. Returns how many
+// minutes before noon it reached 20.
+fn minutes_early(nth_day: Int) -> Int {
+  nine = (time.parse("2027-03-01T09:00:00Z") else panic("that's a time")) + 24h * nth_day
+  move_clock(nine - Clock.now())
+  Peers.flats[0].celsius = 17.0
+  while Peers.flats[0].celsius < 20.0 { wait(1m) }
+  early = (nine + 3h - Clock.now()) / 1m
+  pass_minutes(20)  // The firing ends in this time.
+  early
+}
+
+test "it learns to start a slow apartment earlier, and a quick one later" {
+  set_time_limit(120s)
+  (minutes_per_degree, at_first) = each((40.0, -58), (8.0, 40))
+  with_building(from: "12:00", count: 1, () => {
+    Peers.flats[0].minutes_per_degree = minutes_per_degree
+    _ = start_minder()
+    early = [0, 1, 2, 3, 4].map(day => minutes_early(day))
+    expect (early[0] - at_first).abs() <= 2
+    expect -3 <= early[4] <= 8
   })
 }
 

@@ -3,7 +3,7 @@
 import system
 import tasks
 import zone
-import ./apartment
+import ./apartment { Apartment, Habits }
 import ./config { Config }
 import ./demand { Demand }
 import ./devices
@@ -18,7 +18,7 @@ const round_interval = 30s
 pub const shutdown_time = valve.order_lifetime + 20s
 
 type Minder {
-  config: Config,
+  apartments: List<Apartment>,
   local: zone.Zone,
   plant: Plant,
   boiler: devices.Boiler,
@@ -34,7 +34,7 @@ pub fn run(building: Config, local: zone.Zone) {
   started = Clock.monotonic()
   timing = building.timing()
   var minder = Minder {
-    config: building,
+    apartments: building.apartments.map(each => Apartment.new(each, Habits {}, timing.valve_wait)),
     local,
     plant: Plant.new(timing, count, started),
     boiler: devices.Boiler.new(building.boiler, timing.pump_overrun),
@@ -61,6 +61,7 @@ fn Minder.run_rounds(edit self) {
     @call_devices()
     if tasks.is_canceled() { return }
     @order_boiler()
+    @learn()
     if tasks.sleep(began + round_interval - Clock.monotonic()) is not :woke { return }
   }
 }
@@ -68,12 +69,11 @@ fn Minder.run_rounds(edit self) {
 fn Minder.choose_apartments(edit self) {
   now = Clock.monotonic()
   var demands = List<Demand>()
-  for index, settings in @config.apartments {
-    sensor = Readings.sensor(index, now)
-    need = apartment.need(settings, sensor, @wanted[index], @local, Clock.now())
+  for index, each in @apartments {
+    need = each.need(Readings.sensor(index, now), @wanted[index], @local, Clock.now())
     is_valve_stuck = @plant.valves[index].is_stuck(@plant.timing.valve_wait, now)
     faults.note(
-      "{settings.name}'s heating",
+      "{each.settings.name}'s heating",
       if is_valve_stuck { "the valve hasn't opened" } else { none },
     )
     demands.push(Demand { need, is_valve_stuck })
@@ -98,7 +98,7 @@ fn Minder.call_devices(edit self) {
 // Returns whether the valve says that it's open.
 fn Minder.drive_valve(self, index: Size, order: valve.Order) -> Bool {
   if order is :leave { return false }
-  subject = "{@config.apartments[index].name}'s valve"
+  subject = "{@apartments[index].settings.name}'s valve"
   faults.attempt(subject, () => @valves[index].drive(order is :open)) == true
 }
 
@@ -116,11 +116,20 @@ fn Minder.order_boiler(edit self) {
 
 fn Minder.calling_names(self) -> LogLine {
   var names = List<Text>()
-  for index, settings in @config.apartments {
-    if @wanted[index] { names.push(settings.name) }
+  for index, each in @apartments {
+    if @wanted[index] { names.push(each.settings.name) }
   }
 
   system.unquoted_line(names.join(", "))
+}
+
+fn Minder.learn(edit self) {
+  now = Clock.monotonic()
+  is_firing = @plant.burner.phase is :firing(_)
+  for index, edit each in @apartments {
+    is_heated = is_firing and @plant.valves[index].confirmed_at is not none
+    each.observe(Readings.sensor(index, now), is_heated, now)
+  }
 }
 
 // The valves are left as they are, for the pump. If the order is lost, the lease ends the firing.

@@ -1,0 +1,26 @@
+// Learns how quickly an apartment warms while it's being heated.
+import ./timetable { Celsius }
+
+// Seconds for each degree. Timetables are only read a day ahead, so a slower pace would mean
+// nothing.
+pub type Pace = Int where 1 <= it <= slowest_pace
+
+const slowest_pace = 24 * 3600
+pub const first_guess: Pace = 20 * 60
+
+// A smaller rise says more about the thermostat's rounding than about the apartment.
+const smallest_rise: Celsius = 1
+
+pub fn time_to_reach(pace: Pace, temperature: Celsius, target: Celsius) -> Duration {
+  1s * pace * max((target - temperature).units, 0) / 10
+}
+
+// Moves the pace halfway to what one spell of heating showed.
+pub fn learn(pace: Pace, from: Celsius, to: Celsius, took: Duration) -> Pace {
+  // One odd morning, as with a window left open, can at most halve or double it.
+  claim pace <= result * 2 and result <= pace * 2
+
+  if to - from < smallest_rise { return pace }
+  seen = took.seconds() * 10 / (to - from).units
+  (pace + seen.clamp(1, min(pace * 3, slowest_pace))) / 2
+}
