@@ -2,20 +2,29 @@
 import zone
 import ./config
 import ./demand { Need, Room }
+import ./pattern { Hour, Pattern, Tally }
 import ./thermostats { Sensor }
 import ./timetable { Celsius, Span }
 import ./warm_up { Pace }
 
-pub data Habits { pace: Pace = warm_up.first_guess }
+// What a silent apartment gets in each hour of its timetable, until it has a pattern.
+const heat_without_pattern = 20m
+
+pub data Habits { pace: Pace = warm_up.first_guess, pattern: Pattern = Pattern {} }
 
 // An unbroken spell of heating that's under way.
 data Climb { since: MonotonicTime, from: Celsius }
+
+// How things stand at the start of a round. `was_heated` is about the time since the last one.
+pub data Observation { at: MonotonicTime, hour: Hour, sensor: Sensor, was_heated: Bool }
 
 pub type Apartment {
   pub readonly settings: config.Apartment,
   pub readonly habits: Habits,
   valve_wait: Duration,
   climb: Climb? = none,
+  tally: Tally? = none,
+  previous: Observation? = none,
 }
 
 pub fn Apartment.new(
@@ -33,24 +42,53 @@ pub fn Apartment.need(
   local: zone.Zone,
   now: Moment,
 ) -> Need {
-  :reads(temperature) = sensor else return :satisfied
-  var spans = timetable.upcoming(@settings.timetable, local, now)
-  spans.push(Span { start: now, end: now + 24h, target: @settings.setback_celsius })
-  demand.need(Room { temperature, is_calling }, spans, now, target => {
-    @valve_wait + warm_up.time_to_reach(@habits.pace, temperature, target)
-  })
+  spans = timetable.upcoming(@settings.timetable, local, now)
+  match sensor {
+    :reads(temperature) => {
+      setback = Span { start: now, end: now + 24h, target: @settings.setback_celsius }
+      demand.need(Room { temperature, is_calling }, spans + [setback], now, target => {
+        @valve_wait + warm_up.time_to_reach(@habits.pace, temperature, target)
+      })
+    }
+    :silent => pattern.need(@heat_owed(pattern.hour_at(local, now), spans), is_calling)
+    :awaited => :satisfied
+  }
 }
 
-// Call this at the end of each round. `is_heated` says whether the apartment gets heat from now on.
-pub fn Apartment.observe(edit self, sensor: Sensor, is_heated: Bool, now: MonotonicTime) {
-  :reads(temperature) = sensor else {
+fn Apartment.heat_owed(self, hour: Hour, spans: [Span]) -> Duration {
+  is_timetabled = spans.any(span => span.start < hour.start + 1h)
+  usual = @habits.pattern.usual_heat(hour)
+    else if is_timetabled { heat_without_pattern } else { 0s }
+  if @tally is some(tally) and tally.hour == hour { usual - tally.heated } else { usual }
+}
+
+pub fn Apartment.observe(edit self, latest: Observation) {
+  previous = replace(edit @previous, latest) else return
+  @follow_climb(previous, latest)
+  @follow_hour(previous, latest)
+}
+
+fn Apartment.follow_climb(edit self, previous: Observation, latest: Observation) {
+  (:reads(before), :reads(after)) = (previous.sensor, latest.sensor) else {
     @climb = none
     return
   }
 
-  if is_heated {
-    @climb = @climb else Climb { since: now, from: temperature }
+  if latest.was_heated {
+    @climb = @climb else Climb { since: previous.at, from: before }
   } else if @climb.take() is some(climb) {
-    @habits.pace = warm_up.learn(@habits.pace, climb.from, temperature, now - climb.since)
+    @habits.pace = warm_up.learn(@habits.pace, climb.from, after, previous.at - climb.since)
   }
+}
+
+fn Apartment.follow_hour(edit self, previous: Observation, latest: Observation) {
+  var tally = @tally else Tally { hour: previous.hour }
+  if latest.was_heated { tally.heated += latest.at - previous.at }
+  if previous.sensor is :reads(_) { tally.heard += latest.at - previous.at }
+  if tally.hour != latest.hour {
+    @habits.pattern.record(tally)
+    tally = Tally { hour: latest.hour }
+  }
+
+  @tally = tally
 }

@@ -100,6 +100,47 @@ test "it learns to start a slow apartment earlier, and a quick one later" {
   })
 }
 
+// ## Silent thermostats
+
+// The minutes of heat that the first apartment gets in each of the next few hours.
+fn hourly_heat(hours: Int) -> List<Int> {
+  List.filled_by(hours, _ => {
+    before = Peers.flats[0].heated
+    pass_minutes(60)
+    (Peers.flats[0].heated - before) / 1m
+  })
+}
+
+test "a silent apartment repeats its recent pattern, until its thermostat is back" {
+  set_time_limit(120s)
+  with_building(from: "10:00", to: "12:00", count: 1, () => {
+    Peers.flats[0] = Flat { celsius: 20.0, degrees_lost_per_hour: 2.0 }
+    minder = start_minder()
+    monday = hourly_heat(4)
+    expect monday[..3].all(minutes => minutes >= 10) and monday[3] == 0
+
+    Peers.flats[0].is_silent = true
+    pass_minutes(6)
+    move_clock(20h - 6m)
+    tuesday = hourly_heat(4)
+    for hour in 0..4 { expect (tuesday[hour] - monday[hour]).abs() <= 1 }
+    expect minder.stderr().count("Ada's thermostat") == 1
+
+    Peers.flats[0] = Flat { celsius: 25.0 }
+    pass_minutes(2)
+    move_clock(21h)
+    expect hourly_heat(1) == [0]
+  })
+}
+
+test "a thermostat that has never answered gets a third of each timetabled hour" {
+  with_building(from: "10:00", to: "11:00", count: 1, () => {
+    Peers.flats[0].is_silent = true
+    _ = start_minder()
+    expect hourly_heat(3) == [0, 20, 0]
+  })
+}
+
 // ## Stopping and starting
 
 // Starts the minder with one apartment far too cold, and returns once the boiler is firing.

@@ -3,11 +3,12 @@
 import system
 import tasks
 import zone
-import ./apartment { Apartment, Habits }
+import ./apartment { Apartment, Habits, Observation }
 import ./config { Config }
 import ./demand { Demand }
 import ./devices
 import ./faults { FaultList, Faults }
+import ./pattern
 import ./plant { Plant }
 import ./thermostats { Board, Readings }
 import ./valve { Call }
@@ -57,12 +58,22 @@ pub fn run(building: Config, local: zone.Zone) {
 fn Minder.run_rounds(edit self) {
   loop {
     began = Clock.monotonic()
+    @learn()
     @choose_apartments()
     @call_devices()
     if tasks.is_canceled() { return }
     @order_boiler()
-    @learn()
     if tasks.sleep(began + round_interval - Clock.monotonic()) is not :woke { return }
+  }
+}
+
+fn Minder.learn(edit self) {
+  now = Clock.monotonic()
+  hour = pattern.hour_at(@local, Clock.now())
+  is_firing = @plant.burner.phase is :firing(_)
+  for index, edit each in @apartments {
+    was_heated = is_firing and @plant.valves[index].confirmed_at is not none
+    each.observe(Observation { at: now, hour, sensor: Readings.sensor(index, now), was_heated })
   }
 }
 
@@ -121,15 +132,6 @@ fn Minder.calling_names(self) -> LogLine {
   }
 
   system.unquoted_line(names.join(", "))
-}
-
-fn Minder.learn(edit self) {
-  now = Clock.monotonic()
-  is_firing = @plant.burner.phase is :firing(_)
-  for index, edit each in @apartments {
-    is_heated = is_firing and @plant.valves[index].confirmed_at is not none
-    each.observe(Readings.sensor(index, now), is_heated, now)
-  }
 }
 
 // The valves are left as they are, for the pump. If the order is lost, the lease ends the firing.

@@ -1,0 +1,37 @@
+import time
+
+fn hour(day: Int, of_day: Int) -> Hour {
+  Hour { start: Moment.epoch(), of_week: day * 24 + of_day }
+}
+
+test "hours are counted in local time" {
+  india = zone.parse_posix("IST-5:30") else panic("that's a zone")
+  sunday_evening = time.parse("2027-02-28T18:45:10.500Z") else panic("that's a time")
+  monday = hour_at(india, sunday_evening)
+  expect monday.of_week == 0 and monday.start == time.parse("2027-02-28T18:30:00Z")
+  expect hour_at(india, monday.start - 1s).of_week == 167
+}
+
+test "the same weekday is preferred, and then the nearest day before" {
+  var pattern = Pattern {}
+  expect pattern.usual_heat(hour(0, 7)) is none
+
+  pattern.record(Tally { hour: hour(0, 7), heated: 25m, heard: 1h })
+  pattern.record(Tally { hour: hour(5, 7), heated: 0s, heard: 1h })
+  expect pattern.usual_heat(hour(0, 7)) == 25m and pattern.usual_heat(hour(4, 7)) == 25m
+  expect pattern.usual_heat(hour(6, 7)) == 0s and pattern.usual_heat(hour(0, 8)) is none
+}
+
+test "an hour in which the thermostat was silent isn't kept" {
+  var pattern = Pattern {}
+  pattern.record(Tally { hour: hour(0, 7), heated: 61m, heard: 61m })
+  pattern.record(Tally { hour: hour(0, 7), heated: 10m, heard: 54m })
+  expect pattern.usual_heat(hour(0, 7)) == 1h
+}
+
+test need {
+  0s, true  => :satisfied
+  1m, true  => :pressing
+  4m, false => :small
+  5m, false => :pressing
+}
