@@ -1,0 +1,69 @@
+// Charges the boiler's own count of its firing to the apartments. The count is saved together with
+// the charges, so a crash can neither lose a second nor charge one twice.
+import json { Json }
+import time { YearMonth }
+import ./usage { Payers, Usage }
+
+// The minder's orders can't fire the boiler for longer than this between two readings.
+const longest_ordered = 5m
+
+pub data Reading { fired_seconds: Size, at: Moment }
+
+pub type Ledger {
+  pub readonly months: Map<YearMonth, Usage> = Map(),
+  pub readonly last_reading: Reading? = none,
+  // Who pays for any firing from the last reading until the next.
+  pub readonly payers: Payers? = none,
+}
+
+pub Ledger is Json { is_saved = true }
+
+pub fn Ledger.new() -> Ledger { Ledger {} }
+
+pub fn Ledger.set_payers(edit self, payers: Payers?) { @payers = payers }
+
+// Returns none if the counter has been reset or replaced, since it has gone back, or further than
+// the time that has passed. The allowance covers a date that has been set back.
+fn seconds_fired(last: Reading, reading: Reading) -> Size? {
+  seconds = try Size.of(reading.fired_seconds - last.fired_seconds)
+  if 1s * seconds > max(reading.at - last.at, 0s) + longest_ordered { none } else { seconds }
+}
+
+// Charges what has been fired since the last reading. Returns false if the counter has jumped, and
+// then counts on from its new value.
+pub fn Ledger.record(edit self, reading: Reading, month: YearMonth, everyone: Payers) -> Bool {
+  // The month is charged exactly what the counter has gained, and the other months stay as they
+  // are.
+  claim fired_in(@months, month)
+    == fired_in(old @months, month)
+      + if result and old @last_reading is some(last) {
+        reading.fired_seconds - last.fired_seconds
+      } else {
+        0
+      }
+
+  claim every other: YearMonth {
+    if other != month { fired_in(@months, other) == fired_in(old @months, other) }
+  }
+
+  claim @last_reading is some(last) and last.fired_seconds == reading.fired_seconds
+
+  last = @last_reading else reading
+  seconds = seconds_fired(last, reading)
+
+  // While the boiler is idle, the ledger changes only hourly, which spares the disk.
+  is_recent = seconds == 0 and (reading.at - last.at).abs() < 1h
+  @last_reading = if is_recent { last } else { reading }
+
+  // Firing that the minder didn't order, or has no record of, is shared by everyone.
+  fired = seconds else 0
+  ordered = min(fired, longest_ordered.seconds())
+  edit usage = @months.get_or_insert(month, Usage.new())
+  usage.charge(fired - ordered, everyone)
+  usage.charge(ordered, @payers else everyone)
+  seconds is not none
+}
+
+spec fn fired_in(months: Map<YearMonth, Usage>, month: YearMonth) -> Int {
+  months.get(month)?.fired_seconds else 0
+}
