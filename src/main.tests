@@ -1,25 +1,35 @@
 // These tests run the real main against the building in building.tests, on simulated time.
+import json
+import tasks
 import time
 import ./building { Building, Flat, config_text }
+import ./ledger { Ledger }
+import ./usage { Usage }
 import server/scenarios {
   CommandResult, HostProcess, Peers, becomes_true, move_clock, peer_address, power_loss, read_file,
-  run_command, set_peer, start_command, wait, write_file,
+  run_command, set_disk_fault, set_peer, start_command, wait, write_file,
 }
 
 with scenarios, Peers = Building {}
 
-fn with_building(from: Str = "06:00", to: Str = "23:00", count: Int = 6, scene: fn()) {
+fn with_building(
+  from: Str = "06:00",
+  to: Str = "23:00",
+  count: Int = 6,
+  time_zone: Str = "UTC",
+  scene: fn(),
+) {
   text = config_text(peer_address("building"), from, to, count)
   scenarios.run(
     main,
     autostart: false,
-    settings: ["TZ=UTC"],
+    settings: ["TZ={time_zone}"],
     files: [("building.json", text)],
     scene,
   )
 }
 
-const run_arguments = "run --config building.json"
+const run_arguments = "run --config building.json --data data"
 
 fn start_minder() -> HostProcess { start_command(run_arguments) }
 
@@ -216,6 +226,119 @@ test "the safety rules hold on a bad network" (chilled: [Bool; 8], loss: Percent
 }
 
 type Percent = Int where 5 <= it <= 40
+
+// ## Saved data
+
+test "what was learned outlasts a power cut" {
+  with_building(from: "12:00", count: 1, () => {
+    Peers.flats[0].minutes_per_degree = 8.0
+    _ = start_minder()
+    expect minutes_early(0) > 35
+    power_loss()
+    _ = start_minder()
+    expect minutes_early(1) < 26
+  })
+}
+
+fn statement_for(month: Str) -> CommandResult { run_command("statement {month} --data data") }
+
+test "the statement divides a shared firing, and leaves out nobody" {
+  with_building(count: 3, () => {
+    for index in [0, 1] { Peers.flats[index].celsius = 10.0 }
+    minder = start_minder()
+    expect becomes_true(10m, is_firing)
+    wait(585s)
+    Peers.flats[1].celsius = 25.0
+    wait(450s)
+    minder.signal(:term)
+    expect minder.wait_for_exit(1m) == 0
+    expect statement_for("2027-03") == CommandResult {
+      stdout: """
+        Boiler minutes for 2027-03
+        Ada          12
+        Bo            5
+        Cy            0
+        Total fired  17
+
+        """,
+    }
+
+    expect statement_for("2027-02")
+      == CommandResult { exit_code: 1, stderr: "boiler-minder: nothing was recorded in 2027-02\n" }
+    expect statement_for("March").exit_code == 2
+  })
+}
+
+fn recorded(month: time.Month) -> Usage {
+  ledger = json.decode_saved<Ledger>(read_file("data/ledger.json") else panic("it has been saved"))
+  ledger.months.get(time.YearMonth { year: 2027, month }) else panic("that month has begun")
+}
+
+test "a firing is divided between two months at local midnight" {
+  berlin = "CET-1CEST,M3.5.0,M10.5.0/3"
+  with_building(from: "00:00", to: "00:00", count: 1, time_zone: berlin, () => {
+    // Berlin's April begins at 22:00 UTC.
+    move_clock((time.parse("2027-03-31T21:50:15Z") else panic("that's a time")) - Clock.now())
+    minder = start_firing()
+    pass_minutes(10)
+    minder.signal(:term)
+    expect minder.wait_for_exit(1m) == 0
+    expect recorded(3).fired_seconds + recorded(4).fired_seconds == Peers.fired.seconds()
+    expect 4 * 60 <= recorded(3).fired_seconds <= 5 * 60
+  })
+}
+
+test "a full disk is reported, and stops neither the heating nor the count" {
+  with_building(count: 2, () => {
+    minder = start_firing()
+    set_disk_fault(:full)
+    pass_minutes(10)
+    expect is_firing() and Peers.firings == 1 and minder.stderr().count("saving the ledger") == 1
+
+    set_disk_fault(:ok)
+    Peers.flats[0].celsius = 25.0
+    pass_minutes(3)
+    expect recorded(3).ticks.values() == [Peers.fired.seconds() * 60, 0]
+  })
+}
+
+test "whatever fails, the rules hold and each second is charged once, to whoever had the heat" {
+  set_time_limit(120s)
+  with_building(count: 2, () => {
+    minder = start_firing()
+    simulate(() => {
+      wait(1m)
+      Peers.flats[0].celsius = 25.0
+      wait(90s)
+    })
+
+    minder.signal(:kill)
+    Peers.flats[0].celsius = 19.0
+    _ = start_minder()
+    pass_minutes(22)
+    expect Peers.firings >= 2 and not is_firing()
+    expect recorded(3).ticks.values() == [Peers.fired.seconds() * 60, 0]
+  })
+}
+
+test "a second minder is refused, and a statement can be read beside the first" {
+  with_building(count: 2, () => {
+    _ = start_firing()
+    (second, reader) = tasks.all(() => run_command(run_arguments), () => statement_for("2027-03"))
+    expect second.exit_code == 1 and second.stderr.contains("another minder")
+    expect reader.exit_code == 0 and is_firing()
+  })
+}
+
+test "a damaged file is refused, and left as it is" {
+  file = each("data/ledger.json", "data/learned.json")
+  with_building(() => {
+    write_file(file, "\{")
+    refused = run_command(run_arguments)
+    expect refused.exit_code == 1 and refused.stderr.contains("is damaged")
+    expect read_file(file) == "\{"
+  })
+}
 
 // ## The config
 

@@ -1,21 +1,25 @@
 // The control loop. Each round chooses the apartments to heat, calls every valve and the boiler at
-// once, and then gives the boiler its order.
+// once, saves the accounts, and then gives the boiler its order.
 import system
 import tasks
 import zone
 import ./apartment { Apartment, Habits, Observation }
+import ./burner { Report }
 import ./config { Config }
 import ./demand { Demand }
 import ./devices
 import ./faults { FaultList, Faults }
+import ./ledger { Ledger, Reading }
 import ./pattern
 import ./plant { Plant }
+import ./store { Learned, Store }
 import ./thermostats { Board, Readings }
+import ./usage { Payers }
 import ./valve { Call }
 
 const round_interval = 30s
 
-// How long stopping may take: one order that's in doubt has to expire, and then one more is sent.
+// How long stopping may take: an order that's in doubt has to expire before the last calls.
 pub const shutdown_time = valve.order_lifetime + 20s
 
 type Minder {
@@ -25,22 +29,30 @@ type Minder {
   boiler: devices.Boiler,
   valves: List<devices.Valve>,
   wanted: List<Bool>,
+  ledger: Ledger,
+  store: Store,
 }
 
 // Minds the building until it's canceled, and then stops the boiler.
-pub fn run(building: Config, local: zone.Zone) {
+pub fn run(building: Config, local: zone.Zone, take saved: Store) {
   sensors = building.apartments.map(each => devices.Thermostat.new(each.thermostat))
   valves = building.apartments.map(each => devices.Valve.new(each.valve))
   count = building.apartments.size
   started = Clock.monotonic()
   timing = building.timing()
+  apartments = building.apartments.map(each => {
+    Apartment.new(each, saved.learned.apartments.get(each.name) else Habits {}, timing.valve_wait)
+  })
+
   var minder = Minder {
-    apartments: building.apartments.map(each => Apartment.new(each, Habits {}, timing.valve_wait)),
+    apartments,
     local,
     plant: Plant.new(timing, count, started),
     boiler: devices.Boiler.new(building.boiler, timing.pump_overrun),
     valves,
     wanted: List.filled(count, false),
+    ledger: saved.ledger,
+    store: saved,
   }
 
   Log.line("started, and resting the boiler for {building.min_rest_minutes} minutes")
@@ -61,6 +73,7 @@ fn Minder.run_rounds(edit self) {
     @learn()
     @choose_apartments()
     @call_devices()
+    @save()
     if tasks.is_canceled() { return }
     @order_boiler()
     if tasks.sleep(began + round_interval - Clock.monotonic()) is not :woke { return }
@@ -97,14 +110,39 @@ fn Minder.call_devices(edit self) {
   began = Clock.monotonic()
   orders = List.filled_by(@valves.size, index => @plant.valve_order(index, @wanted, began))
   (report, says_open) = tasks.all(
-    () => faults.attempt("the boiler", () => @boiler.read()),
+    () => @read_boiler(),
     () => tasks.map_index(orders.size, index => @drive_valve(index, orders[index])),
   )
 
   call = Call { began, ended: Clock.monotonic() }
   for index, order in orders { @plant.record_valve(index, order, says_open[index], call) }
-  if report is some(heard) { @plant.observe_boiler(heard, call) }
+  if report is some(heard) {
+    @plant.observe_boiler(heard, call)
+    @charge(heard)
+    @choose_payers()
+  }
 }
+
+fn Minder.charge(edit self, report: Report) {
+  reading = Reading { fired_seconds: report.fired_seconds, at: Clock.now() }
+  month = @local.to_local(reading.at).date.year_month()
+  if not @ledger.record(reading, month, Payers(@names_where(_ => true))) {
+    Log.line("the boiler's counter jumped to {report.fired_seconds}, which is charged to nobody")
+  }
+}
+
+// Those who had a firing go on paying until it has ended, even if their valves have gone silent.
+fn Minder.choose_payers(edit self) {
+  payers = Payers.of(@names_where(index => @plant.valves[index].confirmed_at is not none))
+  if payers is not none or @plant.burner.phase is :resting(_) { @ledger.set_payers(payers) }
+}
+
+fn Minder.save(edit self) {
+  habits = Map.of(@apartments, each => (each.settings.name, each.habits))
+  @store.save(@ledger, Learned { apartments: habits })
+}
+
+fn Minder.read_boiler(self) -> Report? { faults.attempt("the boiler", () => @boiler.read()) }
 
 // Returns whether the valve says that it's open.
 fn Minder.drive_valve(self, index: Size, order: valve.Order) -> Bool {
@@ -121,23 +159,30 @@ fn Minder.order_boiler(edit self) {
   is_confirmed = faults.attempt("orders to the boiler", () => @boiler.send(order)) is not none
   @plant.record_boiler(order, is_confirmed, Call { began, ended: Clock.monotonic() })
 
-  if order is :fire and not was_firing { Log.line("firing for {@calling_names()}") }
+  if order is :fire and not was_firing {
+    Log.line("firing for {system.unquoted_line(@names_where(index => @wanted[index]).join(", "))}")
+  }
+
   if order is :stop and is_confirmed { Log.line("the boiler has stopped") }
 }
 
-fn Minder.calling_names(self) -> LogLine {
+fn Minder.names_where(self, test: fn(Int) -> Bool) -> List<Text> {
   var names = List<Text>()
   for index, each in @apartments {
-    if @wanted[index] { names.push(each.settings.name) }
+    if test(index) { names.push(each.settings.name) }
   }
 
-  system.unquoted_line(names.join(", "))
+  names
 }
 
 // The valves are left as they are, for the pump. If the order is lost, the lease ends the firing.
 fn Minder.shut_down(edit self) {
-  if @plant.burner.phase is :resting(_) | :settling { return }
-  @wanted = List.filled(@wanted.size, false)
-  _ = tasks.sleep(@plant.burner.last_doubt + valve.order_lifetime - Clock.monotonic())
-  @order_boiler()
+  if @plant.burner.phase is :firing(_) | :stopping {
+    @wanted = List.filled(@wanted.size, false)
+    _ = tasks.sleep(@plant.burner.last_doubt + valve.order_lifetime - Clock.monotonic())
+    @order_boiler()
+    if @read_boiler() is some(report) { @charge(report) }
+  }
+
+  @save()
 }

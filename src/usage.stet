@@ -26,6 +26,7 @@ pub fn Usage.charge(edit self, seconds: Size, payers: Payers) {
   prove share * payers.size == seconds * ticks_per_second by { cases payers.size }
   for done, name in payers {
     invariant @ticks.values().sum() == @fired_seconds * ticks_per_second + share * done
+
     @ticks.get_or_insert(name, 0) += share
   }
 

@@ -1,0 +1,45 @@
+// The two files in the data folder. Each is replaced whole, so a statement can be read at any time.
+import error
+import io
+import json { Json }
+import ./apartment { Habits }
+import ./config { Name }
+import ./faults
+import ./ledger { Ledger }
+
+pub data Learned { apartments: Map<Name, Habits> = Map() }
+pub Learned is Json { is_saved = true }
+
+// Keeps what each file holds, so that it's only written when it has changed.
+pub type Store { folder: Path, pub readonly ledger: Ledger, pub readonly learned: Learned }
+
+pub fn Store.open(folder: Path) -> Store {
+  learned = load<Learned>("{folder}/learned.json") else Learned {}
+  Store { folder, ledger: read_ledger(folder), learned }
+}
+
+pub fn read_ledger(folder: Path) -> Ledger {
+  load<Ledger>("{folder}/ledger.json") else Ledger.new()
+}
+
+// Returns none if the file is missing. A damaged one is a failure, or the next save would erase it.
+fn load<T: Json + Owned>(file: Path) -> T? {
+  contents = io.read(file) catch io.Error { reason: :missing, .. } { return none }
+  json.decode_saved<T>(contents) catch e { fail error.other("{file.display()} is damaged: {e}") }
+}
+
+// A failure is logged, and the next call tries again. The heating doesn't depend on the disk.
+pub fn Store.save(edit self, latest: Ledger, learned: Learned) {
+  if latest != @ledger and write("the ledger", "{@folder}/ledger.json", json.encode(latest)) {
+    @ledger = latest
+  }
+
+  if learned != @learned
+      and write("what's learned", "{@folder}/learned.json", json.encode(learned)) {
+    @learned = learned
+  }
+}
+
+fn write(subject: Str, file: Path, text: Str) -> Bool {
+  faults.attempt("saving {subject}", () => io.save(file, text)) is not none
+}
