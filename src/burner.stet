@@ -30,6 +30,14 @@ pub type Burner {
   pub readonly seen_at: MonotonicTime? = none,
   fired_seconds: Size = 0,
 }
+  // Only a report starts a rest, only an order starts a firing, and no doubt is forgotten.
+  claim every method except [observe] {
+    if @phase is :resting(_) { @phase == old @phase }
+  }
+  claim every method except [next_order] {
+    if @phase is :firing(_) { old @phase is :firing(_) }
+  }
+  claim every method except [record] { @last_doubt == old @last_doubt }
 
 // An earlier run may have sent an order to fire just before `started`, so every run begins by
 // waiting for the boiler to be out, and then gives it a whole rest.
@@ -67,6 +75,9 @@ pub fn Burner.observe(edit self, report: Report, call: Call) {
 // Returns the order to send now, if any. Pass its outcome to `record` before anything else.
 pub fn Burner.next_order(edit self, wants_heat: Bool, now: MonotonicTime) -> Order? {
   claim if result == :fire { wants_heat and @phase is :firing(_) }
+  claim if @phase != old @phase {
+    @phase is :stopping or (result == :fire and @phase == :firing(now + lease))
+  }
 
   // An order to fire either follows a whole rest, or lands while the boiler is still alight.
   claim if result == :fire {
@@ -105,8 +116,10 @@ pub fn Burner.next_order(edit self, wants_heat: Bool, now: MonotonicTime) -> Ord
 }
 
 pub fn Burner.record(edit self, order: Order, is_confirmed: Bool, call: Call) {
-  claim if not is_confirmed { @last_doubt == call.ended and @phase == old @phase }
-  claim if @phase != old @phase { @phase is :settling or @phase == :firing(call.began + lease) }
+  claim @last_doubt == if is_confirmed { old @last_doubt } else { call.ended }
+  claim if @phase != old @phase {
+    is_confirmed and @phase == if order is :fire { :firing(call.began + lease) } else { :settling }
+  }
 
   if not is_confirmed {
     @last_doubt = call.ended

@@ -10,7 +10,9 @@ import system
 import time
 import zone
 import ./config { Config }
+import ./devices
 import ./minder
+import ./plant
 import ./statement
 import ./store { Store }
 
@@ -33,6 +35,18 @@ data Statement {
 Options is cli.Cli { command as "COMMAND" }
 Run is cli.Cli { config as "--config FILE", data as "--data FOLDER" }
 Statement is cli.Cli { data as "--data FOLDER" }
+
+// The boiler gets no order but the one that the interlock has just chosen.
+claim before devices.Boiler.send(_, order) {
+  last plant.Plant.boiler_order returned chosen and chosen == order
+}
+
+claim never uses network except [
+  devices.Thermostat.read,
+  devices.Valve.drive,
+  devices.Boiler.read,
+  devices.Boiler.send,
+]
 
 const program: Literal = "boiler-minder"
 

@@ -81,6 +81,14 @@ test "a stuck valve is reported, never fires the boiler, and doesn't keep a neig
 
     Peers.flats[1].celsius = 19.0
     expect becomes_true(4m, is_firing)
+
+    // It isn't mended just because it's no longer needed.
+    Peers.flats[0].celsius = 25.0
+    pass_minutes(3)
+    expect not minder.stderr().contains("working again")
+    Peers.flats[0] = Flat { celsius: 15.0 }
+    pass_minutes(4)
+    expect minder.stderr().contains("Ada's heating: working again")
   })
 }
 
@@ -299,6 +307,20 @@ test "a full disk is reported, and stops neither the heating nor the count" {
     Peers.flats[0].celsius = 25.0
     pass_minutes(3)
     expect recorded(3).ticks.values() == [Peers.fired.seconds() * 60, 0]
+  })
+}
+
+// A save comes between a valve's confirmation and the order that relies on it.
+test "a valve that jams while the disk hangs isn't taken for open" {
+  hang = each(25s, 100s)
+  with_building(count: 2, () => {
+    minder = start_firing()
+    set_disk_fault(:slow(hang))
+    wait(35s)
+    Peers.flats[0].valve_travel = forever
+    set_disk_fault(:ok)
+    pass_minutes(10)
+    expect Peers.firings == 1 and not is_firing() and minder.exit_code() is none
   })
 }
 

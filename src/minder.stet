@@ -96,10 +96,9 @@ fn Minder.choose_apartments(edit self) {
   for index, each in @apartments {
     need = each.need(Readings.sensor(index, now), @wanted[index], @local, Clock.now())
     is_valve_stuck = @plant.valves[index].is_stuck(@plant.timing.valve_wait, now)
-    faults.note(
-      "{each.settings.name}'s heating",
-      if is_valve_stuck { "the valve hasn't opened" } else { none },
-    )
+    subject = "{each.settings.name}'s heating"
+    if is_valve_stuck { faults.note(subject, "the valve hasn't opened") }
+    if @plant.valves[index].confirmed_at is not none { faults.note(subject, none) }
     demands.push(Demand { need, is_valve_stuck })
   }
 

@@ -16,9 +16,11 @@ pub type Plant {
   pub readonly valves: List<Valve>,
 }
   claim @burner.min_rest == @timing.min_rest
+  claim every method { @timing == old @timing }
+  claim every method except [record_valve] { @valves == old @valves }
 
 pub fn Plant.new(timing: Timing, valve_count: Size, started: MonotonicTime) -> Plant {
-  claim result.timing == timing
+  claim result.timing == timing and result.valves.all(each => each.confirmed_at is none)
   claim result.burner.phase is :settling and result.burner.last_doubt == started
 
   Plant {
@@ -84,8 +86,22 @@ pub fn Plant.boiler_order(edit self, wanted: [Bool], now: MonotonicTime) -> burn
     old @burner.phase is :resting(since) and now - since >= @timing.min_rest
   }
 
+  // Once it has rested and the wanted valves are open, it is lit.
+  claim if (old @burner).has_rested(@timing.min_rest, now) and old @burner.seen_at == now {
+    if wanted.has(true) and every index, each in @valves {
+      if wanted[index] { each.is_open(now) }
+    } {
+      result == :fire
+    }
+  }
+
   var is_any_open = false, is_any_opening = false
   for index, each in @valves {
+    invariant is_any_open == any i in 0..index { wanted[i] and @valves[i].is_open(now) }
+    invariant if is_any_opening {
+      any i in 0..index { wanted[i] and not @valves[i].is_open(now) }
+    }
+
     if not wanted[index] { continue }
     if each.is_open(now) {
       is_any_open = true
