@@ -2,11 +2,14 @@
 
 ## Open questions about the spec
 - **How are the devices reached?** The spec names no hardware. Each thermostat, each valve and the
-  boiler's relay is taken to be a small HTTP service on the building's own network.
+  boiler's relay is taken to be a small HTTP service on the building's own network, with no sign-in.
+  The relay has to have countdown timers and a count of its firing.
 - **How is a shared firing divided?** Equally among the apartments whose valves were confirmed open
   at the time, whatever their size.
 - **May a restart delay the heating?** It does: every start begins with one whole rest, since neither
   the date nor the disk can be trusted to say when the boiler last stopped.
+- **Who pays for firing that the minder didn't order,** as when it's fired by hand? All the
+  apartments equally, apart from up to five minutes for those whose valves were last confirmed open.
 
 ## Rules that must always hold
 1. The boiler is never asked to fire without a valve confirmed open.
@@ -15,3 +18,34 @@
 4. Nobody is charged a whole minute more or less than their share.
 5. The last open valve isn't closed while the boiler may be firing or the pump running.
 6. An apartment isn't left cold because a thermostat is silent or a neighbor's valve is stuck.
+
+## Other rules
+Heating
+- Thermostats are polled every minute, and the valves and the boiler every 30 seconds.
+- An apartment starts a firing at 0.5° below its target, and is heated to 0.3° above it. It doesn't
+  start one in the last five minutes of a period.
+- It joins a neighbor's firing if it's at all below its target, or due to start within 20 minutes.
+- Warming starts early by the learned time for each degree, plus `valve_wait_minutes`. That time
+  begins at 20 minutes, and moves halfway to each unbroken warm-up of a degree or more.
+- A time that the clocks repeat means its first turn, and one that they skip comes an hour later.
+
+Faults
+- A thermostat is silent after five minutes with no reading between -40° and 60°.
+- At the start of each hour, a silent apartment gets the heat that it had in that hour of the week
+  when its thermostat last worked, or failing that on the nearest day before. With no such record, it
+  gets 20 minutes in each hour that its timetable touches. A restart may repeat that hour's heat.
+- A valve that hasn't opened in `valve_wait_minutes` is logged, and the others go ahead.
+- A firing ends when no valve that wants heat is confirmed open, when the boiler goes out by itself,
+  or after two rounds in a row in which it couldn't be renewed.
+- A boiler that's found firing without an order is stopped and rested.
+- A disk that can't be written is logged, and the heating goes on. A damaged ledger.json or
+  learned.json stops the minder from starting, until it's mended or moved away.
+- A second minder on the same data folder is refused.
+
+Statements
+- Firing belongs to the local month in which it was read from the boiler. A month's last part of a
+  minute is charged to nobody.
+- Spare minutes go to the shares that lost most in rounding, and in a tie to the one listed first.
+- A counter that goes back, or gains over five minutes more than the time that passed, is logged and
+  that jump is charged to nobody.
+- Charges and learning go by an apartment's name, so a new name starts afresh.

@@ -72,6 +72,26 @@ test "small needs wait for a pressing one, and then all share one firing" {
   })
 }
 
+test "six unlike apartments stay comfortable through a winter morning, on few firings" {
+  set_time_limit(120s)
+  with_building(() => {
+    for index, edit flat in Peers.flats {
+      flat.minutes_per_degree = 10.0 + 2.0 * F64(index)
+      flat.degrees_lost_per_hour = 0.5 + 0.1 * F64(index)
+      flat.valve_travel = 30s * (index + 1)
+    }
+
+    _ = start_minder()
+    for _ in 0..6 * 60 {
+      wait(1m)
+      expect Peers.flats.all(flat => 19.3 < flat.celsius < 20.6)
+    }
+
+    // On its own, each of them would need at least three.
+    expect Peers.firings <= 6
+  })
+}
+
 test "a stuck valve is reported, never fires the boiler, and doesn't keep a neighbor cold" {
   with_building(count: 2, () => {
     Peers.flats[0] = Flat { celsius: 15.0, valve_travel: forever }

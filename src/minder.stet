@@ -55,7 +55,7 @@ pub fn run(building: Config, local: zone.Zone, take saved: Store) {
     store: saved,
   }
 
-  Log.line("started, and resting the boiler for {building.min_rest_minutes} minutes")
+  Log.line("started, and giving the boiler its {building.min_rest_minutes}-minute rest")
   with Readings = Board.new(count, started), Faults = FaultList.new() {
     tasks.cancel_when(
       () => minder.run_rounds(),
