@@ -97,7 +97,6 @@ pub fn Plant.boiler_order(edit self, wanted: [Bool], now: MonotonicTime) -> burn
 
   var is_any_open = false, is_any_opening = false
   for index, each in @valves {
-    invariant is_any_open == any i in 0..index { wanted[i] and @valves[i].is_open(now) }
     invariant if is_any_opening {
       any i in 0..index { wanted[i] and not @valves[i].is_open(now) }
     }

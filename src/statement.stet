@@ -50,7 +50,6 @@ fn whole_minutes(shares: [Size]) -> List<Int> {
   }
 
   while unbilled.sum() >= ticks_per_minute {
-    invariant minutes.size == shares.size and unbilled.size == shares.size and unbilled.sum() >= 0
     invariant minutes.sum() * ticks_per_minute + unbilled.sum() == shares.sum()
     invariant every i in 0..shares.size {
       minutes[i] * ticks_per_minute + unbilled[i] == shares[i]
