@@ -83,7 +83,7 @@ pub fn Burner.next_order(edit self, wants_heat: Bool, now: MonotonicTime) -> Ord
   claim if result == :fire {
     match old @phase {
       :resting(since) => now - since >= @min_rest
-      :firing(lit_until) => lit_until - now > order_lifetime
+      :firing(lit_until) => lit_until - now > 30s
       :stopping | :settling => false
     }
   }

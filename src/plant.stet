@@ -87,9 +87,11 @@ pub fn Plant.boiler_order(edit self, wanted: [Bool], now: MonotonicTime) -> burn
   }
 
   // Once it has rested and the wanted valves are open, it is lit.
-  claim if (old @burner).has_rested(@timing.min_rest, now) and old @burner.seen_at == now {
+  claim if old @burner.phase is :resting(since)
+      and now - since >= @timing.min_rest
+      and old @burner.seen_at == now {
     if wanted.has(true) and every index, each in @valves {
-      if wanted[index] { each.is_open(now) }
+      if wanted[index] { each.confirmed_at is some(at) and now - at <= 20s }
     } {
       result == :fire
     }

@@ -22,7 +22,7 @@ pub type Valve {
   pub readonly opening_since: MonotonicTime? = none,
 }
   // A valve doesn't count as open while an order to close could still reach it.
-  claim if @confirmed_at is some(at) { at - @last_closing >= order_lifetime }
+  claim if @confirmed_at is some(at) { at - @last_closing >= 30s }
 
 // An earlier run may have told the valve to close just before `started`.
 pub fn Valve.new(started: MonotonicTime) -> Valve {
