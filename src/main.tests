@@ -316,6 +316,16 @@ test "a firing is divided between two months at local midnight" {
   })
 }
 
+test "a replaced relay's counter is logged, and not charged" {
+  with_building(count: 2, () => {
+    minder = start_minder()
+    pass_minutes(2)
+    Peers.fired = 5000h
+    pass_minutes(2)
+    expect recorded(3).fired_seconds == 0 and minder.stderr().count("counter jumped") == 1
+  })
+}
+
 test "a full disk is reported, and stops neither the heating nor the count" {
   with_building(count: 2, () => {
     minder = start_firing()
@@ -401,5 +411,19 @@ test "a mistake in the config is named, and nothing is called" {
     refused = run_command(run_arguments)
     expect refused.exit_code == 2 and refused.stderr.contains(message)
     expect Peers.now is none
+  })
+}
+
+test "a building with no apartments is refused" {
+  with_building(count: 0, () => {
+    refused = run_command(run_arguments)
+    expect refused.exit_code == 2 and refused.stderr.contains("one to six apartments")
+  })
+}
+
+test "an unknown time zone is refused" {
+  with_building(time_zone: "Nowhere/Else", () => {
+    refused = run_command(run_arguments)
+    expect refused.exit_code == 2 and refused.stderr.contains("Nowhere/Else")
   })
 }
