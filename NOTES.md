@@ -47,5 +47,7 @@ Statements
   minute is charged to nobody.
 - Spare minutes go to the shares that lost most in rounding, and in a tie to the one listed first.
 - A counter that goes back, or gains over five minutes more than the time that passed, is logged and
-  that jump is charged to nobody.
+  that jump is charged to nobody. That time runs from the last reading that was kept, and an idle
+  boiler's is kept only hourly.
+- Firing that a failing disk and then a restart left unrecorded is shared like unordered firing.
 - Charges and learning go by an apartment's name, so a new name starts afresh.

@@ -2,7 +2,7 @@
 // the charges, so a crash can neither lose a second nor charge one twice.
 import json { Json }
 import time { YearMonth }
-import ./usage { Payers, Usage }
+import ./usage { Payers, Usage, share_of }
 
 // The minder's orders can't fire the boiler for longer than this between two readings.
 const longest_ordered = 5m
@@ -20,7 +20,11 @@ pub Ledger is Json { is_saved = true }
 
 pub fn Ledger.new() -> Ledger { Ledger {} }
 
-pub fn Ledger.set_payers(edit self, payers: Payers?) { @payers = payers }
+pub fn Ledger.set_payers(edit self, payers: Payers?) {
+  claim identical(self, Ledger { ..old self, payers })
+
+  @payers = payers
+}
 
 // Returns none if the counter has been reset or replaced, since it has gone back, or further than
 // the time that has passed. The allowance covers a date that has been set back.
@@ -43,10 +47,30 @@ pub fn Ledger.record(edit self, reading: Reading, month: YearMonth, everyone: Pa
       }
 
   claim every other: YearMonth {
-    if other != month { fired_in(@months, other) == fired_in(old @months, other) }
+    if other != month { identical(@months.get(other), (old @months).get(other)) }
+  }
+
+  // A reading is only refused if the counter has gone back, or run over five minutes ahead of time.
+  claim result
+    == if old @last_reading is some(last) {
+      gain = reading.fired_seconds - last.fired_seconds
+      0 <= gain and (gain <= 300 or 1s * gain <= reading.at - last.at + 5m)
+    } else {
+      true
+    }
+
+  // The payers share the first five minutes, and everyone shares any more.
+  claim every name: Text {
+    gain = fired_in(@months, month) - fired_in(old @months, month)
+    owed_in(@months, month, name)
+      == owed_in(old @months, month, name)
+        + share_of(name, min(gain, 300), old @payers else everyone)
+        + share_of(name, max(gain - 300, 0), everyone)
   }
 
   claim @last_reading is some(last) and last.fired_seconds == reading.fired_seconds
+  claim @last_reading is some(last) and (reading.at - last.at).abs() < 1h
+  claim @payers == old @payers
 
   last = @last_reading else reading
   seconds = seconds_fired(last, reading)
@@ -66,4 +90,8 @@ pub fn Ledger.record(edit self, reading: Reading, month: YearMonth, everyone: Pa
 
 spec fn fired_in(months: Map<YearMonth, Usage>, month: YearMonth) -> Int {
   months.get(month)?.fired_seconds else 0
+}
+
+spec fn owed_in(months: Map<YearMonth, Usage>, month: YearMonth, name: Text) -> Int {
+  months.get(month)?.owed_by(name) else 0
 }

@@ -37,6 +37,20 @@ test "a counter that jumps is charged to nobody" {
   expect ledger.read(jumped + 30, 60s) and ledger.seconds() == [0, 30, 0]
 }
 
+test "the counter may run five minutes ahead of the time, and no more" {
+  (gain, is_charged) = each((330, true), (331, false))
+  var ledger = Ledger.new()
+  expect ledger.read(0, 0s) and ledger.read(gain, 30s) == is_charged
+}
+
+test "an idle boiler changes the ledger only hourly" {
+  var ledger = Ledger.new()
+  expect ledger.read(0, 0s)
+  first = ledger
+  expect ledger.read(0, 59m) and ledger == first
+  expect ledger.read(0, 1h) and ledger != first
+}
+
 test "setting the date back loses no firing" {
   var ledger = Ledger.new()
   expect ledger.read(0, 0s) and ledger.read(30, -24h) and ledger.seconds() == [10, 10, 10]

@@ -15,6 +15,13 @@ pub Usage is Json
 
 pub fn Usage.new() -> Usage { Usage {} }
 
+pub spec fn Usage.owed_by(self, name: Text) -> Int { @ticks.get(name) else 0 }
+
+// An equal share in ticks, for each time that the name is listed. The config's names all differ.
+pub spec fn share_of(name: Text, seconds: Int, payers: Payers) -> Int {
+  seconds * 60 / payers.size * payers.count(each => each == name)
+}
+
 // Divides the seconds equally.
 pub fn Usage.charge(edit self, seconds: Size, payers: Payers) {
   claim @fired_seconds == old @fired_seconds + seconds
@@ -22,10 +29,19 @@ pub fn Usage.charge(edit self, seconds: Size, payers: Payers) {
     if not payers.has(name) { @ticks.get(name) == (old @ticks).get(name) }
   }
 
+  // Each payer gets the same share, to the tick.
+  claim every name: Text {
+    @owed_by(name) == (old self).owed_by(name) + share_of(name, seconds, payers)
+  }
+
   share = seconds * (ticks_per_second / payers.size)
   prove share * payers.size == seconds * ticks_per_second by { cases payers.size }
   for done, name in payers {
     invariant @ticks.values().sum() == @fired_seconds * ticks_per_second + share * done
+    invariant every other: Text {
+      @owed_by(other)
+        == (old self).owed_by(other) + share * payers[..done].count(each => each == other)
+    }
 
     @ticks.get_or_insert(name, 0) += share
   }
