@@ -27,6 +27,13 @@ test is_open_after {
   500, `{"position": "open"}`   => none
 }
 
+test "a valve is told which way to go" {
+  (to_open, body) = each((true, `{"open":true}`), (false, `{"open":false}`))
+  var http = web.FakeHttp { replies: [web.reply(200, `{"position": "moving"}`)] }
+  with Http = edit http { _ = Valve.new("http://flat/valve").drive(to_open) }
+  expect http.sent.map(request => request.body.utf8_lossy()) == [body]
+}
+
 test "the pump's timer outlasts the burner's, and an order is sent only once" {
   var http = web.FakeHttp { replies: [web.reply(204), web.reply(503)] }
   boiler = Boiler.new("http://boiler", 3m)

@@ -41,6 +41,9 @@ claim before devices.Boiler.send(_, order) {
   last plant.Plant.boiler_order returned chosen and chosen == order
 }
 
+// The valves are only driven from here, where claims tie their orders to the interlock's choice.
+claim never uses devices.Valve.drive except [minder.Minder.call_devices]
+
 claim never uses network except [
   devices.Thermostat.read,
   devices.Valve.drive,

@@ -32,6 +32,9 @@ type Minder {
   ledger: Ledger,
   store: Store,
 }
+  claim @valves.size == @apartments.size
+    and @plant.valves.size == @apartments.size
+    and @wanted.size == @apartments.size
 
 // Minds the building until it's canceled, and then stops the boiler.
 pub fn run(building: Config, local: zone.Zone, take saved: Store) {
@@ -106,6 +109,26 @@ fn Minder.choose_apartments(edit self) {
 }
 
 fn Minder.call_devices(edit self) {
+  // A valve gets no order but the one that the interlock has chosen for it in this round.
+  claim before Minder.drive_valve(minder, index, order) {
+    identical(minder, old self)
+      and any Clock.monotonic returned now {
+        order == (old @plant).valve_order(index, old @wanted, now)
+      }
+  }
+
+  claim never uses devices.Valve.drive except [Minder.drive_valve]
+
+  // The interlock is told what each valve was sent, and that it's open only if it said so.
+  claim before Plant.record_valve(_, index, order, says_open, _) {
+    Minder.drive_valve(_, index, order) returned says_open
+  }
+
+  // No valve is left out, so none goes on counting as open on an earlier round's word.
+  claim every index, each in @plant.valves {
+    if each.confirmed_at is some(at) { @wanted[index] and Clock.monotonic returned at }
+  }
+
   began = Clock.monotonic()
   orders = List.filled_by(@valves.size, index => @plant.valve_order(index, @wanted, began))
   (report, says_open) = tasks.all(
@@ -114,7 +137,14 @@ fn Minder.call_devices(edit self) {
   )
 
   call = Call { began, ended: Clock.monotonic() }
-  for index, order in orders { @plant.record_valve(index, order, says_open[index], call) }
+  for index, order in orders {
+    invariant every done in 0..index {
+      if @plant.valves[done].confirmed_at is some(at) { @wanted[done] and at == began }
+    }
+
+    @plant.record_valve(index, order, says_open[index], call)
+  }
+
   if report is some(heard) {
     @plant.observe_boiler(heard, call)
     @charge(heard)
@@ -145,6 +175,15 @@ fn Minder.read_boiler(self) -> Report? { faults.attempt("the boiler", () => @boi
 
 // Returns whether the valve says that it's open.
 fn Minder.drive_valve(self, index: Size, order: valve.Order) -> Bool {
+  claim before devices.Valve.drive(device, to_open) {
+    index < @valves.size
+      and identical(device, @valves[index])
+      and order == if to_open { :open } else { :close }
+  }
+
+  claim if result { devices.Valve.drive returned true }
+  claim if order is not :leave { devices.Valve.drive called }
+
   if order is :leave { return false }
   subject = "{@apartments[index].settings.name}'s valve"
   faults.attempt(subject, () => @valves[index].drive(order is :open)) == true

@@ -67,6 +67,9 @@ pub fn Plant.record_valve(edit self, index: Size, order: valve.Order, says_open:
     order is :open and says_open and at == call.began
   }
 
+  claim @valves.size == (old @valves).size
+  claim if order is :close { @valves[index].last_closing == call.ended }
+
   @valves[index].record(order, says_open, call)
 }
 
