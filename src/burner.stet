@@ -56,6 +56,7 @@ pub fn Burner.observe(edit self, report: Report, call: Call) {
   }
 
   claim if @phase is :firing(_) { @phase == old @phase and report.is_firing }
+  claim @seen_at == call.began
 
   @phase = match @phase {
     :firing(_) => if report.is_firing { @phase } else { :stopping }
@@ -93,7 +94,16 @@ pub fn Burner.next_order(edit self, wants_heat: Bool, now: MonotonicTime) -> Ord
 
   // A rested boiler that has just reported is lit as soon as heat is wanted.
   claim if wants_heat and old @phase is :resting(since) and now - since >= @min_rest {
-    if @seen_at == now { result == :fire }
+    if @seen_at is some(at) and now - at <= 20s { result == :fire }
+  }
+
+  // A firing goes on while heat is wanted and there's time to renew it, and ends when it's not.
+  claim if wants_heat and old @phase is :firing(lit_until) and lit_until - now >= 40s {
+    if @seen_at is some(at) and now - at <= 20s { result == :fire }
+  }
+
+  claim if not wants_heat and old @phase is :firing(_) | :stopping {
+    @phase is :stopping and (result == :stop) == (now - @last_doubt >= 30s)
   }
 
   may_fire = wants_heat and @seen_at is some(at) and now - at <= confirmation_lifetime

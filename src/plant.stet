@@ -89,21 +89,32 @@ pub fn Plant.boiler_order(edit self, wanted: [Bool], now: MonotonicTime) -> burn
     old @burner.phase is :resting(since) and now - since >= @timing.min_rest
   }
 
-  // Once it has rested and the wanted valves are open, it is lit.
+  // Once it has rested, an open valve that wants heat gets it as soon as the others that want heat
+  // are open too, or have had their time. So a stuck valve doesn't keep a neighbor cold.
   claim if old @burner.phase is :resting(since)
       and now - since >= @timing.min_rest
-      and old @burner.seen_at == now {
-    if wanted.has(true) and every index, each in @valves {
-      if wanted[index] { each.confirmed_at is some(at) and now - at <= 20s }
-    } {
-      result == :fire
+      and is_fresh(old @burner.seen_at, now)
+      and any index, each in @valves { wanted[index] and is_fresh(each.confirmed_at, now) } {
+    (result == :fire) == every index, each in @valves {
+      not wanted[index]
+        or is_fresh(each.confirmed_at, now)
+        or (each.opening_since is some(asked) and now - asked >= @timing.valve_wait)
     }
+  }
+
+  // Nor does any other valve end a firing that an open one wants.
+  claim if old @burner.phase is :firing(lit_until)
+      and lit_until - now >= 40s
+      and is_fresh(old @burner.seen_at, now) {
+    (result == :fire)
+      == any index, each in @valves { wanted[index] and is_fresh(each.confirmed_at, now) }
   }
 
   var is_any_open = false, is_any_opening = false
   for index, each in @valves {
-    invariant if is_any_opening {
-      any i in 0..index { wanted[i] and not @valves[i].is_open(now) }
+    invariant is_any_open == any i in 0..index { wanted[i] and @valves[i].is_open(now) }
+    invariant is_any_opening == any i in 0..index {
+      wanted[i] and not @valves[i].is_open(now) and not @valves[i].is_stuck(@timing.valve_wait, now)
     }
 
     if not wanted[index] { continue }
@@ -117,6 +128,10 @@ pub fn Plant.boiler_order(edit self, wanted: [Bool], now: MonotonicTime) -> burn
   // A firing waits to start until the slower valves can share it, but doesn't pause for them.
   is_held_back = is_any_opening and @burner.phase is not :firing(_)
   @burner.next_order(is_any_open and not is_held_back, now)
+}
+
+spec fn is_fresh(heard: MonotonicTime?, now: MonotonicTime) -> Bool {
+  heard is some(at) and now - at <= 20s
 }
 
 pub fn Plant.record_boiler(edit self, order: burner.Order, is_confirmed: Bool, call: Call) {

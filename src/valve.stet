@@ -42,6 +42,14 @@ pub fn Valve.record(edit self, order: Order, says_open: Bool, call: Call) {
 
   claim @last_closing == if order is :close { call.ended } else { old @last_closing }
 
+  // Asking again doesn't give a valve more time to open.
+  claim @opening_since
+    == if order is :open and @confirmed_at is none {
+      some(old @opening_since else call.began)
+    } else {
+      none
+    }
+
   @confirmed_at = none
   match order {
     :open if says_open and call.began - @last_closing >= order_lifetime => {
