@@ -45,6 +45,7 @@ fn are_distinct(apartments: [Apartment]) -> Bool {
 pub fn Config.timing(self) -> Timing {
   claim result.min_rest == 1m * @min_rest_minutes
   claim result.pump_overrun == 1m * @pump_overrun_minutes
+  claim result.valve_wait == 1m * @valve_wait_minutes
 
   Timing {
     min_rest: 1m * @min_rest_minutes,

@@ -41,7 +41,8 @@ claim before devices.Boiler.send(_, order) {
   last plant.Plant.boiler_order returned chosen and chosen == order
 }
 
-// The valves are only driven from here, where claims tie their orders to the interlock's choice.
+// Orders are only sent from these, whose claims say what the interlock is asked and told.
+claim never uses devices.Boiler.send except [minder.Minder.order_boiler]
 claim never uses devices.Valve.drive except [minder.Minder.call_devices]
 
 claim never uses network except [

@@ -302,6 +302,17 @@ fn recorded(month: time.Month) -> Usage {
   ledger.months.get(time.YearMonth { year: 2027, month }) else panic("that month has begun")
 }
 
+test "a tenant whose valve is stuck shut pays nothing for a neighbor's heat" {
+  with_building(count: 2, () => {
+    Peers.flats[0] = Flat { celsius: 15.0, valve_travel: forever }
+    Peers.flats[1].celsius = 19.0
+    _ = start_minder()
+    pass_minutes(25)
+    expect Peers.fired > 10m and not is_firing()
+    expect recorded(3).ticks.values() == [0, Peers.fired.seconds() * 60]
+  })
+}
+
 test "a firing is divided between two months at local midnight" {
   berlin = "CET-1CEST,M3.5.0,M10.5.0/3"
   with_building(from: "00:00", to: "00:00", count: 1, time_zone: berlin, () => {

@@ -32,12 +32,18 @@ type Minder {
   ledger: Ledger,
   store: Store,
 }
+  claim @apartments.size <= 6
   claim @valves.size == @apartments.size
     and @plant.valves.size == @apartments.size
     and @wanted.size == @apartments.size
 
 // Minds the building until it's canceled, and then stops the boiler.
 pub fn run(building: Config, local: zone.Zone, take saved: Store) {
+  // The interlock gets the config's times, and counts its first rest from this start.
+  claim before Plant.new(timing, _, started) {
+    timing == building.timing() and Clock.monotonic returned started
+  }
+
   sensors = building.apartments.map(each => devices.Thermostat.new(each.thermostat))
   valves = building.apartments.map(each => devices.Valve.new(each.valve))
   count = building.apartments.size
@@ -124,6 +130,9 @@ fn Minder.call_devices(edit self) {
     Minder.drive_valve(_, index, order) returned says_open
   }
 
+  // What it's told of the boiler is the boiler's own report.
+  claim before Plant.observe_boiler(_, report, _) { devices.Boiler.read returned report }
+
   // No valve is left out, so none goes on counting as open on an earlier round's word.
   claim every index, each in @plant.valves {
     if each.confirmed_at is some(at) { @wanted[index] and Clock.monotonic returned at }
@@ -162,6 +171,22 @@ fn Minder.charge(edit self, report: Report) {
 
 // Those who had a firing go on paying until it has ended, even if their valves have gone silent.
 fn Minder.choose_payers(edit self) {
+  // Nobody starts paying without a valve confirmed open.
+  claim if @ledger.payers != old @ledger.payers and @ledger.payers is some(payers) {
+    every name in payers {
+      any index, each in @apartments {
+        each.settings.name == name and @plant.valves[index].confirmed_at is not none
+      }
+    }
+  }
+
+  // Everybody who has one pays.
+  claim every index, each in @apartments {
+    if @plant.valves[index].confirmed_at is not none {
+      @ledger.payers is some(payers) and payers.has(each.settings.name)
+    }
+  }
+
   payers = Payers.of(@names_where(index => @plant.valves[index].confirmed_at is not none))
   if payers is not none or @plant.burner.phase is :resting(_) { @ledger.set_payers(payers) }
 }
@@ -191,6 +216,17 @@ fn Minder.drive_valve(self, index: Size, order: valve.Order) -> Bool {
 
 // Nothing slow may come between choosing an order and sending it.
 fn Minder.order_boiler(edit self) {
+  // The interlock is asked with the time as it is now, and its order is sent once.
+  claim before Plant.boiler_order(_, wanted, now) {
+    wanted == old @wanted and Clock.monotonic returned now
+  }
+
+  claim after Plant.boiler_order returned some(order) { devices.Boiler.send(_, order) called }
+  claim devices.Boiler.send.calls.size <= 1
+
+  // An order that got no answer is recorded as being in doubt.
+  claim after devices.Boiler.send(_, order) failed _ { Plant.record_boiler(_, order, false) called }
+
   was_firing = @plant.burner.phase is :firing(_)
   began = Clock.monotonic()
   order = @plant.boiler_order(@wanted, began) else return

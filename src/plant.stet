@@ -135,5 +135,9 @@ spec fn is_fresh(heard: MonotonicTime?, now: MonotonicTime) -> Bool {
 }
 
 pub fn Plant.record_boiler(edit self, order: burner.Order, is_confirmed: Bool, call: Call) {
+  claim if not is_confirmed {
+    @burner.last_doubt == call.ended and @burner.phase == old @burner.phase
+  }
+
   @burner.record(order, is_confirmed, call)
 }
