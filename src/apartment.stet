@@ -26,12 +26,15 @@ pub type Apartment {
   tally: Tally? = none,
   previous: Observation? = none,
 }
+  claim @valve_wait >= 0s
 
 pub fn Apartment.new(
   settings: config.Apartment,
   habits: Habits,
   valve_wait: Duration,
 ) -> Apartment {
+  require valve_wait >= 0s
+
   Apartment { settings, habits, valve_wait }
 }
 
@@ -42,6 +45,29 @@ pub fn Apartment.need(
   local: zone.Zone,
   now: Moment,
 ) -> Need {
+  // However empty its timetable, an apartment that's half a degree below its setback needs heat.
+  // Only the last moments that can be represented, some 18,000 years away, are left out.
+  claim if sensor is :reads(temperature) and @settings.setback_celsius - temperature >= 0.5 {
+    result is :pressing or now + 24h == now + 5m
+  }
+
+  // So does one that's as far below the target of a period that has five minutes left.
+  claim if sensor is :reads(temperature) {
+    every span in timetable.upcoming(@settings.timetable, local, now) {
+      if span.start <= now and span.end - now >= 5m and span.target - temperature >= 0.5 {
+        result is :pressing
+      }
+    }
+  }
+
+  // One that's 0.3 degrees above all of its targets needs none.
+  claim if sensor is :reads(temperature) and temperature - @settings.setback_celsius >= 0.3 {
+    if timetable.upcoming(@settings.timetable, local, now)
+        .all(span => temperature - span.target >= 0.3) {
+      result is :satisfied
+    }
+  }
+
   spans = timetable.upcoming(@settings.timetable, local, now)
   match sensor {
     :reads(temperature) => {

@@ -112,6 +112,28 @@ test "a stuck valve is reported, never fires the boiler, and doesn't keep a neig
   })
 }
 
+test "a valve that's known to be stuck doesn't make a neighbor's small need fire the boiler" {
+  with_building(count: 2, () => {
+    Peers.flats[0] = Flat { celsius: 15.0, valve_travel: forever }
+    _ = start_minder()
+    pass_minutes(8)
+    Peers.flats[1].celsius = 19.7
+    pass_minutes(20)
+    expect Peers.firings == 0 and Peers.flats[1].opened_at is none
+  })
+}
+
+test "outside its timetable, an apartment is kept at its setback" {
+  with_building(from: "20:00", count: 2, () => {
+    Peers.flats[0].celsius = 11.0
+    Peers.flats[1].celsius = 12.0
+    _ = start_minder()
+    pass_minutes(30)
+    expect Peers.firings == 1 and not is_firing() and 12.2 < Peers.flats[0].celsius < 12.5
+    expect Peers.flats[1].heated == 0s
+  })
+}
+
 // ## Learning
 
 // Lets the first apartment start from 17 degrees at 09:00 on the scene's nth day. Returns how many

@@ -100,6 +100,20 @@ fn Minder.learn(edit self) {
 }
 
 fn Minder.choose_apartments(edit self) {
+  // A valve counts as stuck just when its time is up.
+  claim before demand.combine(demands) {
+    any Clock.monotonic returned now {
+      every index, valve in (old @plant).valves {
+        index < demands.size
+          and demands[index].is_valve_stuck
+            == (valve.opening_since is some(asked)
+              and now - asked >= (old @plant).timing.valve_wait)
+      }
+    }
+  }
+
+  claim last demand.combine returned chosen and @wanted == chosen
+
   now = Clock.monotonic()
   var demands = List<Demand>()
   for index, each in @apartments {
