@@ -24,7 +24,7 @@ pub type Apartment {
   valve_wait: Duration,
   climb: Climb? = none,
   tally: Tally? = none,
-  previous: Observation? = none,
+  pub readonly previous: Observation? = none,
 }
   claim @valve_wait >= 0s
 
@@ -34,6 +34,7 @@ pub fn Apartment.new(
   valve_wait: Duration,
 ) -> Apartment {
   require valve_wait >= 0s
+  claim result.settings == settings and result.habits == habits
 
   Apartment { settings, habits, valve_wait }
 }
@@ -89,6 +90,8 @@ fn Apartment.heat_owed(self, hour: Hour, spans: [Span]) -> Duration {
 }
 
 pub fn Apartment.observe(edit self, latest: Observation) {
+  claim @previous == latest
+
   previous = replace(edit @previous, latest) else return
   @follow_climb(previous, latest)
   @follow_hour(previous, latest)

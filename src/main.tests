@@ -4,6 +4,7 @@ import tasks
 import time
 import ./building { Building, Flat, config_text }
 import ./ledger { Ledger }
+import ./store { Learned }
 import ./usage { Usage }
 import server/scenarios {
   CommandResult, HostProcess, Peers, becomes_true, move_clock, peer_address, power_loss, read_file,
@@ -160,6 +161,25 @@ test "it learns to start a slow apartment earlier, and a quick one later" {
   })
 }
 
+test "an apartment learns nothing from a firing that doesn't reach it" {
+  neighbor = each(Flat {}, Flat { celsius: 15.0, valve_travel: forever })
+  with_building(count: 2, () => {
+    Peers.flats[0].celsius = 18.0
+    Peers.flats[1] = neighbor
+    _ = start_minder()
+    expect becomes_true(10m, is_firing)
+
+    // The sun warms the neighbor meanwhile.
+    Peers.flats[1].celsius += 2.0
+    pass_minutes(60)
+    learned =
+      json.decode_saved<Learned>(read_file("data/learned.json") else panic("it has been saved"))
+    (ada, bo) = (learned.apartments["Ada"], learned.apartments["Bo"])
+    expect (ada.pace - 15 * 60).abs() <= 30 and ada.pattern.seconds[9] == Peers.fired.seconds()
+    expect bo.pace == 20 * 60 and bo.pattern.seconds[9] == 0
+  })
+}
+
 // ## Silent thermostats
 
 // The minutes of heat that the first apartment gets in each of the next few hours.
@@ -287,6 +307,24 @@ test "what was learned outlasts a power cut" {
     power_loss()
     _ = start_minder()
     expect minutes_early(1) < 26
+  })
+}
+
+test "a pattern outlasts a power cut, and follows its apartment's name in the config" {
+  with_building(count: 2, () => {
+    Peers.flats[0].celsius = 17.0
+    _ = start_minder()
+    monday = hourly_heat(1)[0]
+    expect monday > 30
+    pass_minutes(1)
+    power_loss()
+
+    text = read_file("building.json") else panic("the scene has a config")
+    write_file("building.json", text.replace("Ada", "#").replace("Bo", "Ada").replace("#", "Bo"))
+    for edit flat in Peers.flats { flat.is_silent = true }
+    move_clock(23h - 1m)
+    _ = start_minder()
+    expect (hourly_heat(1)[0] - monday).abs() <= 1 and Peers.flats[1].heated == 0s
   })
 }
 

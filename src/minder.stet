@@ -90,6 +90,13 @@ fn Minder.run_rounds(edit self) {
 }
 
 fn Minder.learn(edit self) {
+  // An apartment learns from the firings that reach it, and not from its neighbors'.
+  claim every index, each in @apartments {
+    each.previous is some(seen)
+      and seen.was_heated
+        == (@plant.burner.phase is :firing(_) and @plant.valves[index].confirmed_at is not none)
+  }
+
   now = Clock.monotonic()
   hour = pattern.hour_at(@local, Clock.now())
   is_firing = @plant.burner.phase is :firing(_)
