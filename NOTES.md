@@ -33,7 +33,8 @@ Faults
 - A thermostat is silent after five minutes with no reading between -40° and 60°.
 - At the start of each hour, a silent apartment gets the heat that it had in that hour of the week
   when its thermostat last worked, or failing that on the nearest day before. With no such record, it
-  gets 20 minutes in each hour that its timetable touches. A restart may repeat that hour's heat.
+  gets 20 minutes in each hour that its timetable touches, or less if the period ends first. Under
+  five minutes is only given in a neighbor's firing. A restart may repeat that hour's heat.
 - A valve that hasn't opened in `valve_wait_minutes` is logged, and the others go ahead.
 - A firing ends when no valve that wants heat is confirmed open, when the boiler goes out by itself,
   or after two rounds in a row in which it couldn't be renewed.

@@ -69,6 +69,17 @@ pub fn Apartment.need(
     }
   }
 
+  // A silent one needs heat until it has had what's on record for this hour of the week, unless the
+  // rest is too little to start a firing for.
+  claim if sensor is :silent {
+    hour = pattern.hour_at(local, now)
+    if @habits.pattern.seconds[hour.of_week] is some(usual) {
+      had = if @tally is some(tally) and tally.hour == hour { tally.heated } else { 0s }
+      (result is :satisfied) == (had >= 1s * usual)
+        and (1s * usual - had < 5m or result is :pressing)
+    }
+  }
+
   spans = timetable.upcoming(@settings.timetable, local, now)
   match sensor {
     :reads(temperature) => {

@@ -27,6 +27,9 @@ pub fn Board.post(edit self, index: Size, temperature: Celsius, now: MonotonicTi
 }
 
 pub fn Board.sensor(self, index: Size, now: MonotonicTime) -> Sensor {
+  require index < @latest.size
+  claim (result is :silent) == (now - @latest[index].at >= 5m)
+
   reading = @latest[index]
   if now - reading.at >= silence { return :silent }
   if reading.temperature is some(temperature) { :reads(temperature) } else { :awaited }
