@@ -15,6 +15,7 @@ pub data Flat {
   valve_travel: Duration = 1m,
   opened_at: MonotonicTime? = none,  // when its valve was told to open
   heated: Duration = 0s,
+  fair_share: Duration = 0s,  // of the firing, divided among the valves that were really open
 }
 
 pub fn Flat.is_open(self, now: MonotonicTime) -> Bool {
@@ -67,11 +68,13 @@ pub fn Building.advance(edit self) -> MonotonicTime {
   since = @now else now
   burned = max(min(now, @burner_until) - since, 0s)
   @fired += burned
+  open_count = @flats.count(flat => flat.is_open(since))
   for edit flat in @flats {
     flat.celsius -= flat.degrees_lost_per_hour * (now - since).float_seconds() / 3600.0
     if flat.is_open(since) {
       flat.celsius += burned.float_seconds() / 60.0 / flat.minutes_per_degree
       flat.heated += burned
+      flat.fair_share += burned / open_count
     }
   }
 

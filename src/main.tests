@@ -444,6 +444,63 @@ test "whatever fails, the rules hold and each second is charged once, to whoever
   })
 }
 
+type FlatIndex = Int where 0 <= it < 4
+
+type Event =
+  | chill(FlatIndex)
+  | cool(FlatIndex)
+  | warm(FlatIndex)
+  | jam(FlatIndex)
+  | silence(FlatIndex)
+  | restart
+
+// The first apartment's devices always work, so nothing excuses leaving it cold.
+test "whatever the neighbors do, a tenant is warmed, and each pays for the heat they had" (
+  events: [Event; 6],
+) {
+  set_time_limit(120s)
+  with_building(count: 4, () => {
+    for index, edit flat in Peers.flats { flat.valve_travel = 45s * index }
+    Peers.flats[0].celsius = 17.0
+    Peers.flats[1].celsius = 19.0
+    var minder = start_minder()
+    for event in events {
+      pass_minutes(3)
+      match event {
+        :chill(index) => Peers.flats[index].celsius = 18.5
+        :cool(index) => Peers.flats[index].celsius = 19.8
+        :warm(index) => Peers.flats[index].celsius = 21.0
+        // No minder could know of an open valve that shut by itself between two calls.
+        :jam(index) => if index > 0 and Peers.flats[index].opened_at is none {
+          Peers.flats[index] = Flat { ..Peers.flats[index], celsius: 15.0, valve_travel: forever }
+        }
+        :silence(index) => Peers.flats[index].is_silent = index > 0
+        :restart => {
+          minder.signal(:kill)
+          minder = start_minder()
+        }
+      }
+    }
+
+    // That allows for a rest, a wait for a valve, and the warming itself.
+    Peers.flats[0].celsius = 19.4
+    expect becomes_true(22m, () => Peers.flats[0].celsius >= 20.0)
+    minder.signal(:term)
+    expect minder.wait_for_exit(1m) == 0 and not is_firing()
+
+    month = recorded(3)
+    expect month.fired_seconds == Peers.fired.seconds()
+    for index, ticks in month.ticks.values() {
+      (charged, flat) = (1s * ticks / 60, Peers.flats[index])
+
+      // The boiler counts in whole seconds, and a valve may open up to a round before it's
+      // confirmed.
+      expect if flat.heated == 0s { charged == 0s } else { charged < flat.heated + 1s }
+      expect (charged - flat.fair_share).abs() <= 1m
+    }
+  })
+}
+
 test "a second minder is refused, and a statement can be read beside the first" {
   with_building(count: 2, () => {
     _ = start_firing()
