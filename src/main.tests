@@ -7,8 +7,9 @@ import ./ledger { Ledger }
 import ./store { Learned }
 import ./usage { Usage }
 import server/scenarios {
-  CommandResult, HostProcess, Peers, becomes_true, move_clock, peer_address, power_loss, read_file,
-  run_command, set_disk_fault, set_peer, start_command, wait, write_file,
+  Behavior, CommandResult, HostProcess, Peers, becomes_true, move_clock, peer_address, power_loss,
+  read_file, run_command, set_disk_fault, set_peer, set_peer_behavior, start_command, wait,
+  write_file,
 }
 
 with scenarios, Peers = Building {}
@@ -124,6 +125,18 @@ test "a valve that's known to be stuck doesn't make a neighbor's small need fire
   })
 }
 
+test "a valve or a thermostat whose calls hang doesn't keep a neighbor cold" {
+  path = each("/valve/Ada", "/thermostat/Ada")
+  with_building(count: 2, () => {
+    set_peer_behavior("building", Behavior { response: :stall, path })
+    for index in [0, 1] { Peers.flats[index].celsius = 19.0 }
+    minder = start_minder()
+    pass_minutes(22)
+    expect Peers.firings == 1 and Peers.flats[1].celsius > 20.2
+    expect minder.stderr().contains("Ada's") and not minder.stderr().contains("Bo's")
+  })
+}
+
 test "outside its timetable, an apartment is kept at its setback" {
   with_building(from: "20:00", count: 2, () => {
     Peers.flats[0].celsius = 11.0
@@ -231,13 +244,48 @@ fn start_firing() -> HostProcess {
   minder
 }
 
-test "SIGTERM stops the boiler, and leaves the pump running and the valve open" {
+test "a signal stops the boiler, and leaves the pump running and the valve open" {
   with_building(count: 2, () => {
     minder = start_firing()
-    minder.signal(:term)
+    minder.signal(each(:term, :int, :hup))
     expect minder.wait_for_exit(1m) == 0
     expect not is_firing() and Clock.monotonic() < Peers.pump_until
     expect Peers.flats[0].is_open(Clock.monotonic())
+  })
+}
+
+test "SIGTERM stops the boiler even if the last order, to fire or to stop, is in doubt" {
+  celsius = each(10.0, 25.0)
+  with_building(count: 2, () => {
+    minder = start_firing()
+    Peers.flats[0].celsius = celsius
+    wait(35s)
+    Peers.refuses_orders = true
+    wait(30s)
+    Peers.refuses_orders = false
+    expect is_firing()
+
+    minder.signal(:term)
+    expect minder.wait_for_exit(40s) == 0 and not is_firing()
+  })
+}
+
+test "a firing by hand between two rounds is followed by a rest, and shared by everyone" {
+  with_building(count: 2, () => {
+    _ = start_firing()
+    Peers.flats[0].celsius = 25.0
+    pass_minutes(10)
+    ordered = Peers.fired.seconds()
+    expect recorded(3).ticks.values() == [ordered * 60, 0]
+
+    wait(5s)
+    Peers.burner_until = Peers.advance() + 10s
+    Peers.flats[1].celsius = 19.0
+    wait(30s)
+    expect recorded(3).ticks.values() == [(ordered + 5) * 60, 5 * 60]
+
+    // The building fails the test if this comes too soon.
+    expect becomes_true(6m, is_firing)
   })
 }
 

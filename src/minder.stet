@@ -77,6 +77,11 @@ pub fn run(building: Config, local: zone.Zone, take saved: Store) {
 }
 
 fn Minder.run_rounds(edit self) {
+  // The payers go to the disk before the firing that they pay for.
+  claim before Minder.order_boiler(_) {
+    after Minder.call_devices returned _ { Minder.save called }
+  }
+
   loop {
     began = Clock.monotonic()
     @learn()
@@ -208,6 +213,12 @@ fn Minder.choose_payers(edit self) {
     }
   }
 
+  // Once the boiler is out, nobody goes on paying without one.
+  claim if @plant.burner.phase is :resting(_)
+      and @plant.valves.all(each => each.confirmed_at is none) {
+    @ledger.payers is none
+  }
+
   payers = Payers.of(@names_where(index => @plant.valves[index].confirmed_at is not none))
   if payers is not none or @plant.burner.phase is :resting(_) { @ledger.set_payers(payers) }
 }
@@ -245,8 +256,11 @@ fn Minder.order_boiler(edit self) {
   claim after Plant.boiler_order returned some(order) { devices.Boiler.send(_, order) called }
   claim devices.Boiler.send.calls.size <= 1
 
-  // An order that got no answer is recorded as being in doubt.
-  claim after devices.Boiler.send(_, order) failed _ { Plant.record_boiler(_, order, false) called }
+  // An order that got no answer is recorded as being in doubt, from the end of its call.
+  claim after devices.Boiler.send(_, order) failed _ {
+    Plant.record_boiler(_, order, false) called
+      and any Clock.monotonic returned ended { @plant.burner.last_doubt == ended }
+  }
 
   was_firing = @plant.burner.phase is :firing(_)
   began = Clock.monotonic()
