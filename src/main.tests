@@ -2,6 +2,7 @@
 import json
 import tasks
 import time
+import ./apartment { Habits }
 import ./building { Building, Flat, config_text }
 import ./ledger { Ledger }
 import ./store { Learned }
@@ -174,6 +175,11 @@ test "it learns to start a slow apartment earlier, and a quick one later" {
   })
 }
 
+fn habits_of(name: Str) -> Habits {
+  saved = read_file("data/learned.json") else panic("it has been saved")
+  json.decode_saved<Learned>(saved).apartments[name]
+}
+
 test "an apartment learns nothing from a firing that doesn't reach it" {
   neighbor = each(Flat {}, Flat { celsius: 15.0, valve_travel: forever })
   with_building(count: 2, () => {
@@ -185,9 +191,7 @@ test "an apartment learns nothing from a firing that doesn't reach it" {
     // The sun warms the neighbor meanwhile.
     Peers.flats[1].celsius += 2.0
     pass_minutes(60)
-    learned =
-      json.decode_saved<Learned>(read_file("data/learned.json") else panic("it has been saved"))
-    (ada, bo) = (learned.apartments["Ada"], learned.apartments["Bo"])
+    (ada, bo) = (habits_of("Ada"), habits_of("Bo"))
     expect (ada.pace - 15 * 60).abs() <= 30 and ada.pattern.seconds[9] == Peers.fired.seconds()
     expect bo.pace == 20 * 60 and bo.pattern.seconds[9] == 0
   })
@@ -223,6 +227,21 @@ test "a silent apartment repeats its recent pattern, until its thermostat is bac
     pass_minutes(2)
     move_clock(21h)
     expect hourly_heat(1) == [0]
+  })
+}
+
+test "timetables and patterns go by local time, and by each apartment's own thermostat" {
+  // The scene begins at 14:30 in India.
+  with_building(from: "15:00", to: "16:00", count: 2, time_zone: "IST-5:30", () => {
+    Peers.flats[0].is_silent = true
+    Peers.flats[1].celsius = 25.0
+    _ = start_minder()
+    pass_minutes(30)
+    expect Peers.firings == 0 and hourly_heat(1) == [20]
+
+    pass_minutes(1)
+    expect habits_of("Ada").pattern.seconds.all(seconds => seconds is none)
+    expect habits_of("Bo").pattern.seconds[14..=15] == [none, 0]
   })
 }
 
@@ -575,7 +594,10 @@ test "a mistake in the config is named, and nothing is called" {
     (`"celsius": 20`, `"celsius": 200`, "celsius"),
     (`"from": "06:00"`, `"from": "6am"`, "from"),
     (`"name": "Bo"`, `"name": "Ada"`, "the same name"),
+    (`"name": "Flo"`, `"name": "Ada"`, "the same name"),
     ("valve/Bo", "valve/Ada", "the same name, thermostat or valve"),
+    ("thermostat/Bo", "thermostat/Ada", "the same name, thermostat or valve"),
+    (`"name": "Bo"`, `"name": "Bo\nCy"`, "one line"),
     (`"name": "Bo"`, `"name": " "`, "not blank"),
     (`"min_rest_minutes": 4`, `"min_rest_minutes": 0`, "min_rest_minutes"),
     ("min_rest_minutes", "min_rest", "min_rest"),
