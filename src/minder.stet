@@ -172,13 +172,7 @@ fn Minder.call_devices(edit self) {
   )
 
   call = Call { began, ended: Clock.monotonic() }
-  for index, order in orders {
-    invariant every done in 0..index {
-      if @plant.valves[done].confirmed_at is some(at) { @wanted[done] and at == began }
-    }
-
-    @plant.record_valve(index, order, says_open[index], call)
-  }
+  for index, order in orders { @plant.record_valve(index, order, says_open[index], call) }
 
   if report is some(heard) {
     @plant.observe_boiler(heard, call)

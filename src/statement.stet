@@ -39,6 +39,8 @@ fn whole_minutes(shares: [Size]) -> List<Int> {
   var minutes = List<Int>(), unbilled = List<Int>()
   for done, ticks in shares {
     invariant minutes.size == done and unbilled.size == done and unbilled.sum() >= 0
+
+    // Every tick so far is either billed or unbilled.
     invariant minutes.sum() * ticks_per_minute + unbilled.sum() == shares[..done].sum()
     invariant every i in 0..done {
       minutes[i] * ticks_per_minute + unbilled[i] == shares[i]
@@ -50,6 +52,7 @@ fn whole_minutes(shares: [Size]) -> List<Int> {
   }
 
   while unbilled.sum() >= ticks_per_minute {
+    // Billing a spare minute only moves ticks from one side to the other.
     invariant minutes.sum() * ticks_per_minute + unbilled.sum() == shares.sum()
     invariant every i in 0..shares.size {
       minutes[i] * ticks_per_minute + unbilled[i] == shares[i]
