@@ -29,7 +29,7 @@ pub shared data Building {
   pump_until: MonotonicTime = MonotonicTime.distant_past(),
   fired: Duration = 0s,
   firings: Int = 0,
-  refuses_orders: Bool = false,  // the boiler still reports
+  order_to_refuse: Int? = none,  // the boiler refuses the next order with these `burner_seconds`
 }
 
 pub Building is Peers {
@@ -41,7 +41,10 @@ pub Building is Peers {
           json.object().put("firing", now < @burner_until).put("fired_seconds", @fired.seconds())
         FakeResponse { body: state.finish() }
       }
-      ["PUT", "boiler"] if @refuses_orders => FakeResponse { status: 500 }
+      ["PUT", "boiler"] if @order_to_refuse == request.int_at("burner_seconds") => {
+        @order_to_refuse = none
+        FakeResponse { status: 500 }
+      }
       ["PUT", "boiler"] => {
         @set_timers(1s * request.int_at("burner_seconds"), 1s * request.int_at("pump_seconds"), now)
         FakeResponse {}

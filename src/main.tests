@@ -274,15 +274,12 @@ test "a signal stops the boiler, and leaves the pump running and the valve open"
 }
 
 test "SIGTERM stops the boiler even if the last order, to fire or to stop, is in doubt" {
-  celsius = each(10.0, 25.0)
+  (celsius, burner_seconds) = each((10.0, 120), (25.0, 0))
   with_building(count: 2, () => {
     minder = start_firing()
     Peers.flats[0].celsius = celsius
-    wait(35s)
-    Peers.refuses_orders = true
-    wait(30s)
-    Peers.refuses_orders = false
-    expect is_firing()
+    Peers.order_to_refuse = burner_seconds
+    expect becomes_true(2m, () => Peers.order_to_refuse is none) and is_firing()
 
     minder.signal(:term)
     expect minder.wait_for_exit(40s) == 0 and not is_firing()
