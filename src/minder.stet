@@ -124,6 +124,16 @@ fn Minder.choose_apartments(edit self) {
     }
   }
 
+  // Each apartment's own need is the one that's weighed.
+  claim before demand.combine(demands) {
+    every index, each in old @apartments {
+      index < demands.size
+        and any Apartment.need(asked, _, _, _, _) returned need {
+          asked.settings.name == each.settings.name and demands[index].need == need
+        }
+    }
+  }
+
   claim last demand.combine returned chosen and @wanted == chosen
 
   now = Clock.monotonic()
