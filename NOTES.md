@@ -10,6 +10,11 @@
   the date nor the disk can be trusted to say when the boiler last stopped.
 - **Who pays for firing that the minder didn't order,** as when it's fired by hand? All the
   apartments equally, apart from up to five minutes for those whose valves were last confirmed open.
+- **Should a silent apartment have frost protection?** It has none beyond its pattern, which is a
+  limit on rule 6. With no pattern it gets nothing outside its timetable, and an hour in which its
+  valve was stuck or the boiler broken is repeated as an hour without heat.
+- **Who pays when a valve is stuck open?** Not its tenant, unless that apartment wants heat: a valve
+  is only confirmed by an order to open. One that doesn't close isn't logged.
 
 ## Rules that must always hold
 1. The boiler is never asked to fire without a valve confirmed open.
@@ -41,6 +46,7 @@ Faults
 - A boiler that's found firing without an order is stopped and rested.
 - A disk that can't be written is logged, and the heating goes on. A damaged ledger.json or
   learned.json stops the minder from starting, until it's mended or moved away.
+- A save that takes over 20 seconds ends a firing, since the valves' answers are stale by then.
 - A second minder on the same data folder is refused.
 
 Statements
