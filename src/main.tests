@@ -126,6 +126,20 @@ test "a valve that's known to be stuck doesn't make a neighbor's small need fire
   })
 }
 
+test "a small need that misses a neighbor's firing doesn't get one of its own" {
+  with_building(count: 2, () => {
+    _ = start_firing()
+    Peers.flats[1] = Flat { celsius: 19.9, valve_travel: 4m }
+    pass_minutes(2)
+    expect Peers.flats[1].opened_at is not none
+
+    // The firing ends while the slow valve is still opening.
+    Peers.flats[0].celsius = 25.0
+    pass_minutes(20)
+    expect Peers.firings == 1 and Peers.flats[1].opened_at is none
+  })
+}
+
 test "a valve or a thermostat whose calls hang doesn't keep a neighbor cold" {
   path = each("/valve/Ada", "/thermostat/Ada")
   with_building(count: 2, () => {
