@@ -140,6 +140,32 @@ test "a small need that misses a neighbor's firing doesn't get one of its own" {
   })
 }
 
+type Travel = Int where 0 <= it <= 6
+type Neighbor = cold | warm | cold_and_stuck
+
+test "whatever a neighbor does, the boiler is never lit for a small need alone" (
+  minutes_to_open: Travel,
+  steps: [Neighbor; 7],
+) {
+  set_time_limit(120s)
+  with_building(count: 2, () => {
+    Peers.flats[1] = Flat { celsius: 19.7, valve_travel: 1m * minutes_to_open }
+    _ = start_minder()
+    for step in steps {
+      Peers.flats[0].celsius = if step is :warm { 21.0 } else { 18.0 }
+      if Peers.flats[0].opened_at is none {
+        Peers.flats[0].valve_travel = if step is :cold_and_stuck { forever } else { 1m }
+      }
+
+      for _ in 0..6 {
+        firings = Peers.firings
+        wait(30s)
+        if Peers.firings > firings { expect Peers.flats[0].is_open(Clock.monotonic()) }
+      }
+    }
+  })
+}
+
 test "a valve or a thermostat whose calls hang doesn't keep a neighbor cold" {
   path = each("/valve/Ada", "/thermostat/Ada")
   with_building(count: 2, () => {
