@@ -15,8 +15,19 @@ pub data Habits { pace: Pace = warm_up.first_guess, pattern: Pattern = Pattern {
 // An unbroken spell of heating that's under way.
 data Climb { since: MonotonicTime, from: Celsius }
 
-// How things stand at the start of a round. `was_heated` is about the time since the last one.
-pub data Observation { at: MonotonicTime, hour: Hour, sensor: Sensor, was_heated: Bool }
+// How things stand at the start of a round. `last_need` and `was_heated` are about the time since
+// the last one.
+pub data Observation {
+  at: MonotonicTime,
+  hour: Hour,
+  sensor: Sensor,
+  last_need: Need,
+  was_heated: Bool,
+}
+
+// A small need that's still waiting for its valve isn't a call, or it would outlast the firing that
+// it meant to share.
+fn Observation.is_calling(self) -> Bool { @last_need is :pressing or @was_heated }
 
 pub type Apartment {
   pub readonly settings: config.Apartment,
@@ -39,13 +50,7 @@ pub fn Apartment.new(
   Apartment { settings, habits, valve_wait }
 }
 
-pub fn Apartment.need(
-  self,
-  sensor: Sensor,
-  is_calling: Bool,
-  local: zone.Zone,
-  now: Moment,
-) -> Need {
+pub fn Apartment.need(self, sensor: Sensor, local: zone.Zone, now: Moment) -> Need {
   // However empty its timetable, an apartment that's half a degree below its setback needs heat.
   // Only the last moments that can be represented, some 18,000 years away, are left out.
   claim if sensor is :reads(temperature) and @settings.setback_celsius - temperature >= 0.5 {
@@ -80,6 +85,7 @@ pub fn Apartment.need(
     }
   }
 
+  is_calling = @previous is some(seen) and seen.is_calling()
   spans = timetable.upcoming(@settings.timetable, local, now)
   match sensor {
     :reads(temperature) => {

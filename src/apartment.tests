@@ -23,16 +23,22 @@ fn Rig.new(celsius: Celsius = 20) -> Rig {
   }
 }
 
-fn Rig.pass(edit self, minutes: Int, sensor: Sensor, was_heated: Bool = false) {
+fn Rig.pass(
+  edit self,
+  minutes: Int,
+  sensor: Sensor,
+  was_heated: Bool = false,
+  last_need: Need = :satisfied,
+) {
   for _ in 0..minutes {
     @now += 1m
     @at += 1m
     hour = pattern.hour_at(utc(), @now)
-    @apartment.observe(Observation { at: @at, hour, sensor, was_heated })
+    @apartment.observe(Observation { at: @at, hour, sensor, last_need, was_heated })
   }
 }
 
-fn Rig.need(self, sensor: Sensor) -> Need { @apartment.need(sensor, false, utc(), @now) }
+fn Rig.need(self, sensor: Sensor) -> Need { @apartment.need(sensor, utc(), @now) }
 
 test "warming starts early by the time for each degree, and the wait for the valve" {
   var rig = Rig.new()
@@ -40,6 +46,18 @@ test "warming starts early by the time for each degree, and the wait for the val
   expect rig.need(:reads(17)) == :small
   rig.pass(1, :reads(17))
   expect rig.need(:reads(17)) == :pressing
+}
+
+test "a need is only kept up to the overshoot once it has been pressing, or has had heat" {
+  (last_need, was_heated, need) = each(
+    (Need.small, false, Need.satisfied),
+    (Need.small, true, Need.pressing),
+    (Need.pressing, false, Need.pressing),
+  )
+  var rig = Rig.new()
+  rig.pass(7 * 60, :reads(20))
+  rig.pass(1, :reads(20.2), was_heated, last_need)
+  expect rig.need(:reads(20.2)) == need
 }
 
 test "the setback also holds in a period that's set colder" {

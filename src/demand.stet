@@ -17,7 +17,7 @@ pub const shortest_firing = 5m
 
 pub data Room {
   temperature: Celsius,
-  is_calling: Bool,  // whether it was chosen for heating in the last round
+  is_calling: Bool,  // whether its need was pressing in the last round, or it was being heated
 }
 
 // `warm_up` says how long the room would take to reach a target.

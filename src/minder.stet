@@ -6,7 +6,7 @@ import zone
 import ./apartment { Apartment, Habits, Observation }
 import ./burner { Report }
 import ./config { Config }
-import ./demand { Demand }
+import ./demand { Demand, Need }
 import ./devices
 import ./faults { FaultList, Faults }
 import ./ledger { Ledger, Reading }
@@ -28,6 +28,7 @@ type Minder {
   plant: Plant,
   boiler: devices.Boiler,
   valves: List<devices.Valve>,
+  needs: List<Need>,
   wanted: List<Bool>,
   ledger: Ledger,
   store: Store,
@@ -35,6 +36,7 @@ type Minder {
   claim @apartments.size <= 6
   claim @valves.size == @apartments.size
     and @plant.valves.size == @apartments.size
+    and @needs.size == @apartments.size
     and @wanted.size == @apartments.size
 
 // Minds the building until it's canceled, and then stops the boiler.
@@ -59,6 +61,7 @@ pub fn run(building: Config, local: zone.Zone, take saved: Store) {
     plant: Plant.new(timing, count, started),
     boiler: devices.Boiler.new(building.boiler, timing.pump_overrun),
     valves,
+    needs: List.filled(count, Need.satisfied),
     wanted: List.filled(count, false),
     ledger: saved.ledger,
     store: saved,
@@ -107,7 +110,8 @@ fn Minder.learn(edit self) {
   is_firing = @plant.burner.phase is :firing(_)
   for index, edit each in @apartments {
     was_heated = is_firing and @plant.valves[index].confirmed_at is not none
-    each.observe(Observation { at: now, hour, sensor: Readings.sensor(index, now), was_heated })
+    sensor = Readings.sensor(index, now)
+    each.observe(Observation { at: now, hour, sensor, last_need: @needs[index], was_heated })
   }
 }
 
@@ -128,7 +132,7 @@ fn Minder.choose_apartments(edit self) {
   claim before demand.combine(demands) {
     every index, each in old @apartments {
       index < demands.size
-        and any Apartment.need(asked, _, _, _, _) returned need {
+        and any Apartment.need(asked, _, _, _) returned need {
           asked.settings.name == each.settings.name and demands[index].need == need
         }
     }
@@ -139,7 +143,7 @@ fn Minder.choose_apartments(edit self) {
   now = Clock.monotonic()
   var demands = List<Demand>()
   for index, each in @apartments {
-    need = each.need(Readings.sensor(index, now), @wanted[index], @local, Clock.now())
+    need = each.need(Readings.sensor(index, now), @local, Clock.now())
     is_valve_stuck = @plant.valves[index].is_stuck(@plant.timing.valve_wait, now)
     subject = "{each.settings.name}'s heating"
     if is_valve_stuck { faults.note(subject, "the valve hasn't opened") }
@@ -147,6 +151,7 @@ fn Minder.choose_apartments(edit self) {
     demands.push(Demand { need, is_valve_stuck })
   }
 
+  @needs = demands.map(each => each.need)
   @wanted = demand.combine(demands)
 }
 
