@@ -220,6 +220,29 @@ fn habits_of(name: Str) -> Habits {
   json.decode_saved<Learned>(saved).apartments[name]
 }
 
+test "an apartment that has become quicker is warmed in one firing, and is learned anew" {
+  with_building(from: "13:00", count: 1, () => {
+    slow = Learned { apartments: Map.of_pairs([("Ada", Habits { pace: 70 * 60 })]) }
+    write_file("data/learned.json", json.encode(slow))
+    Peers.flats[0].celsius = 17.0
+    _ = start_minder()
+    pass_minutes(4 * 60)
+    expect Peers.firings == 1 and Peers.flats[0].celsius >= 20.0
+    expect habits_of("Ada").pace / 60 == 40
+  })
+}
+
+test "a pace so slow that its apartment never cools by a degree is unlearned" {
+  with_building(from: "15:00", count: 1, () => {
+    slow = Learned { apartments: Map.of_pairs([("Ada", Habits { pace: 12 * 3600 })]) }
+    write_file("data/learned.json", json.encode(slow))
+    Peers.flats[0] = Flat { celsius: 19.5, minutes_per_degree: 40.0 }
+    _ = start_minder()
+    pass_minutes(60)
+    expect Peers.firings == 1 and habits_of("Ada").pace < 7 * 3600
+  })
+}
+
 test "an apartment learns nothing from a firing that doesn't reach it" {
   neighbor = each(Flat {}, Flat { celsius: 15.0, valve_travel: forever })
   with_building(count: 2, () => {
