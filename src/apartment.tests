@@ -1,23 +1,25 @@
 import time
-import ./timetable { Period }
+import ./timetable { Period, Weekday }
 
 fn utc() -> zone.Zone { zone.parse_posix("UTC0") else panic("that's a zone") }
 
 // An apartment that's observed each minute from midnight on a Monday.
 type Rig { apartment: Apartment, now: Moment, at: MonotonicTime }
 
+fn time_at(hour: Int, minute: Int) -> time.TimeOfDay {
+  time.TimeOfDay { hour, minute, second: 0, ms: 0 }
+}
+
 // Its timetable is one period, from 06:30 to 08:10 on Mondays.
 fn Rig.new(celsius: Celsius = 20) -> Rig {
-  period = Period {
-    days: [:mon],
-    from: time.TimeOfDay { hour: 6, minute: 30, second: 0, ms: 0 },
-    to: time.TimeOfDay { hour: 8, minute: 10, second: 0, ms: 0 },
-    celsius,
-  }
+  period = Period { days: [:mon], from: time_at(6, 30), to: time_at(8, 10), celsius }
+  Rig.with_period(period, Habits {})
+}
 
+fn Rig.with_period(period: Period, habits: Habits) -> Rig {
   settings = config.Apartment { name: "Ada", thermostat: "t", valve: "v", timetable: [period] }
   Rig {
-    apartment: Apartment.new(settings, Habits {}, 5m),
+    apartment: Apartment.new(settings, habits, 5m),
     now: time.parse("2027-03-01T00:00:00Z") else panic("that's a time"),
     at: Clock.monotonic(),
   }
@@ -83,6 +85,35 @@ test "a warm-up is learned once it ends, unless the thermostat fell silent in it
 
   rig.pass(1, :reads(19))
   expect rig.apartment.habits.pace == pace
+}
+
+type MinutesPerDegree = Int where 5 <= it <= 90
+
+// The room loses 0.4 degrees an hour while it isn't heated, and is set to 20 from 07:00 to 23:00.
+test "whatever was learned before, warm-ups are finished, and come to end on time" (
+  pace: Pace,
+  real: MinutesPerDegree,
+) {
+  set_time_limit(120s)
+  period = Period { days: Weekday.all, from: time_at(7, 0), to: time_at(23, 0), celsius: 20 }
+  var rig = Rig.with_period(period, Habits { pace })
+  var degrees = 20.0, need = Need.satisfied, is_warming_up = false, minutes_late = 0
+  for minute in 1..=14 * 24 * 60 {
+    was_heated = need is :pressing
+    degrees += if was_heated { 1.0 / F64(real) } else { -0.4 / 60.0 }
+    reading = Celsius.units((degrees * 10.0).round().to_int_clamped(-400, 600))
+    rig.pass(1, :reads(reading), was_heated, need)
+    need = rig.need(:reads(reading))
+
+    of_day = minute % (24 * 60)
+    if reading >= 20.3 { is_warming_up = false }
+    if need is :pressing and not was_heated { is_warming_up = not 7 * 60 <= of_day < 23 * 60 }
+    if is_warming_up { expect need is :pressing }
+    if is_warming_up and reading < 20 { minutes_late = of_day - 7 * 60 }
+  }
+
+  // The five minutes for the valve aren't needed here, and the thermostat reads in tenths.
+  expect -15 <= minutes_late <= 5
 }
 
 test "the heat that a silent apartment is given doesn't replace its pattern" {
