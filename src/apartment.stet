@@ -12,6 +12,9 @@ const heat_without_pattern = 20m
 
 pub data Habits { pace: Pace = warm_up.first_guess, pattern: Pattern = Pattern {} }
 
+// An unbroken spell of calling for heat, and what the thermostat said when it began.
+data Calling { from: Sensor, lasted: Duration = 0s }
+
 // An unbroken spell of heating that's under way.
 data Climb { since: MonotonicTime, from: Celsius }
 
@@ -25,14 +28,11 @@ pub data Observation {
   was_heated: Bool,
 }
 
-// A small need that's still waiting for its valve isn't a call, or it would outlast the firing that
-// it meant to share.
-fn Observation.is_calling(self) -> Bool { @last_need is :pressing or @was_heated }
-
 pub type Apartment {
   pub readonly settings: config.Apartment,
   pub readonly habits: Habits,
   valve_wait: Duration,
+  calling: Calling? = none,
   climb: Climb? = none,
   tally: Tally? = none,
   pub readonly previous: Observation? = none,
@@ -85,18 +85,28 @@ pub fn Apartment.need(self, sensor: Sensor, local: zone.Zone, now: Moment) -> Ne
     }
   }
 
-  is_calling = @previous is some(seen) and seen.is_calling()
+  is_calling = @calling is not none
   spans = timetable.upcoming(@settings.timetable, local, now)
   match sensor {
     :reads(temperature) => {
       setback = Span { start: now, end: now + 24h, target: @settings.setback_celsius }
       demand.need(Room { temperature, is_calling }, spans + [setback], now, target => {
-        @valve_wait + warm_up.time_to_reach(@habits.pace, temperature, target)
+        @valve_wait + @time_to_reach(temperature, target)
       })
     }
     :silent => pattern.need(@heat_owed(pattern.hour_at(local, now), spans), is_calling)
     :awaited => :satisfied
   }
+}
+
+// A warm-up keeps the time that it was allowed when it began. Otherwise one that got ahead would be
+// dropped, and started again later, in pieces that are too short to learn from.
+fn Apartment.time_to_reach(self, temperature: Celsius, target: Celsius) -> Duration {
+  claim result >= 0s
+
+  from_here = warm_up.time_to_reach(@habits.pace, temperature, target)
+  some(Calling { from: :reads(first), lasted }) = @calling else return from_here
+  max(from_here, warm_up.time_to_reach(@habits.pace, first, target) - lasted)
 }
 
 fn Apartment.heat_owed(self, hour: Hour, spans: [Span]) -> Duration {
@@ -110,8 +120,22 @@ pub fn Apartment.observe(edit self, latest: Observation) {
   claim @previous == latest
 
   previous = replace(edit @previous, latest) else return
+  @follow_call(previous, latest)
   @follow_climb(previous, latest)
   @follow_hour(previous, latest)
+}
+
+fn Apartment.follow_call(edit self, previous: Observation, latest: Observation) {
+  // A small need that's still waiting for its valve isn't a call, or it would outlast the firing
+  // that it meant to share.
+  if latest.last_need is not :pressing and not latest.was_heated {
+    @calling = none
+    return
+  }
+
+  var calling = @calling else Calling { from: previous.sensor }
+  calling.lasted += latest.at - previous.at
+  @calling = calling
 }
 
 fn Apartment.follow_climb(edit self, previous: Observation, latest: Observation) {
@@ -123,7 +147,8 @@ fn Apartment.follow_climb(edit self, previous: Observation, latest: Observation)
   if latest.was_heated {
     @climb = @climb else Climb { since: previous.at, from: before }
   } else if @climb.take() is some(climb) {
-    @habits.pace = warm_up.learn(@habits.pace, climb.from, after, previous.at - climb.since)
+    reached = max(before, after)
+    @habits.pace = warm_up.learn(@habits.pace, climb.from, reached, previous.at - climb.since)
   }
 }
 

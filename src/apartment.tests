@@ -90,6 +90,7 @@ test "a warm-up is learned once it ends, unless the thermostat fell silent in it
 type MinutesPerDegree = Int where 5 <= it <= 90
 
 // The room loses 0.4 degrees an hour while it isn't heated, and is set to 20 from 07:00 to 23:00.
+// A pace can only double each morning, so the quickest takes most of the three weeks to be righted.
 test "whatever was learned before, warm-ups are finished, and come to end on time" (
   pace: Pace,
   real: MinutesPerDegree,
@@ -98,7 +99,7 @@ test "whatever was learned before, warm-ups are finished, and come to end on tim
   period = Period { days: Weekday.all, from: time_at(7, 0), to: time_at(23, 0), celsius: 20 }
   var rig = Rig.with_period(period, Habits { pace })
   var degrees = 20.0, need = Need.satisfied, is_warming_up = false, minutes_late = 0
-  for minute in 1..=14 * 24 * 60 {
+  for minute in 1..=21 * 24 * 60 {
     was_heated = need is :pressing
     degrees += if was_heated { 1.0 / F64(real) } else { -0.4 / 60.0 }
     reading = Celsius.units((degrees * 10.0).round().to_int_clamped(-400, 600))
@@ -112,8 +113,17 @@ test "whatever was learned before, warm-ups are finished, and come to end on tim
     if is_warming_up and reading < 20 { minutes_late = of_day - 7 * 60 }
   }
 
-  // The five minutes for the valve aren't needed here, and the thermostat reads in tenths.
-  expect -15 <= minutes_late <= 5
+  // The five minutes for the valve aren't needed here. The thermostat reads in tenths, at the start
+  // and the end of this warm-up and of those that were learned from.
+  expect -6 - real / 5 <= minutes_late <= 5
+}
+
+test "a warm-up's rise isn't lost to a room that cools as soon as it ends" {
+  var rig = Rig.new()
+  rig.pass(1, :reads(19))
+  rig.pass(10, :reads(20), was_heated: true)
+  rig.pass(1, :reads(19.9))
+  expect rig.apartment.habits.pace == 15 * 60
 }
 
 test "the heat that a silent apartment is given doesn't replace its pattern" {

@@ -27,7 +27,7 @@ pub fn need(room: Room, spans: [Span], now: Moment, warm_up: fn(Celsius) -> Dura
     shortfall = span.target - room.temperature
     slack = span.start - warm_up(span.target) - now
     if room.is_calling {
-      // The wider window keeps a room that started early from dropping out again at once.
+      // A room that's being heated anyway looks further ahead, which may save it a firing.
       if shortfall > -overshoot and slack <= sharing_window * 2 { return :pressing }
     } else if span.end - max(now, span.start) >= shortest_firing {
       if shortfall >= pressing_shortfall and slack <= 0s { return :pressing }

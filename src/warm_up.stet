@@ -11,6 +11,10 @@ pub const first_guess: Pace = 20 * 60
 // A smaller rise says more about the thermostat's rounding than about the apartment.
 const smallest_rise: Celsius = 1
 
+// But a pace that's far too slow keeps an apartment within a degree of its target, day and night.
+// So the least that a firing of its own adds counts too, if it came twice as fast as expected.
+const smallest_quick_rise: Celsius = 0.8
+
 pub fn time_to_reach(pace: Pace, temperature: Celsius, target: Celsius) -> Duration {
   1s * pace * max((target - temperature).units, 0) / 10
 }
@@ -20,7 +24,9 @@ pub fn learn(pace: Pace, from: Celsius, to: Celsius, took: Duration) -> Pace {
   // One odd morning, as with a window left open, can at most halve or double it.
   claim pace <= result * 2 and result <= pace * 2
 
-  if to - from < smallest_rise { return pace }
-  seen = took.seconds() * 10 / (to - from).units
+  rise = to - from
+  if rise < smallest_quick_rise { return pace }
+  seen = took.seconds() * 10 / rise.units
+  if rise < smallest_rise and seen * 2 > pace { return pace }
   (pace + seen.clamp(1, min(pace * 3, slowest_pace))) / 2
 }
