@@ -293,6 +293,19 @@ test "a silent apartment repeats its recent pattern, until its thermostat is bac
   })
 }
 
+test "the hours in which a valve was stuck don't become a pattern of no heat" {
+  with_building(count: 1, () => {
+    Peers.flats[0] = Flat { celsius: 15.0, valve_travel: forever }
+    _ = start_minder()
+    pass_minutes(121)
+
+    Peers.flats[0] = Flat { celsius: 15.0, is_silent: true }
+    pass_minutes(6)
+    move_clock(22h - 7m)
+    expect hourly_heat(2) == [20, 20]
+  })
+}
+
 test "timetables and patterns go by local time, and by each apartment's own thermostat" {
   // The scene begins at 14:30 in India.
   with_building(from: "15:00", to: "16:00", count: 2, time_zone: "IST-5:30", () => {
