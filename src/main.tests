@@ -5,6 +5,7 @@ import time
 import ./apartment { Habits }
 import ./building { Building, Flat, config_text }
 import ./ledger { Ledger }
+import ./pattern { Pattern }
 import ./store { Learned }
 import ./usage { Usage }
 import server/scenarios {
@@ -303,6 +304,45 @@ test "the hours in which a valve was stuck don't become a pattern of no heat" {
     pass_minutes(6)
     move_clock(22h - 7m)
     expect hourly_heat(2) == [20, 20]
+  })
+}
+
+type Breakdown = valve_jams | valve_hangs | boiler_hangs | boiler_refuses | boiler_goes_out
+type MinuteOfHour = Int where 0 <= it < 60
+
+// The apartment is on record as needing half of each hour, and is far too cold throughout.
+test "no breakdown leaves a silent apartment short of heat a week later" (
+  breakdown: Breakdown,
+  onset: MinuteOfHour,
+) {
+  set_time_limit(120s)
+  with_building(count: 1, () => {
+    usual = Habits { pattern: Pattern { seconds: List.filled(7 * 24, some(30 * 60)) } }
+    write_file("data/learned.json", json.encode(Learned {
+      apartments: Map.of_pairs([("Ada", usual)]),
+    }))
+
+    Peers.flats[0].celsius = 5.0
+    _ = start_minder()
+    pass_minutes(onset)
+
+    // The building would fail the test for an order that's on its way as the valve jams.
+    wait(10s)
+    for _ in onset..121 {
+      match breakdown {
+        :valve_jams => Peers.flats[0].valve_travel = forever
+        :valve_hangs => set_peer_behavior("building", Behavior { response: :stall, path: "/valve" })
+        :boiler_hangs =>
+          set_peer_behavior("building", Behavior { response: :stall, path: "/boiler" })
+        :boiler_refuses => Peers.order_to_refuse = 120
+        :boiler_goes_out => Peers.burner_until = min(Peers.advance(), Peers.burner_until)
+      }
+
+      wait(1m)
+    }
+
+    expect habits_of("Ada").pattern.seconds[9..=10]
+      .all(seconds => seconds is some(had) and had >= 30 * 60)
   })
 }
 
