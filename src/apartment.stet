@@ -3,6 +3,7 @@ import zone
 import ./config
 import ./demand { Need, Room }
 import ./pattern { Hour, Pattern, Tally }
+import ./plant { Timing }
 import ./thermostats { Sensor }
 import ./timetable { Celsius, Span }
 import ./warm_up { Pace }
@@ -12,8 +13,9 @@ const heat_without_pattern = 20m
 
 pub data Habits { pace: Pace = warm_up.first_guess, pattern: Pattern = Pattern {} }
 
-// An unbroken spell of calling for heat, and what the thermostat said when it began.
-data Calling { from: Sensor, lasted: Duration = 0s }
+// An unbroken spell of calling for heat. `from` is what the thermostat said when it began, and
+// `waited` is how much of it has passed without heat.
+data Calling { from: Sensor, lasted: Duration = 0s, waited: Duration = 0s }
 
 // An unbroken spell of heating that's under way.
 data Climb { since: MonotonicTime, from: Celsius }
@@ -31,23 +33,19 @@ pub data Observation {
 pub type Apartment {
   pub readonly settings: config.Apartment,
   pub readonly habits: Habits,
-  valve_wait: Duration,
+  timing: Timing,
   calling: Calling? = none,
   climb: Climb? = none,
   tally: Tally? = none,
   pub readonly previous: Observation? = none,
 }
-  claim @valve_wait >= 0s
+  claim @timing.valve_wait >= 0s
 
-pub fn Apartment.new(
-  settings: config.Apartment,
-  habits: Habits,
-  valve_wait: Duration,
-) -> Apartment {
-  require valve_wait >= 0s
+pub fn Apartment.new(settings: config.Apartment, habits: Habits, timing: Timing) -> Apartment {
+  require timing.valve_wait >= 0s
   claim result.settings == settings and result.habits == habits
 
-  Apartment { settings, habits, valve_wait }
+  Apartment { settings, habits, timing }
 }
 
 pub fn Apartment.need(self, sensor: Sensor, local: zone.Zone, now: Moment) -> Need {
@@ -91,7 +89,7 @@ pub fn Apartment.need(self, sensor: Sensor, local: zone.Zone, now: Moment) -> Ne
     :reads(temperature) => {
       setback = Span { start: now, end: now + 24h, target: @settings.setback_celsius }
       demand.need(Room { temperature, is_calling }, spans + [setback], now, target => {
-        @valve_wait + @time_to_reach(temperature, target)
+        @timing.valve_wait + @time_to_reach(temperature, target)
       })
     }
     :silent => pattern.need(@heat_owed(pattern.hour_at(local, now), spans), is_calling)
@@ -105,7 +103,7 @@ fn Apartment.time_to_reach(self, temperature: Celsius, target: Celsius) -> Durat
   claim result >= 0s
 
   from_here = warm_up.time_to_reach(@habits.pace, temperature, target)
-  some(Calling { from: :reads(first), lasted }) = @calling else return from_here
+  some(Calling { from: :reads(first), lasted, waited: _ }) = @calling else return from_here
   max(from_here, warm_up.time_to_reach(@habits.pace, first, target) - lasted)
 }
 
@@ -135,6 +133,7 @@ fn Apartment.follow_call(edit self, previous: Observation, latest: Observation) 
 
   var calling = @calling else Calling { from: previous.sensor }
   calling.lasted += latest.at - previous.at
+  if not latest.was_heated { calling.waited += latest.at - previous.at }
   @calling = calling
 }
 
@@ -155,6 +154,7 @@ fn Apartment.follow_climb(edit self, previous: Observation, latest: Observation)
 fn Apartment.follow_hour(edit self, previous: Observation, latest: Observation) {
   var tally = @tally else Tally { hour: previous.hour }
   if latest.was_heated { tally.heated += latest.at - previous.at }
+  if not latest.was_heated and @has_waited_too_long() { tally.went_without = true }
   if previous.sensor is :reads(_) { tally.heard += latest.at - previous.at }
   if tally.hour != latest.hour {
     @habits.pattern.record(tally)
@@ -162,4 +162,9 @@ fn Apartment.follow_hour(edit self, previous: Observation, latest: Observation) 
   }
 
   @tally = tally
+}
+
+// With a working boiler and valve, a call waits for no more than a rest and the valves.
+fn Apartment.has_waited_too_long(self) -> Bool {
+  @calling is some(calling) and calling.waited > @timing.min_rest + @timing.valve_wait
 }

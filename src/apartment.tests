@@ -19,7 +19,11 @@ fn Rig.new(celsius: Celsius = 20) -> Rig {
 fn Rig.with_period(period: Period, habits: Habits) -> Rig {
   settings = config.Apartment { name: "Ada", thermostat: "t", valve: "v", timetable: [period] }
   Rig {
-    apartment: Apartment.new(settings, habits, 5m),
+    apartment: Apartment.new(settings, habits, Timing {
+      min_rest: 10m,
+      pump_overrun: 3m,
+      valve_wait: 5m,
+    }),
     now: time.parse("2027-03-01T00:00:00Z") else panic("that's a time"),
     at: Clock.monotonic(),
   }
@@ -136,6 +140,16 @@ test "the heat that a silent apartment is given doesn't replace its pattern" {
   expect rig.need(:silent) == :pressing
   rig.pass(35, :silent)
   expect rig.apartment.habits.pattern.seconds[1] == 30 * 60
+}
+
+test "an hour is recorded after a wait for a rest and a valve, but not after a longer one" {
+  (waited, recorded) = each((15, some(20 * 60)), (16, none))
+  var rig = Rig.new()
+  rig.pass(60, :reads(19))
+  rig.pass(waited, :reads(19), last_need: :pressing)
+  rig.pass(20, :reads(19), was_heated: true, last_need: :pressing)
+  rig.pass(100 - waited, :reads(21))
+  expect rig.apartment.habits.pattern.seconds[1..=2] == [recorded, 0]
 }
 
 // The need of a silent apartment with no pattern, that has had no heat.

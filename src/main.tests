@@ -245,7 +245,8 @@ test "a pace so slow that its apartment never cools by a degree is unlearned" {
 }
 
 test "an apartment learns nothing from a firing that doesn't reach it" {
-  neighbor = each(Flat {}, Flat { celsius: 15.0, valve_travel: forever })
+  (neighbor, on_record) =
+    each<(Flat, Int?)>((Flat {}, 0), (Flat { celsius: 15.0, valve_travel: forever }, none))
   with_building(count: 2, () => {
     Peers.flats[0].celsius = 18.0
     Peers.flats[1] = neighbor
@@ -257,18 +258,19 @@ test "an apartment learns nothing from a firing that doesn't reach it" {
     pass_minutes(60)
     (ada, bo) = (habits_of("Ada"), habits_of("Bo"))
     expect (ada.pace - 15 * 60).abs() <= 30 and ada.pattern.seconds[9] == Peers.fired.seconds()
-    expect bo.pace == 20 * 60 and bo.pattern.seconds[9] == 0
+    expect bo.pace == 20 * 60 and bo.pattern.seconds[9] == on_record
   })
 }
 
 // ## Silent thermostats
 
-// The minutes of heat that the first apartment gets in each of the next few hours.
+// The minutes of heat that the first apartment gets in each of the next few hours. The calls that
+// begin and end a firing may differ by some milliseconds.
 fn hourly_heat(hours: Int) -> List<Int> {
   List.filled_by(hours, _ => {
     before = Peers.flats[0].heated
     pass_minutes(60)
-    (Peers.flats[0].heated - before) / 1m
+    (Peers.flats[0].heated - before + 100ms) / 1m
   })
 }
 

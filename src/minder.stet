@@ -52,7 +52,7 @@ pub fn run(building: Config, local: zone.Zone, take saved: Store) {
   started = Clock.monotonic()
   timing = building.timing()
   apartments = building.apartments.map(each => {
-    Apartment.new(each, saved.learned.apartments.get(each.name) else Habits {}, timing.valve_wait)
+    Apartment.new(each, saved.learned.apartments.get(each.name) else Habits {}, timing)
   })
 
   var minder = Minder {

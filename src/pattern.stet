@@ -18,16 +18,22 @@ pub fn hour_at(local: zone.Zone, now: Moment) -> Hour {
   }
 }
 
-// The hour so far. `heard` is the time for which the thermostat was answering.
-pub data Tally { hour: Hour, heated: Duration = 0s, heard: Duration = 0s }
+// The hour so far.
+pub data Tally {
+  hour: Hour,
+  heated: Duration = 0s,
+  heard: Duration = 0s,        // the time for which the thermostat was answering
+  went_without: Bool = false,  // whether a breakdown kept it from the heat that it called for
+}
 
 // An hour that has never been recorded is none.
 pub data Pattern { seconds: List<Seconds?> = List.filled(hours_in_week, none) }
   where seconds.size == hours_in_week
 
-// Only an hour that the thermostat governed is kept, so that a repeat doesn't become the pattern.
+// Only an hour that the thermostat governed is kept, so that neither a repeat nor a breakdown
+// becomes the pattern.
 pub fn Pattern.record(edit self, tally: Tally) {
-  if tally.heard < 55m { return }
+  if tally.heard < 55m or tally.went_without { return }
 
   // A tally begins and ends between rounds, so it's seldom exactly an hour long.
   @seconds[tally.hour.of_week] = tally.heated.seconds().clamp(0, 3600)
