@@ -593,6 +593,15 @@ test "a full disk is reported, and stops neither the heating nor the count" {
   })
 }
 
+test "a slow disk doesn't cut a firing short" {
+  with_building(count: 2, () => {
+    _ = start_firing()
+    set_disk_fault(:slow(15s))
+    pass_minutes(15)
+    expect is_firing() and Peers.firings == 1
+  })
+}
+
 // A save comes between a valve's confirmation and the order that relies on it.
 test "a valve that jams while the disk hangs isn't taken for open" {
   hang = each(25s, 100s)
