@@ -9,9 +9,9 @@ import ./pattern { Pattern }
 import ./store { Learned }
 import ./usage { Usage }
 import server/scenarios {
-  Behavior, CommandResult, HostProcess, Peers, becomes_true, move_clock, peer_address, power_loss,
-  read_file, run_command, set_disk_fault, set_peer, set_peer_behavior, start_command, wait,
-  write_file,
+  Behavior, CommandResult, DiskFault, HostProcess, Peers, becomes_true, move_clock, peer_address,
+  power_loss, read_file, run_command, set_disk_fault, set_peer, set_peer_behavior, start_command,
+  wait, write_file,
 }
 
 with scenarios, Peers = Building {}
@@ -599,6 +599,38 @@ test "a slow disk doesn't cut a firing short" {
     set_disk_fault(:slow(15s))
     pass_minutes(15)
     expect is_firing() and Peers.firings == 1
+  })
+}
+
+type SyncSeconds = Int where 0 <= it <= 200
+type DiskTrouble = full | failing | slow(SyncSeconds) | hung
+
+fn DiskTrouble.fault(self) -> DiskFault {
+  match self {
+    :full => :full
+    :failing => :error
+    :slow(seconds) => :slow(1s * seconds)
+    :hung => :stalled("data")
+  }
+}
+
+test "whatever the disk does, the heating is the same, and is charged once the disk is back" (
+  troubles: [DiskTrouble; 3],
+) {
+  set_time_limit(120s)
+  with_building(count: 2, () => {
+    Peers.flats[0].celsius = 19.0
+    _ = start_minder()
+    pass_minutes(1)
+    for trouble in troubles {
+      set_disk_fault(trouble.fault(), optional: true)
+      pass_minutes(7)
+    }
+
+    expect Peers.firings == 1 and not is_firing() and 20.2 < Peers.flats[0].celsius < 20.5
+    set_disk_fault(:ok)
+    pass_minutes(8)
+    expect recorded(3).ticks.values() == [Peers.fired.seconds() * 60, 0]
   })
 }
 
