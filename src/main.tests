@@ -602,6 +602,20 @@ test "a slow disk doesn't cut a firing short" {
   })
 }
 
+test "a hung disk is reported, and doesn't keep a signal from stopping the boiler" {
+  with_building(count: 2, () => {
+    minder = start_firing()
+    set_disk_fault(:stalled("data"))
+    pass_minutes(5)
+    expect is_firing() and minder.stderr().count("the disk: a save is taking over 5s") == 1
+
+    minder.signal(:term)
+    wait(1s)
+    expect not is_firing() and minder.wait_for_exit(1m) == 0
+    set_disk_fault(:ok)
+  })
+}
+
 type SyncSeconds = Int where 0 <= it <= 200
 type DiskTrouble = full | failing | slow(SyncSeconds) | hung
 

@@ -12,6 +12,7 @@ import ./faults { FaultList, Faults }
 import ./ledger { Ledger, Reading }
 import ./pattern
 import ./plant { Plant }
+import ./saver { Outbox, Saves }
 import ./store { Learned, Store }
 import ./thermostats { Board, Readings }
 import ./usage { Payers }
@@ -31,7 +32,6 @@ type Minder {
   needs: List<Need>,
   wanted: List<Bool>,
   ledger: Ledger,
-  store: Store,
 }
   claim @apartments.size <= 6
   claim @valves.size == @apartments.size
@@ -40,7 +40,7 @@ type Minder {
     and @wanted.size == @apartments.size
 
 // Minds the building until it's canceled, and then stops the boiler.
-pub fn run(building: Config, local: zone.Zone, take saved: Store) {
+pub fn run(building: Config, local: zone.Zone, saved: Store) {
   // The interlock gets the config's times, and counts its first rest from this start.
   claim before Plant.new(timing, _, started) {
     timing == building.timing() and Clock.monotonic returned started
@@ -64,25 +64,25 @@ pub fn run(building: Config, local: zone.Zone, take saved: Store) {
     needs: List.filled(count, Need.satisfied),
     wanted: List.filled(count, false),
     ledger: saved.ledger,
-    store: saved,
   }
 
   Log.line("started, and giving the boiler its {building.min_rest_minutes}-minute rest")
-  with Readings = Board.new(count, started), Faults = FaultList.new() {
-    tasks.cancel_when(
+  with Readings = Board.new(count, started), Faults = FaultList.new(), Saves = Outbox.new() {
+    (_, _, last_saved) = tasks.race(
       () => minder.run_rounds(),
       () => tasks.each_index(count, index => {
         thermostats.poll(index, building.apartments[index].name, sensors[index])
       }),
+      () => saver.run(saved),
     )
-    tasks.uncanceled(shutdown_time, () => minder.shut_down())
+    tasks.uncanceled(shutdown_time, () => minder.shut_down(last_saved))
   }
 }
 
 fn Minder.run_rounds(edit self) {
   // The payers go to the disk before the firing that they pay for.
   claim before Minder.order_boiler(_) {
-    after Minder.call_devices returned _ { Minder.save called }
+    after Minder.call_devices returned _ { saver.save called }
   }
 
   loop {
@@ -90,7 +90,7 @@ fn Minder.run_rounds(edit self) {
     @learn()
     @choose_apartments()
     @call_devices()
-    @save()
+    saver.save(@ledger, @learned())
     if tasks.is_canceled() { return }
     @order_boiler()
     if tasks.sleep(began + round_interval - Clock.monotonic()) is not :woke { return }
@@ -232,9 +232,8 @@ fn Minder.choose_payers(edit self) {
   if payers is not none or @plant.burner.phase is :resting(_) { @ledger.set_payers(payers) }
 }
 
-fn Minder.save(edit self) {
-  habits = Map.of(@apartments, each => (each.settings.name, each.habits))
-  @store.save(@ledger, Learned { apartments: habits })
+fn Minder.learned(self) -> Learned {
+  Learned { apartments: Map.of(@apartments, each => (each.settings.name, each.habits)) }
 }
 
 fn Minder.read_boiler(self) -> Report? { faults.attempt("the boiler", () => @boiler.read()) }
@@ -294,7 +293,7 @@ fn Minder.names_where(self, test: fn(Int) -> Bool) -> List<Text> {
 }
 
 // The valves are left as they are, for the pump. If the order is lost, the lease ends the firing.
-fn Minder.shut_down(edit self) {
+fn Minder.shut_down(edit self, take store: Store) {
   if @plant.burner.phase is :firing(_) | :stopping {
     @wanted = List.filled(@wanted.size, false)
     _ = tasks.sleep(@plant.burner.last_doubt + valve.order_lifetime - Clock.monotonic())
@@ -302,5 +301,5 @@ fn Minder.shut_down(edit self) {
     if @read_boiler() is some(report) { @charge(report) }
   }
 
-  @save()
+  store.save(@ledger, @learned())
 }

@@ -1,4 +1,5 @@
 // The two files in the data folder. Each is replaced whole, so a statement can be read at any time.
+import cores
 import error
 import io
 import json { Json }
@@ -41,5 +42,6 @@ pub fn Store.save(edit self, latest: Ledger, learned: Learned) {
 }
 
 fn write(subject: Str, file: Path, text: Str) -> Bool {
-  faults.attempt("saving {subject}", () => io.save(file, text)) is not none
+  faults.attempt("saving {subject}", () => cores.without_blocking(() => io.save(file, text)))
+    is not none
 }
