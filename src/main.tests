@@ -579,6 +579,16 @@ test "a replaced relay's counter is logged, and not charged" {
   })
 }
 
+test "a counter that jumps after an idle spell isn't charged either" {
+  with_building(count: 2, () => {
+    minder = start_minder()
+    pass_minutes(50)
+    Peers.fired = 45m
+    pass_minutes(2)
+    expect recorded(3).fired_seconds == 0 and minder.stderr().count("counter jumped") == 1
+  })
+}
+
 test "a full disk is reported, and stops neither the heating nor the count" {
   with_building(count: 2, () => {
     minder = start_firing()
