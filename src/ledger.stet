@@ -68,8 +68,8 @@ pub fn Ledger.record(edit self, reading: Reading, month: YearMonth, everyone: Pa
         + share_of(name, max(gain - 300, 0), everyone)
   }
 
-  claim @last_reading is some(last) and last.fired_seconds == reading.fired_seconds
-  claim @last_reading is some(last) and (reading.at - last.at).abs() < 1h
+  // The next reading is judged against this one, however little has changed.
+  claim @last_reading == reading
   claim @payers == old @payers
 
   last = @last_reading else reading
