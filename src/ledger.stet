@@ -72,12 +72,8 @@ pub fn Ledger.record(edit self, reading: Reading, month: YearMonth, everyone: Pa
   claim @last_reading == reading
   claim @payers == old @payers
 
-  last = @last_reading else reading
-  seconds = seconds_fired(last, reading)
-
-  // While the boiler is idle, the ledger changes only hourly, which spares the disk.
-  is_recent = seconds == 0 and (reading.at - last.at).abs() < 1h
-  @last_reading = if is_recent { last } else { reading }
+  seconds = seconds_fired(@last_reading else reading, reading)
+  @last_reading = reading
 
   // Firing that the minder didn't order, or has no record of, is shared by everyone.
   fired = seconds else 0
@@ -86,6 +82,14 @@ pub fn Ledger.record(edit self, reading: Reading, month: YearMonth, everyone: Pa
   usage.charge(fired - ordered, everyone)
   usage.charge(ordered, @payers else everyone)
   seconds is not none
+}
+
+// While the boiler is idle, only the time of the reading moves. That's saved hourly, which spares
+// the disk.
+pub fn Ledger.is_worth_saving(self, saved: Ledger) -> Bool {
+  (some(latest), some(last)) = (@last_reading, saved.last_reading) else return self != saved
+  (latest.at - last.at).abs() >= 1h
+    or self != Ledger { ..saved, last_reading: Reading { ..last, at: latest.at } }
 }
 
 spec fn fired_in(months: Map<YearMonth, Usage>, month: YearMonth) -> Int {

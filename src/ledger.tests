@@ -43,12 +43,19 @@ test "the counter may run five minutes ahead of the time, and no more" {
   expect ledger.read(0, 0s) and ledger.read(gain, 30s) == is_charged
 }
 
-test "an idle boiler changes the ledger only hourly" {
+test "an idle boiler's ledger is saved only hourly, and any other change at once" {
   var ledger = Ledger.new()
   expect ledger.read(0, 0s)
   first = ledger
-  expect ledger.read(0, 59m) and ledger == first
-  expect ledger.read(0, 1h) and ledger != first
+  expect ledger.read(0, 59m) and not ledger.is_worth_saving(first)
+  match each(0..4) {
+    0 => expect ledger.read(0, 1h)
+    1 => expect ledger.read(1, 59m)
+    2 => expect ledger.read(0, 59m, april)
+    else => ledger.set_payers(["Ada"])
+  }
+
+  expect ledger.is_worth_saving(first)
 }
 
 test "setting the date back loses no firing" {

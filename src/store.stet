@@ -31,7 +31,8 @@ fn load<T: Json + Owned>(file: Path) -> T? {
 
 // A failure is logged, and the next call tries again. The heating doesn't depend on the disk.
 pub fn Store.save(edit self, latest: Ledger, learned: Learned) {
-  if latest != @ledger and write("the ledger", "{@folder}/ledger.json", json.encode(latest)) {
+  if latest.is_worth_saving(@ledger)
+      and write("the ledger", "{@folder}/ledger.json", json.encode(latest)) {
     @ledger = latest
   }
 
