@@ -80,11 +80,12 @@ pub fn Burner.next_order(edit self, wants_heat: Bool, now: MonotonicTime) -> Ord
     @phase is :stopping or (result == :fire and @phase == :firing(now + lease))
   }
 
-  // An order to fire either follows a whole rest, or lands while the boiler is still alight.
+  // An order to fire either follows a whole rest, or lands while the boiler is still alight: its
+  // call may take ten seconds, and it may be carried out 30 seconds after that.
   claim if result == :fire {
     match old @phase {
       :resting(since) => now - since >= @min_rest
-      :firing(lit_until) => lit_until - now > 30s
+      :firing(lit_until) => lit_until - now >= 40s
       :stopping | :settling => false
     }
   }

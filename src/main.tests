@@ -459,6 +459,18 @@ test "a firing ends in an outage, and starts again after a rest" {
   })
 }
 
+// A renewal leaves ten seconds for its call, so a slower one could relight the boiler with no rest.
+test "an order to the boiler is given up within ten seconds" {
+  with_building(count: 1, () => {
+    minder = start_firing()
+    wait(1s)
+    set_peer_behavior("building", Behavior { response: :stall, path: "/boiler" })
+    minder.signal(:term)
+    wait(10s)
+    expect minder.stderr().contains("orders to the boiler: ")
+  })
+}
+
 // Calls are lost, refused, or carried out up to 30 s late, while the tenants open their windows.
 test "the safety rules hold on a bad network" (chilled: [Bool; 8], loss: Percent) {
   set_time_limit(120s)
@@ -539,9 +551,12 @@ test "the statement divides a shared firing, and leaves out nobody" {
   })
 }
 
+fn saved_ledger() -> Ledger {
+  json.decode_saved<Ledger>(read_file("data/ledger.json") else panic("it has been saved"))
+}
+
 fn recorded(month: time.Month) -> Usage {
-  ledger = json.decode_saved<Ledger>(read_file("data/ledger.json") else panic("it has been saved"))
-  ledger.months.get(time.YearMonth { year: 2027, month }) else panic("that month has begun")
+  saved_ledger().months.get(time.YearMonth { year: 2027, month }) else panic("that month has begun")
 }
 
 test "a tenant whose valve is stuck shut pays nothing for a neighbor's heat" {
@@ -600,6 +615,18 @@ test "a full disk is reported, and stops neither the heating nor the count" {
     Peers.flats[0].celsius = 25.0
     pass_minutes(3)
     expect recorded(3).ticks.values() == [Peers.fired.seconds() * 60, 0]
+  })
+}
+
+test "the payers are on the disk before their firing begins" {
+  with_building(count: 2, () => {
+    _ = start_minder()
+    pass_minutes(6)
+    set_disk_fault(:slow(2s))
+    Peers.flats[1].celsius = 19.0
+    expect becomes_true(5m, is_firing)
+    power_loss()
+    expect saved_ledger().payers == ["Bo"]
   })
 }
 

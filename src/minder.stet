@@ -174,6 +174,11 @@ fn Minder.call_devices(edit self) {
   // What it's told of the boiler is the boiler's own report.
   claim before Plant.observe_boiler(_, report, _) { devices.Boiler.read returned report }
 
+  // The payers only change once the firing so far has been charged to the old ones.
+  claim before Minder.choose_payers(_) {
+    any devices.Boiler.read returned report { Minder.charge(_, report) called }
+  }
+
   // No valve is left out, so none goes on counting as open on an earlier round's word.
   claim every index, each in @plant.valves {
     if each.confirmed_at is some(at) { @wanted[index] and Clock.monotonic returned at }
