@@ -29,6 +29,7 @@ pub shared data Building {
   pump_until: MonotonicTime = MonotonicTime.distant_past(),
   fired: Duration = 0s,
   firings: Int = 0,
+  ignores_orders: Bool = false,  // as a relay does that has been switched to manual
   order_to_refuse: Int? = none,  // the boiler refuses the next order with these `burner_seconds`
 }
 
@@ -45,6 +46,7 @@ pub Building is Peers {
         @order_to_refuse = none
         FakeResponse { status: 500 }
       }
+      ["PUT", "boiler"] if @ignores_orders => FakeResponse {}
       ["PUT", "boiler"] => {
         @set_timers(1s * request.int_at("burner_seconds"), 1s * request.int_at("pump_seconds"), now)
         FakeResponse {}

@@ -423,6 +423,18 @@ test "a firing by hand between two rounds is followed by a rest, and shared by e
   })
 }
 
+test "a boiler that fires on after it's told to stop is reported, and isn't said to have stopped" {
+  with_building(count: 2, () => {
+    minder = start_firing()
+    Peers.ignores_orders = true
+    Peers.burner_until = Peers.advance() + 1h
+    Peers.flats[0].celsius = 25.0
+    pass_minutes(10)
+    expect minder.stderr().count("the boiler has stopped") == 0
+    expect minder.stderr().count("firing without an order") == 1
+  })
+}
+
 test "the boiler goes out by itself if the minder is killed" {
   with_building(count: 2, () => {
     start_firing().signal(:kill)
