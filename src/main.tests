@@ -435,6 +435,27 @@ test "a boiler that fires on after it's told to stop is reported, and isn't said
   })
 }
 
+test "the log says that the boiler has stopped only when it's out, and then always does" (
+  by_hand: [Bool; 6],
+) {
+  set_time_limit(120s)
+  with_building(count: 1, () => {
+    minder = start_firing()
+    Peers.ignores_orders = true
+    Peers.pump_until = Peers.advance()  // The pump is worked by hand too.
+    Peers.flats[0].celsius = 25.0
+    for is_on in by_hand {
+      (was_on, said) = (is_firing(), minder.stderr().count("has stopped"))
+      if is_on or was_on {
+        Peers.burner_until = Peers.advance() + if is_on { 1h } else { 0s }
+      }
+
+      pass_minutes(3)
+      expect minder.stderr().count("has stopped") - said == if was_on and not is_on { 1 } else { 0 }
+    }
+  })
+}
+
 test "the boiler goes out by itself if the minder is killed" {
   with_building(count: 2, () => {
     start_firing().signal(:kill)
