@@ -31,6 +31,7 @@ type Minder {
   valves: List<devices.Valve>,
   needs: List<Need>,
   wanted: List<Bool>,
+  was_alight: Bool = false,  // by the boiler's latest report, or an order to light it since
   ledger: Ledger,
 }
   claim @apartments.size <= 6
@@ -195,10 +196,23 @@ fn Minder.call_devices(edit self) {
   for index, order in orders { @plant.record_valve(index, order, says_open[index], call) }
 
   if report is some(heard) {
+    @log_burner(heard)
     @plant.observe_boiler(heard, call)
     @charge(heard)
     @choose_payers()
   }
+}
+
+// Goes by what the boiler reports, since it may accept an order and not carry it out.
+fn Minder.log_burner(edit self, report: Report) {
+  if not report.is_firing {
+    if @was_alight { Log.line("the boiler has stopped") }
+    faults.note("the burner", none)
+  } else if @plant.burner.phase is :settling | :resting(_) {
+    faults.note("the burner", "firing without an order")
+  }
+
+  @was_alight = report.is_firing
 }
 
 fn Minder.charge(edit self, report: Report) {
@@ -282,10 +296,9 @@ fn Minder.order_boiler(edit self) {
   @plant.record_boiler(order, is_confirmed, Call { began, ended: Clock.monotonic() })
 
   if order is :fire and not was_firing {
+    @was_alight = is_confirmed
     Log.line("firing for {system.unquoted_line(@names_where(index => @wanted[index]).join(", "))}")
   }
-
-  if order is :stop and is_confirmed { Log.line("the boiler has stopped") }
 }
 
 fn Minder.names_where(self, test: fn(Int) -> Bool) -> List<Text> {
@@ -303,7 +316,10 @@ fn Minder.shut_down(edit self, take store: Store) {
     @wanted = List.filled(@wanted.size, false)
     _ = tasks.sleep(@plant.burner.last_doubt + valve.order_lifetime - Clock.monotonic())
     @order_boiler()
-    if @read_boiler() is some(report) { @charge(report) }
+    if @read_boiler() is some(report) {
+      @log_burner(report)
+      @charge(report)
+    }
   }
 
   store.save(@ledger, @learned())
