@@ -9,12 +9,18 @@
 - **May a restart delay the heating?** It does: every start begins with one whole rest, since neither
   the date nor the disk can be trusted to say when the boiler last stopped.
 - **Who pays for firing that the minder didn't order,** as when it's fired by hand? All the
-  apartments equally, apart from up to five minutes for those whose valves were last confirmed open.
+  apartments equally, unless a valve was confirmed open when it began. Then those apartments pay for
+  as long as the minder sees it go on, or for five minutes of what it didn't see.
 - **Should a silent apartment have frost protection?** It has none beyond its pattern, which is a
-  limit on rule 6. With no pattern it gets nothing outside its timetable, and an hour in which its
-  valve was stuck or the boiler broken is repeated as an hour without heat.
+  limit on rule 6. With no pattern it gets nothing outside its timetable. A pattern never expires and
+  ignores edits to the timetable, so a thermostat that dies in summer means no heat all winter, with
+  one line in the log. The alternative is a least heat for each hour, which would be wasted in summer.
 - **Who pays when a valve is stuck open?** Not its tenant, unless that apartment wants heat: a valve
-  is only confirmed by an order to open. One that doesn't close isn't logged.
+  is only confirmed by an order to open. One that doesn't close isn't logged. The alternative is to
+  charge every valve that says it's open, for heat that its tenant didn't ask for.
+- **Can a valve have two addresses?** The config's URLs are compared as they're spelled. One valve
+  that's listed for two apartments in two spellings would get both their orders, which puts rules 1
+  and 5 at risk. Ruling that out needs the valves to say who they are.
 
 ## Rules that must always hold
 1. The boiler is never asked to fire without a valve confirmed open.
@@ -30,8 +36,10 @@ Heating
 - An apartment starts a firing at 0.5° below its target, and is heated to 0.3° above it. It doesn't
   start one in the last five minutes of a period.
 - It joins a neighbor's firing if it's at all below its target, or due to start within 20 minutes.
+  If that firing ends before its valve is open, it goes without.
 - Warming starts early by the learned time for each degree, plus `valve_wait_minutes`. That time
-  begins at 20 minutes, and moves halfway to each unbroken warm-up of a degree or more.
+  begins at 20 minutes, and moves halfway to each unbroken warm-up of a degree or more, or of 0.8°
+  if that came twice as fast as expected. A warm-up that gets ahead of time is still finished.
 - A time that the clocks repeat means its first turn, and one that they skip comes an hour later.
 
 Faults
@@ -40,13 +48,15 @@ Faults
   when its thermostat last worked, or failing that on the nearest day before. With no such record, it
   gets 20 minutes in each hour that its timetable touches, or less if the period ends first. Under
   five minutes is only given in a neighbor's firing. A restart may repeat that hour's heat.
+- An hour isn't recorded if the apartment was kept waiting in it for longer than `min_rest_minutes`
+  plus `valve_wait_minutes`, counted over one call for heat.
 - A valve that hasn't opened in `valve_wait_minutes` is logged, and the others go ahead.
 - A firing ends when no valve that wants heat is confirmed open, when the boiler goes out by itself,
   or after two rounds in a row in which it couldn't be renewed.
-- A boiler that's found firing without an order is stopped and rested.
-- A disk that can't be written is logged, and the heating goes on. A damaged ledger.json or
-  learned.json stops the minder from starting, until it's mended or moved away.
-- A save that takes over 20 seconds ends a firing, since the valves' answers are stale by then.
+- A boiler that's found firing without an order is logged, stopped and rested.
+- A disk that can't be written, or takes over five seconds to save, is logged, and the heating goes
+  on. A damaged ledger.json or learned.json stops the minder from starting, until it's mended or
+  moved away.
 - A second minder on the same data folder is refused.
 
 Statements
@@ -54,7 +64,7 @@ Statements
   minute is charged to nobody.
 - Spare minutes go to the shares that lost most in rounding, and in a tie to the one listed first.
 - A counter that goes back, or gains over five minutes more than the time that passed, is logged and
-  that jump is charged to nobody. That time runs from the last reading that was kept, and an idle
-  boiler's is kept only hourly.
+  that jump is charged to nobody. After a restart that time runs from the last reading that was
+  saved, and an idle boiler's is saved only hourly.
 - Firing that a failing disk and then a restart left unrecorded is shared like unordered firing.
 - Charges and learning go by an apartment's name, so a new name starts afresh.
