@@ -12,9 +12,9 @@
   apartments equally, unless a valve was confirmed open when it began. Then those apartments pay for
   as long as the minder sees it go on, or for five minutes of what it didn't see.
 - **Should a silent apartment have frost protection?** It has none beyond its pattern, which is a
-  limit on rule 6. With no pattern it gets nothing outside its timetable. A pattern never expires and
-  ignores edits to the timetable, so a thermostat that dies in summer means no heat all winter, with
-  one line in the log. The alternative is a least heat for each hour, which would be wasted in summer.
+  limit on rule 6. With no pattern it gets nothing outside its timetable. A pattern never expires
+  and ignores edits to the timetable, so a thermostat that dies in summer means no heat all winter,
+  with one line in the log. The alternative is some heat in every hour, even in summer.
 - **Who pays when a valve is stuck open?** Not its tenant, unless that apartment wants heat: a valve
   is only confirmed by an order to open. One that doesn't close isn't logged. The alternative is to
   charge every valve that says it's open, for heat that its tenant didn't ask for.
