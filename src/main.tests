@@ -296,6 +296,34 @@ test "a silent apartment repeats its recent pattern, until its thermostat is bac
   })
 }
 
+// Sets the date to ten minutes before 09:00 on the scene's nth day, and waits until that hour.
+fn skip_to_day(nth_day: Int) {
+  nine = (time.parse("2027-03-01T09:00:00Z") else panic("that's a time")) + 24h * nth_day
+  move_clock(nine - 10m - Clock.now())
+  pass_minutes(10)
+}
+
+test "thermostats that die in warm weather don't leave their apartments cold 18 days later" {
+  with_building(from: "09:00", count: 3, () => {
+    _ = start_minder()
+    pass_minutes(61)
+    for index in [0, 1] { Peers.flats[index].is_silent = true }
+
+    skip_to_day(17)
+    Peers.flats[2].celsius = 17.0
+    pass_minutes(61)
+    neighbor = Peers.flats[2].heated
+    expect neighbor > 30m
+
+    skip_to_day(18)
+    before = Peers.flats.map(flat => flat.heated)
+    pass_minutes(60)
+    for index in [0, 1] {
+      expect (Peers.flats[index].heated - before[index] - neighbor).abs() <= 1m
+    }
+  })
+}
+
 test "the hours in which a valve was stuck don't become a pattern of no heat" {
   with_building(count: 1, () => {
     Peers.flats[0] = Flat { celsius: 15.0, valve_travel: forever }
