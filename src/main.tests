@@ -324,6 +324,66 @@ test "thermostats that die in warm weather don't leave their apartments cold 18 
   })
 }
 
+type Morning = silent | warm | cool | cold
+type DaysLater = Int where 1 <= it <= 10
+data Visit { days_later: DaysLater, mornings: [Morning; 3], is_restarted: Bool }
+
+// The heat that an apartment had from 09:00 to 10:00 on a day when its thermostat worked.
+data Past { flat: Int, day: Int, heat: Duration }
+
+fn own_record(history: [Past], flat: Int, today: Int) -> Duration? {
+  recent = history.filter(past => past.flat == flat and today - past.day <= 8)
+  recent.min_by(past => ((today - past.day) % 7, today - past.day))?.heat
+}
+
+fn heat_due(history: [Past], flat: Int, today: Int) -> Duration {
+  if own_record(history, flat, today) is some(heat) { return heat }
+  neighbors = [0, 1, 2].filter_map(other => own_record(history, other, today))
+  if neighbors.is_empty() { 20m } else { 1ms * neighbors.sum(heat => heat.ms()) / neighbors.size }
+}
+
+test "on any day, a silent apartment gets its own recent heat, its neighbors', or 20 minutes" (
+  visits: [Visit; 4],
+) {
+  set_time_limit(120s)
+  with_building(from: "09:00", count: 3, () => {
+    var minder = start_minder(), history = List<Past>(), today = 0
+    for visit in visits {
+      today += visit.days_later
+      for index, morning in visit.mornings {
+        Peers.flats[index].is_silent = morning is :silent
+        Peers.flats[index].celsius = 20.5
+      }
+
+      if visit.is_restarted {
+        minder.signal(:kill)
+        minder = start_minder()
+      }
+
+      skip_to_day(today)
+      for index, morning in visit.mornings {
+        if morning is :cool { Peers.flats[index].celsius = 19.0 }
+        if morning is :cold { Peers.flats[index].celsius = 17.0 }
+      }
+
+      before = Peers.flats.map(flat => flat.heated)
+      pass_minutes(60)
+      var mornings = List<Past>()
+      for flat, morning in visit.mornings {
+        heat = Peers.flats[flat].heated - before[flat]
+        if morning is :silent {
+          expect (heat - heat_due(history, flat, today)).abs() <= 1m
+        } else {
+          mornings.push(Past { flat, day: today, heat })
+        }
+      }
+
+      history.append(mornings)
+      wait(40s)  // The hour is recorded in this time.
+    }
+  })
+}
+
 test "the hours in which a valve was stuck don't become a pattern of no heat" {
   with_building(count: 1, () => {
     Peers.flats[0] = Flat { celsius: 15.0, valve_travel: forever }
