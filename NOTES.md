@@ -11,10 +11,6 @@
 - **Who pays for firing that the minder didn't order,** as when it's fired by hand? All the
   apartments equally, unless a valve was confirmed open when it began. Then those apartments pay for
   as long as the minder sees it go on, or for five minutes of what it didn't see.
-- **Should a silent apartment have frost protection?** It has none beyond its pattern, which is a
-  limit on rule 6. With no pattern it gets nothing outside its timetable. A pattern never expires
-  and ignores edits to the timetable, so a thermostat that dies in summer means no heat all winter,
-  with one line in the log. The alternative is some heat in every hour, even in summer.
 - **Who pays when a valve is stuck open?** Not its tenant, unless that apartment wants heat: a valve
   is only confirmed by an order to open. One that doesn't close isn't logged. The alternative is to
   charge every valve that says it's open, for heat that its tenant didn't ask for.
@@ -28,7 +24,10 @@
 3. The whole minutes charged to the apartments add up exactly to the minutes fired.
 4. Nobody is charged a whole minute more or less than their share.
 5. The last open valve isn't closed while the boiler may be firing or the pump running.
-6. An apartment isn't left cold because a thermostat is silent or a neighbor's valve is stuck.
+6. An apartment isn't left cold because a neighbor's valve is stuck, or because its thermostat is
+   silent, as far as the README's guess can tell.
+7. A silent apartment is never heated by a record that's over eight days old.
+8. Data folders that earlier releases wrote still open, with their charges and learning.
 
 ## Other rules
 Heating
@@ -44,10 +43,11 @@ Heating
 
 Faults
 - A thermostat is silent after five minutes with no reading between -40° and 60°.
-- At the start of each hour, a silent apartment gets the heat that it had in that hour of the week
-  when its thermostat last worked, or failing that on the nearest day before. With no such record, it
-  gets 20 minutes in each hour that its timetable touches, or less if the period ends first. Under
-  five minutes is only given in a neighbor's firing. A restart may repeat that hour's heat.
+- A silent apartment's heat comes at the start of each hour. Its 20 minutes end early if the period
+  does. Under five minutes is only given in a neighbor's firing. A restart may repeat that hour's
+  heat.
+- A record's eight days run from the end of its hour, or from when it's first loaded if it was saved
+  with no date. One that's dated in the future isn't used.
 - An hour isn't recorded if the apartment was kept waiting in it for longer than `min_rest_minutes`
   plus `valve_wait_minutes`, counted over one call for heat.
 - A valve that hasn't opened in `valve_wait_minutes` is logged, and the others go ahead.

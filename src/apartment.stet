@@ -8,7 +8,7 @@ import ./thermostats { Sensor }
 import ./timetable { Celsius, Span }
 import ./warm_up { Pace }
 
-// What a silent apartment gets in each hour of its timetable, until it has a pattern.
+// What a silent apartment gets in each hour of its timetable, if nobody has a recent record.
 const heat_without_pattern = 20m
 
 pub data Habits { pace: Pace = warm_up.first_guess, pattern: Pattern = Pattern {} }
@@ -48,7 +48,22 @@ pub fn Apartment.new(settings: config.Apartment, habits: Habits, timing: Timing)
   Apartment { settings, habits, timing }
 }
 
-pub fn Apartment.need(self, sensor: Sensor, local: zone.Zone, now: Moment) -> Need {
+// The average of this hour's recent records, among the apartments that have one. It's only used for
+// an apartment that has none, so it's the average of that one's neighbors.
+pub fn average_heat(apartments: [Apartment], local: zone.Zone, now: Moment) -> Duration? {
+  hour = pattern.hour_at(local, now)
+  records = apartments.filter_map(each => each.habits.pattern.usual_heat(hour, now))
+  if records.is_empty() { none } else { records.sum() / records.size }
+}
+
+// `neighbors_heat` is the building's `average_heat`.
+pub fn Apartment.need(
+  self,
+  sensor: Sensor,
+  neighbors_heat: Duration?,
+  local: zone.Zone,
+  now: Moment,
+) -> Need {
   // However empty its timetable, an apartment that's half a degree below its setback needs heat.
   // Only the last moments that can be represented, some 18,000 years away, are left out.
   claim if sensor is :reads(temperature) and @settings.setback_celsius - temperature >= 0.5 {
@@ -72,15 +87,16 @@ pub fn Apartment.need(self, sensor: Sensor, local: zone.Zone, now: Moment) -> Ne
     }
   }
 
-  // A silent one needs heat until it has had what's on record for this hour of the week, unless the
-  // rest is too little to start a firing for.
+  // A silent one needs heat until it has had its own recent record for this hour, or failing that
+  // its neighbors', or 20 minutes in a timetabled hour. A small rest doesn't start a firing.
   claim if sensor is :silent {
     hour = pattern.hour_at(local, now)
-    if @habits.pattern.seconds[hour.of_week] is some(usual) {
-      had = if @tally is some(tally) and tally.hour == hour { tally.heated } else { 0s }
-      (result is :satisfied) == (had >= 1s * usual)
-        and (1s * usual - had < 5m or result is :pressing)
-    }
+    is_timetabled =
+      timetable.upcoming(@settings.timetable, local, now).any(span => span.start < hour.start + 1h)
+    recent = @habits.pattern.usual_heat(hour, now) else neighbors_heat
+    usual = recent else if is_timetabled { 20m } else { 0s }
+    had = if @tally is some(tally) and tally.hour == hour { tally.heated } else { 0s }
+    (result is :satisfied) == (had >= usual) and (usual - had < 5m or result is :pressing)
   }
 
   is_calling = @calling is not none
@@ -92,7 +108,11 @@ pub fn Apartment.need(self, sensor: Sensor, local: zone.Zone, now: Moment) -> Ne
         @timing.valve_wait + @time_to_reach(temperature, target)
       })
     }
-    :silent => pattern.need(@heat_owed(pattern.hour_at(local, now), spans), is_calling)
+    :silent => {
+      hour = pattern.hour_at(local, now)
+      recent = @habits.pattern.usual_heat(hour, now) else neighbors_heat
+      pattern.need(@heat_owed(hour, recent, spans), is_calling)
+    }
     :awaited => :satisfied
   }
 }
@@ -107,10 +127,9 @@ fn Apartment.time_to_reach(self, temperature: Celsius, target: Celsius) -> Durat
   max(from_here, warm_up.time_to_reach(@habits.pace, first, target) - lasted)
 }
 
-fn Apartment.heat_owed(self, hour: Hour, spans: [Span]) -> Duration {
+fn Apartment.heat_owed(self, hour: Hour, recent: Duration?, spans: [Span]) -> Duration {
   is_timetabled = spans.any(span => span.start < hour.start + 1h)
-  usual = @habits.pattern.usual_heat(hour)
-    else if is_timetabled { heat_without_pattern } else { 0s }
+  usual = recent else if is_timetabled { heat_without_pattern } else { 0s }
   if @tally is some(tally) and tally.hour == hour { usual - tally.heated } else { usual }
 }
 

@@ -44,7 +44,7 @@ fn Rig.pass(
   }
 }
 
-fn Rig.need(self, sensor: Sensor) -> Need { @apartment.need(sensor, utc(), @now) }
+fn Rig.need(self, sensor: Sensor) -> Need { @apartment.need(sensor, none, utc(), @now) }
 
 test "warming starts early by the time for each degree, and the wait for the valve" {
   var rig = Rig.new()
@@ -164,4 +164,26 @@ test need_without_pattern {
   6, 0  => :pressing
   8, 9  => :pressing
   8, 10 => :satisfied
+}
+
+test "the neighbors' average leaves out those with no recent record, and counts a zero" {
+  var heated = Rig.new(), unheated = Rig.new(), stale = Rig.new()
+  heated.pass(60, :reads(20))
+  heated.pass(30, :reads(20), was_heated: true)
+  heated.pass(30, :reads(20))
+  unheated.pass(120, :reads(20))
+  stale.now -= 24h * 8
+  stale.pass(120, :reads(20), was_heated: true)
+
+  next_day = heated.now + 23h
+  neighbors = [heated, unheated, stale, Rig.new()].map(rig => rig.apartment)
+  expect average_heat(neighbors, utc(), next_day) == 15m
+  expect average_heat(neighbors[1..], utc(), next_day) == 0s
+  expect average_heat(neighbors[2..], utc(), next_day) is none
+}
+
+test "the neighbors' average holds out of the timetable, and in it even if it's zero" {
+  rig = Rig.new()
+  expect rig.apartment.need(:silent, 10m, utc(), rig.now + 2h) == :pressing
+  expect rig.apartment.need(:silent, 0s, utc(), rig.now + 7h) == :satisfied
 }

@@ -192,10 +192,14 @@ test "outside its timetable, an apartment is kept at its setback" {
 
 // ## Learning
 
+fn nine_on(nth_day: Int) -> Moment {
+  (time.parse("2027-03-01T09:00:00Z") else panic("that's a time")) + 24h * nth_day
+}
+
 // Lets the first apartment start from 17 degrees at 09:00 on the scene's nth day. Returns how many
 // minutes before noon it reached 20.
 fn minutes_early(nth_day: Int) -> Int {
-  nine = (time.parse("2027-03-01T09:00:00Z") else panic("that's a time")) + 24h * nth_day
+  nine = nine_on(nth_day)
   move_clock(nine - Clock.now())
   Peers.flats[0].celsius = 17.0
   while Peers.flats[0].celsius < 20.0 { wait(1m) }
@@ -298,8 +302,7 @@ test "a silent apartment repeats its recent pattern, until its thermostat is bac
 
 // Sets the date to ten minutes before 09:00 on the scene's nth day, and waits until that hour.
 fn skip_to_day(nth_day: Int) {
-  nine = (time.parse("2027-03-01T09:00:00Z") else panic("that's a time")) + 24h * nth_day
-  move_clock(nine - 10m - Clock.now())
+  move_clock(nine_on(nth_day) - 10m - Clock.now())
   pass_minutes(10)
 }
 
@@ -640,6 +643,29 @@ test "a pattern outlasts a power cut, and follows its apartment's name in the co
     move_clock(23h - 1m)
     _ = start_minder()
     expect (hourly_heat(1)[0] - monday).abs() <= 1 and Peers.flats[1].heated == 0s
+  })
+}
+
+test "records that were saved without dates last eight days from when they're first loaded" {
+  with_building(from: "20:00", count: 1, () => {
+    seconds = List.filled(7 * 24, "1800").join(",")
+    write_file(
+      "data/learned.json",
+      """
+        \{"apartments":\{"Ada":\{"pace":900,"pattern":\{"seconds":[{seconds}]}}}}
+        """,
+    )
+    Peers.flats[0].is_silent = true
+    _ = start_minder()
+    pass_minutes(1)
+    for (day, minutes) in [(7, 30), (9, 0)] {
+      power_loss()
+      move_clock(nine_on(day) - Clock.now())
+      _ = start_minder()
+      expect hourly_heat(1) == [minutes]
+    }
+
+    expect habits_of("Ada").pace == 900
   })
 }
 

@@ -53,7 +53,10 @@ pub fn run(building: Config, local: zone.Zone, saved: Store) {
   started = Clock.monotonic()
   timing = building.timing()
   apartments = building.apartments.map(each => {
-    Apartment.new(each, saved.learned.apartments.get(each.name) else Habits {}, timing)
+    // The store keeps what the file holds, so the first round saves any dates that are filled in.
+    var habits = copy (saved.learned.apartments.get(each.name) else Habits {})
+    habits.pattern.fill_in_dates(Clock.now())
+    Apartment.new(each, habits, timing)
   })
 
   var minder = Minder {
@@ -133,18 +136,25 @@ fn Minder.choose_apartments(edit self) {
   claim before demand.combine(demands) {
     every index, each in old @apartments {
       index < demands.size
-        and any Apartment.need(asked, _, _, _) returned need {
+        and any Apartment.need(asked, _, _, _, _) returned need {
           asked.settings.name == each.settings.name and demands[index].need == need
         }
     }
   }
 
+  // Its records and its neighbors' are judged by the date as it is now.
+  claim before Apartment.need(_, _, neighbors_heat, _, date) {
+    Clock.now returned date and apartment.average_heat(_, _, date) returned neighbors_heat
+  }
+
   claim last demand.combine returned chosen and @wanted == chosen
 
   now = Clock.monotonic()
+  date = Clock.now()
+  neighbors_heat = apartment.average_heat(@apartments, @local, date)
   var demands = List<Demand>()
   for index, each in @apartments {
-    need = each.need(Readings.sensor(index, now), @local, Clock.now())
+    need = each.need(Readings.sensor(index, now), neighbors_heat, @local, date)
     is_valve_stuck = @plant.valves[index].is_stuck(@plant.timing.valve_wait, now)
     subject = "{each.settings.name}'s heating"
     if is_valve_stuck { faults.note(subject, "the valve hasn't opened") }

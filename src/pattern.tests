@@ -1,7 +1,12 @@
 import time
 
+// Day 0 is a Monday.
 fn hour(day: Int, of_day: Int) -> Hour {
-  Hour { start: Moment.epoch(), of_week: day * 24 + of_day }
+  Hour { start: Moment.epoch() + 24h * day + 1h * of_day, of_week: day % 7 * 24 + of_day }
+}
+
+fn Pattern.heat_in(self, day: Int, of_day: Int) -> Duration? {
+  @usual_heat(hour(day, of_day), hour(day, of_day).start)
 }
 
 test "hours are counted in local time" {
@@ -14,19 +19,29 @@ test "hours are counted in local time" {
 
 test "the same weekday is preferred, and then the nearest day before" {
   var pattern = Pattern {}
-  expect pattern.usual_heat(hour(0, 7)) is none
+  expect pattern.heat_in(0, 7) is none
 
   pattern.record(Tally { hour: hour(0, 7), heated: 25m, heard: 1h })
   pattern.record(Tally { hour: hour(5, 7), heated: 0s, heard: 1h })
-  expect pattern.usual_heat(hour(0, 7)) == 25m and pattern.usual_heat(hour(4, 7)) == 25m
-  expect pattern.usual_heat(hour(6, 7)) == 0s and pattern.usual_heat(hour(0, 8)) is none
+  expect pattern.heat_in(7, 7) == 25m and pattern.heat_in(8, 7) == 25m
+  expect pattern.heat_in(6, 7) == 0s and pattern.heat_in(7, 8) is none
+
+  // Monday's record is now too old, so Saturday's is the nearest.
+  expect pattern.heat_in(9, 7) == 0s and pattern.heat_in(14, 7) is none
+}
+
+test "a record is used for eight days from the end of its hour, and not before it" {
+  (age, heat) = each<(Duration, Duration?)>((-1s, none), (0s, 25m), (192h, 25m), (192h + 1s, none))
+  var pattern = Pattern {}
+  pattern.record(Tally { hour: hour(0, 7), heated: 25m, heard: 1h })
+  expect pattern.usual_heat(hour(4, 7), hour(0, 8).start + age) == heat
 }
 
 test "an hour in which the thermostat was silent isn't kept" {
   var pattern = Pattern {}
   pattern.record(Tally { hour: hour(0, 7), heated: 61m, heard: 61m })
   pattern.record(Tally { hour: hour(0, 7), heated: 10m, heard: 54m })
-  expect pattern.usual_heat(hour(0, 7)) == 1h
+  expect pattern.heat_in(7, 7) == 1h
 }
 
 test need {
