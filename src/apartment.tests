@@ -142,6 +142,16 @@ test "the heat that a silent apartment is given doesn't replace its pattern" {
   expect rig.apartment.habits.pattern.seconds[1] == 30 * 60
 }
 
+test "heat that's given in a few silent minutes doesn't become a record either" {
+  var rig = Rig.new()
+  rig.pass(59, :reads(20))
+  rig.pass(1, :silent)
+  rig.pass(3, :silent, was_heated: true)
+  rig.pass(1, :reads(20), was_heated: true)
+  rig.pass(56, :reads(20))
+  expect rig.apartment.habits.pattern.seconds[1] == 0
+}
+
 test "an hour is recorded after a wait for a rest and a valve, but not after a longer one" {
   (waited, recorded) = each((15, some(20 * 60)), (16, none))
   var rig = Rig.new()
