@@ -152,6 +152,31 @@ test "heat that's given in a few silent minutes doesn't become a record either" 
   expect rig.apartment.habits.pattern.seconds[1] == 0
 }
 
+type MinuteOfHour = Int where 0 <= it < 60
+type SilentMinutes = Int where 0 <= it <= 7
+
+test "wherever a silence falls, an hour's record is the heat that its thermostat called for" (
+  is_heated: [Bool; 60],
+  silent_from: MinuteOfHour,
+  silent_for: SilentMinutes,
+) {
+  sensors = List.filled_by(61, minute => {
+    if silent_from <= minute < silent_from + silent_for { Sensor.silent } else { Sensor.reads(20) }
+  })
+
+  var rig = Rig.new(), heard = 0, called_for = 0
+  rig.pass(59, :reads(20))
+  rig.pass(1, sensors[0])
+  for minute, was_heated in is_heated {
+    rig.pass(1, sensors[minute + 1], was_heated)
+    if sensors[minute] is :silent { continue }
+    heard += 1
+    if was_heated { called_for += 1 }
+  }
+
+  expect rig.apartment.habits.pattern.seconds[1] == if heard >= 55 { called_for * 60 } else { none }
+}
+
 test "an hour is recorded after a wait for a rest and a valve, but not after a longer one" {
   (waited, recorded) = each((15, some(20 * 60)), (16, none))
   var rig = Rig.new()
