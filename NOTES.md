@@ -48,6 +48,8 @@ Faults
   heat.
 - A record's eight days run from the end of its hour, or from when it's first loaded if it was saved
   with no date. One that's dated in the future isn't used.
+- An hour is recorded if its thermostat worked for 55 minutes of it, and without any heat that was
+  given while it was silent.
 - An hour isn't recorded if the apartment was kept waiting in it for longer than `min_rest_minutes`
   plus `valve_wait_minutes`, counted over one call for heat.
 - A valve that hasn't opened in `valve_wait_minutes` is logged, and the others go ahead.

@@ -172,9 +172,11 @@ fn Apartment.follow_climb(edit self, previous: Observation, latest: Observation)
 
 fn Apartment.follow_hour(edit self, previous: Observation, latest: Observation) {
   var tally = @tally else Tally { hour: previous.hour }
-  if latest.was_heated { tally.heated += latest.at - previous.at }
+  elapsed = latest.at - previous.at
+  if latest.was_heated { tally.heated += elapsed }
+  if latest.was_heated and previous.sensor is :silent { tally.guessed += elapsed }
   if not latest.was_heated and @has_waited_too_long() { tally.went_without = true }
-  if previous.sensor is :reads(_) { tally.heard += latest.at - previous.at }
+  if previous.sensor is :reads(_) { tally.heard += elapsed }
   if tally.hour != latest.hour {
     @habits.pattern.record(tally)
     tally = Tally { hour: latest.hour }

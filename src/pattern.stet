@@ -25,7 +25,8 @@ pub fn hour_at(local: zone.Zone, now: Moment) -> Hour {
 pub data Tally {
   hour: Hour,
   heated: Duration = 0s,
-  heard: Duration = 0s,        // the time for which the thermostat was answering
+  guessed: Duration = 0s,  // the part of that heat that was given while the thermostat was silent
+  heard: Duration = 0s,  // the time for which the thermostat was answering
   went_without: Bool = false,  // whether a breakdown kept it from the heat that it called for
 }
 
@@ -50,7 +51,7 @@ pub fn Pattern.record(edit self, tally: Tally) {
   if tally.heard < 55m or tally.went_without { return }
 
   // A tally begins and ends between rounds, so it's seldom exactly an hour long.
-  @seconds[tally.hour.of_week] = tally.heated.seconds().clamp(0, 3600)
+  @seconds[tally.hour.of_week] = (tally.heated - tally.guessed).seconds().clamp(0, 3600)
   @made_at[tally.hour.of_week] = tally.hour.start + 1h
 }
 
