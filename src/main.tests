@@ -327,6 +327,23 @@ test "thermostats that die in warm weather don't leave their apartments cold 18 
   })
 }
 
+test "setting the date back doesn't keep a record in use for longer" {
+  days_back = each(3, 30)
+  with_building(from: "09:00", count: 1, () => {
+    _ = start_minder()
+    pass_minutes(61)
+    Peers.flats[0].is_silent = true
+    move_clock(24h * -days_back)
+    pass_minutes(6)
+
+    // The record is of no heat, and after it there's only the 20 minutes.
+    for (day, minutes) in [(8, 0), (9, 20), (days_back + 7, 20)] {
+      skip_to_day(day - days_back)
+      expect hourly_heat(1) == [minutes]
+    }
+  })
+}
+
 type Morning = silent | warm | cool | cold
 type DaysLater = Int where 1 <= it <= 10
 data Visit { days_later: DaysLater, mornings: [Morning; 3], is_restarted: Bool }
