@@ -177,6 +177,24 @@ test "wherever a silence falls, an hour's record is the heat that its thermostat
   expect rig.apartment.habits.pattern.seconds[1] == if heard >= 55 { called_for * 60 } else { none }
 }
 
+type JumpHours = Int where -300 <= it <= 120
+
+// A jump forward counts as time that has passed, as it has if the machine was asleep.
+test "however the date is changed, a day's records last their eight days, and no longer" (
+  jumps: [JumpHours; 6],
+) {
+  var rig = Rig.new(), age = 0s
+  rig.pass(24 * 60, :reads(20))
+  for hours in jumps {
+    rig.now += 1h * hours
+    rig.pass(10, :silent)
+    age += 1h * max(hours, 0) + 10m
+    heat = average_heat([rig.apartment], utc(), rig.now)
+    if age <= 24h * 7 { expect heat == 0s }
+    if age > 24h * 8 { expect heat is none }
+  }
+}
+
 test "an hour is recorded after a wait for a rest and a valve, but not after a longer one" {
   (waited, recorded) = each((15, some(20 * 60)), (16, none))
   var rig = Rig.new()
