@@ -47,7 +47,8 @@ Faults
   does. Under five minutes is only given in a neighbor's firing. A restart may repeat that hour's
   heat.
 - A record's eight days run from the end of its hour, or from when it's first loaded if it was saved
-  with no date. One that's dated in the future isn't used.
+  with no date. One that's dated in the future isn't used. Setting the date forward ages the
+  records, and setting it back while the minder runs doesn't undo that.
 - An hour is recorded if its thermostat worked for 55 minutes of it, and without any heat that was
   given while it was silent.
 - An hour isn't recorded if the apartment was kept waiting in it for longer than `min_rest_minutes`

@@ -24,6 +24,7 @@ data Climb { since: MonotonicTime, from: Celsius }
 // the last one.
 pub data Observation {
   at: MonotonicTime,
+  date: Moment,
   hour: Hour,
   sensor: Sensor,
   last_need: Need,
@@ -140,6 +141,7 @@ pub fn Apartment.observe(edit self, latest: Observation) {
   @follow_call(previous, latest)
   @follow_climb(previous, latest)
   @follow_hour(previous, latest)
+  @follow_date(previous, latest)
 }
 
 fn Apartment.follow_call(edit self, previous: Observation, latest: Observation) {
@@ -183,6 +185,13 @@ fn Apartment.follow_hour(edit self, previous: Observation, latest: Observation) 
   }
 
   @tally = tally
+}
+
+// Setting the date back mustn't make the records younger. The two clocks are read one after the
+// other, so they always differ a little.
+fn Apartment.follow_date(edit self, previous: Observation, latest: Observation) {
+  set_back = (latest.at - previous.at) - (latest.date - previous.date)
+  if set_back >= 1s { @habits.pattern.move_dates_back(set_back) }
 }
 
 // With a working boiler and valve, a call waits for no more than a rest and the valves.

@@ -40,7 +40,7 @@ fn Rig.pass(
     @now += 1m
     @at += 1m
     hour = pattern.hour_at(utc(), @now)
-    @apartment.observe(Observation { at: @at, hour, sensor, last_need, was_heated })
+    @apartment.observe(Observation { at: @at, date: @now, hour, sensor, last_need, was_heated })
   }
 }
 

@@ -45,6 +45,10 @@ pub fn Pattern.fill_in_dates(edit self, now: Moment) {
   }
 }
 
+pub fn Pattern.move_dates_back(edit self, by: Duration) {
+  for of_week in 0..hours_in_week { @made_at[of_week] = @made_at[of_week].map(made => made - by) }
+}
+
 // Only an hour that the thermostat governed is kept, so that neither a repeat nor a breakdown
 // becomes the pattern.
 pub fn Pattern.record(edit self, tally: Tally) {
