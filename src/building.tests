@@ -14,11 +14,13 @@ pub data Flat {
   is_silent: Bool = false,
   valve_travel: Duration = 1m,
   opened_at: MonotonicTime? = none,  // when its valve was told to open
+  jammed_at: Text? = none,           // its valve's position, whatever it's told
   heated: Duration = 0s,
   fair_share: Duration = 0s,  // of the firing, divided among the valves that were really open
 }
 
 pub fn Flat.is_open(self, now: MonotonicTime) -> Bool {
+  if @jammed_at is some(position) { return position == "open" }
   @opened_at is some(at) and now - at >= @valve_travel
 }
 
@@ -107,6 +109,7 @@ fn Building.drive_valve(edit self, index: Int, to_open: Bool, now: MonotonicTime
   was_open = @flats[index].is_open(now)
   @flats[index].opened_at = if to_open { @flats[index].opened_at else now } else { none }
   if was_open and now < @pump_until { expect @flats.any(flat => flat.is_open(now)) }
+  if @flats[index].jammed_at is some(position) { return position }
   if @flats[index].is_open(now) { "open" } else if to_open { "moving" } else { "closed" }
 }
 

@@ -127,6 +127,30 @@ test "a valve that's known to be stuck doesn't make a neighbor's small need fire
   })
 }
 
+test "a valve that's stuck open is reported once, and its tenant doesn't pay for a neighbor's heat" {
+  with_building(count: 2, () => {
+    Peers.flats[0].jammed_at = "open"
+    minder = start_minder()
+
+    // The first order to close waits for the pump, until two and a half minutes have passed.
+    pass_minutes(7)
+    expect not minder.stderr().contains("Ada")
+    pass_minutes(1)
+    expect minder.stderr().contains("Ada's shutoff: the valve hasn't closed")
+
+    Peers.flats[1].celsius = 19.0
+    pass_minutes(30)
+    expect Peers.firings == 1 and 20.2 < Peers.flats[1].celsius < 20.5
+    expect recorded(3).ticks.values() == [0, Peers.fired.seconds() * 60]
+    expect minder.stderr().count("Ada") == 1
+
+    Peers.flats[0].jammed_at = none
+    pass_minutes(3)
+    expect minder.stderr().count("Ada") == 2
+    expect minder.stderr().contains("Ada's shutoff: working again")
+  })
+}
+
 test "a small need that misses a neighbor's firing doesn't get one of its own" {
   with_building(count: 2, () => {
     _ = start_firing()
