@@ -24,6 +24,8 @@ pub fn Flat.is_open(self, now: MonotonicTime) -> Bool {
   @opened_at is some(at) and now - at >= @valve_travel
 }
 
+pub data ValveCall { flat: Int, at: MonotonicTime, to_open: Bool, answer: Text }
+
 pub shared data Building {
   flats: List<Flat> = List.filled(6, Flat {}),
   now: MonotonicTime? = none,
@@ -31,6 +33,7 @@ pub shared data Building {
   pump_until: MonotonicTime = MonotonicTime.distant_past(),
   fired: Duration = 0s,
   firings: Int = 0,
+  valve_calls: List<ValveCall> = [],
   ignores_orders: Bool = false,  // as a relay does that has been switched to manual
   order_to_refuse: Int? = none,  // the boiler refuses the next order with these `burner_seconds`
 }
@@ -59,7 +62,9 @@ pub Building is Peers {
         FakeResponse { body: json.object().put("celsius", flat.celsius).finish() }
       }
       ["PUT", "valve", name] => {
-        position = @drive_valve(index_of(name), request.body == `{"open":true}`, now)
+        (flat, to_open) = (index_of(name), request.body == `{"open":true}`)
+        position = @drive_valve(flat, to_open, now)
+        @valve_calls.push(ValveCall { flat, at: now, to_open, answer: position })
         FakeResponse { body: json.object().put("position", position).finish() }
       }
       else => FakeResponse { status: 404 }

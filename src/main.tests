@@ -3,7 +3,7 @@ import json
 import tasks
 import time
 import ./apartment { Habits }
-import ./building { Building, Flat, config_text }
+import ./building { Building, Flat, ValveCall, config_text }
 import ./ledger { Ledger }
 import ./pattern { Pattern }
 import ./store { Learned }
@@ -148,6 +148,51 @@ test "a valve that's stuck open is reported once, and its tenant doesn't pay for
     pass_minutes(3)
     expect minder.stderr().count("Ada") == 2
     expect minder.stderr().contains("Ada's shutoff: working again")
+  })
+}
+
+// What the log should say of a valve's closing, after these calls to it.
+fn closing_news(calls: [ValveCall]) -> List<Text> {
+  var news = List<Text>()
+  for index, call in calls {
+    is_reported = news.size % 2 == 1
+    if is_reported and call.answer == "closed" { news.push("working again") }
+    if is_reported or call.to_open or not ["open", "moving"].has(call.answer) { continue }
+    cleared = calls[..index].find_last_where(each => each.to_open or each.answer == "closed")
+
+    // One call may take a few milliseconds longer than another to arrive.
+    if call.at - calls[(cleared else -1) + 1].at >= 5m - 100ms {
+      news.push("the valve hasn't closed")
+    }
+  }
+
+  news
+}
+
+type Jam = free | open | moving | closed | garbled
+type Rounds = Int where 1 <= it <= 16
+data ValveSpell { jam: Jam, is_cold: Bool, is_neighbor_cold: Bool, rounds: Rounds }
+
+test "whatever a valve answers, the log says just when it's late to close, and when it has" (
+  spells: [ValveSpell; 8],
+) {
+  set_time_limit(120s)
+  with_building(count: 2, () => {
+    minder = start_minder()
+    wait(130s)
+    for spell in spells {
+      Peers.flats[1].jammed_at = if spell.jam is :free { none } else { spell.jam.name }
+      Peers.flats[1].celsius = if spell.is_cold { 19.0 } else { 21.0 }
+      Peers.flats[0].celsius = if spell.is_neighbor_cold { 19.0 } else { 21.0 }
+      for _ in 0..spell.rounds {
+        wait(30s)
+        logged = minder.stderr().lines().filter_map(line => line.cut_text("Bo's shutoff: ").1)
+        expect logged.join("\n")
+          == closing_news(Peers.valve_calls.filter(call => call.flat == 1)).join("\n")
+      }
+    }
+
+    expect not minder.stderr().contains("Ada's shutoff")
   })
 }
 
