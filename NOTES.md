@@ -11,9 +11,6 @@
 - **Who pays for firing that the minder didn't order,** as when it's fired by hand? All the
   apartments equally, unless a valve was confirmed open when it began. Then those apartments pay for
   as long as the minder sees it go on, or for five minutes of what it didn't see.
-- **Who pays when a valve is stuck open?** Not its tenant, unless that apartment wants heat: a valve
-  is only confirmed by an order to open. One that doesn't close isn't logged. The alternative is to
-  charge every valve that says it's open, for heat that its tenant didn't ask for.
 - **Can a valve have two addresses?** The config's URLs are compared as they're spelled. One valve
   that's listed for two apartments in two spellings would get both their orders, which puts rules 1
   and 5 at risk. Ruling that out needs the valves to say who they are.
@@ -54,6 +51,9 @@ Faults
 - An hour isn't recorded if the apartment was kept waiting in it for longer than `min_rest_minutes`
   plus `valve_wait_minutes`, counted over one call for heat.
 - A valve that hasn't opened in `valve_wait_minutes` is logged, and the others go ahead.
+- A valve is logged once if it still answers "open" or "moving" to an order to close,
+  `valve_wait_minutes` or more after the first one, answered or not, since it was last told to open
+  or said "closed". It's logged again when it next says "closed". A restart begins this afresh.
 - A firing ends when no valve that wants heat is confirmed open, when the boiler goes out by itself,
   or after two rounds in a row in which it couldn't be renewed.
 - A boiler that's found firing without an order is logged, stopped and rested.
@@ -65,6 +65,8 @@ Faults
 Statements
 - Firing belongs to the local month in which it was read from the boiler. A month's last part of a
   minute is charged to nobody.
+- A valve is only confirmed by an order to open, so a tenant doesn't pay for unwanted heat that comes
+  through one that's stuck open.
 - Spare minutes go to the shares that lost most in rounding, and in a tie to the one listed first.
 - A counter that goes back, or gains over five minutes more than the time that passed, is logged and
   that jump is charged to nobody. After a restart that time runs from the last reading that was

@@ -6,6 +6,7 @@ import system { Setting }
 import web
 import ./burner { Report }
 import ./timetable { Celsius }
+import ./valve { Position }
 
 // Two attempts have to fit well inside the life of a valve's confirmation.
 const timeout = 4s
@@ -30,16 +31,15 @@ pub fn Thermostat.read(self) -> Celsius {
 
 pub type Valve { api: web.Client }
 data ValveState is Json { position: Position }
-type Position = open | moving | closed
 
 pub fn Valve.new(address: Setting) -> Valve { Valve { api: client(address, one_retry) } }
 
-// Tells the valve which way to go, and returns whether it says that it's fully open.
-pub fn Valve.drive(self, to_open: Bool) -> Bool {
+// Tells the valve which way to go, and returns where it says that it is.
+pub fn Valve.drive(self, to_open: Bool) -> Position {
   body = json.object().put("open", to_open).finish()
   state =
     @api.request("/", web.Request { method: "PUT", body: :json(body) }).parse_json<ValveState>()
-  state.position is :open
+  state.position
 }
 
 // An order is never retried here, since a lost attempt has to be waited out even if the next one

@@ -13,16 +13,16 @@ test read_thermostat {
   `<html>`                            => none
 }
 
-fn is_open_after(status: u16, body: Str) -> Bool? {
+fn position_after(status: u16, body: Str) -> Position? {
   with Http = web.FakeHttp { replies: [web.reply(status, body)] } {
     Valve.new("http://flat/valve").drive(true) catch _ { none }
   }
 }
 
-test is_open_after {
-  200, `{"position": "open"}`   => true
-  200, `{"position": "moving"}` => false
-  200, `{"position": "closed"}` => false
+test position_after {
+  200, `{"position": "open"}`   => :open
+  200, `{"position": "moving"}` => :moving
+  200, `{"position": "closed"}` => :closed
   200, `{}`                     => none
   500, `{"position": "open"}`   => none
 }

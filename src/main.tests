@@ -132,10 +132,11 @@ test "a valve that's stuck open is reported once, and its tenant doesn't pay for
     Peers.flats[0].jammed_at = "open"
     minder = start_minder()
 
-    // The first order to close waits for the pump, until two and a half minutes have passed.
-    pass_minutes(7)
+    // The first order to close waits for the pump.
+    expect becomes_true(4m, () => not Peers.valve_calls.is_empty())
+    wait(Peers.valve_calls[0].at + 299s - Clock.monotonic())
     expect not minder.stderr().contains("Ada")
-    pass_minutes(1)
+    wait(2s)
     expect minder.stderr().contains("Ada's shutoff: the valve hasn't closed")
 
     Peers.flats[1].celsius = 19.0

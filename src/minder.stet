@@ -16,7 +16,7 @@ import ./saver { Outbox, Saves }
 import ./store { Learned, Store }
 import ./thermostats { Board, Readings }
 import ./usage { Payers }
-import ./valve { Call }
+import ./valve { Call, Position }
 
 const round_interval = 30s
 
@@ -178,9 +178,9 @@ fn Minder.call_devices(edit self) {
 
   claim never uses devices.Valve.drive except [Minder.drive_valve]
 
-  // The interlock is told what each valve was sent, and that it's open only if it said so.
-  claim before Plant.record_valve(_, index, order, says_open, _) {
-    Minder.drive_valve(_, index, order) returned says_open
+  // The interlock is told what each valve was sent, and what it answered.
+  claim before Plant.record_valve(_, index, order, answer, _) {
+    Minder.drive_valve(_, index, order) returned answer
   }
 
   // What it's told of the boiler is the boiler's own report.
@@ -198,19 +198,31 @@ fn Minder.call_devices(edit self) {
 
   began = Clock.monotonic()
   orders = List.filled_by(@valves.size, index => @plant.valve_order(index, @wanted, began))
-  (report, says_open) = tasks.all(
+  (report, answers) = tasks.all(
     () => @read_boiler(),
     () => tasks.map_index(orders.size, index => @drive_valve(index, orders[index])),
   )
 
   call = Call { began, ended: Clock.monotonic() }
-  for index, order in orders { @plant.record_valve(index, order, says_open[index], call) }
+  for index, order in orders { @plant.record_valve(index, order, answers[index], call) }
+  for index, answer in answers {
+    if answer is some(position) { @log_closing(index, position, call) }
+  }
 
   if report is some(heard) {
     @log_burner(heard)
     @plant.observe_boiler(heard, call)
     @charge(heard)
     @choose_payers()
+  }
+}
+
+fn Minder.log_closing(self, index: Size, position: Position, call: Call) {
+  subject = "{@apartments[index].settings.name}'s shutoff"
+  if position is :closed {
+    faults.note(subject, none)
+  } else if @plant.valves[index].is_late_closing(@plant.timing.valve_wait, call.began) {
+    faults.note(subject, "the valve hasn't closed")
   }
 }
 
@@ -268,20 +280,20 @@ fn Minder.learned(self) -> Learned {
 
 fn Minder.read_boiler(self) -> Report? { faults.attempt("the boiler", () => @boiler.read()) }
 
-// Returns whether the valve says that it's open.
-fn Minder.drive_valve(self, index: Size, order: valve.Order) -> Bool {
+// Returns none if the valve wasn't called, or didn't answer.
+fn Minder.drive_valve(self, index: Size, order: valve.Order) -> Position? {
   claim before devices.Valve.drive(device, to_open) {
     index < @valves.size
       and identical(device, @valves[index])
       and order == if to_open { :open } else { :close }
   }
 
-  claim if result { devices.Valve.drive returned true }
+  claim if result is some(position) { devices.Valve.drive returned position }
   claim if order is not :leave { devices.Valve.drive called }
 
-  if order is :leave { return false }
+  if order is :leave { return none }
   subject = "{@apartments[index].settings.name}'s valve"
-  faults.attempt(subject, () => @valves[index].drive(order is :open)) == true
+  faults.attempt(subject, () => @valves[index].drive(order is :open))
 }
 
 // Nothing slow may come between choosing an order and sending it.

@@ -1,7 +1,7 @@
 // The interlock between the valves and the boiler. The rest of the program says which apartments
 // it wants heated, and this decides what each device may be told.
 import ./burner { Burner, Report }
-import ./valve { Call, Valve }
+import ./valve { Call, Position, Valve }
 
 pub data Timing {
   min_rest: Duration,
@@ -54,7 +54,13 @@ pub fn Plant.valve_order(self, index: Size, wanted: [Bool], now: MonotonicTime) 
   :leave
 }
 
-pub fn Plant.record_valve(edit self, index: Size, order: valve.Order, says_open: Bool, call: Call) {
+pub fn Plant.record_valve(
+  edit self,
+  index: Size,
+  order: valve.Order,
+  answer: Position?,
+  call: Call,
+) {
   require index < @valves.size
   claim @burner == old @burner
 
@@ -64,13 +70,13 @@ pub fn Plant.record_valve(edit self, index: Size, order: valve.Order, says_open:
   }
 
   claim if @valves[index].confirmed_at is some(at) {
-    order is :open and says_open and at == call.began
+    order is :open and answer == :open and at == call.began
   }
 
   claim @valves.size == (old @valves).size
   claim if order is :close { @valves[index].last_closing == call.ended }
 
-  @valves[index].record(order, says_open, call)
+  @valves[index].record(order, answer, call)
 }
 
 pub fn Plant.observe_boiler(edit self, report: Report, call: Call) { @burner.observe(report, call) }

@@ -11,7 +11,10 @@ fn Rig.round(edit self, wanted: [Bool], says_open: [Bool]) -> Orders {
   @now += 30s
   call = Call { began: @now, ended: @now }
   valves = List.filled_by(2, index => @plant.valve_order(index, wanted, @now))
-  for index, order in valves { @plant.record_valve(index, order, says_open[index], call) }
+  for index, order in valves {
+    @plant.record_valve(index, order, if says_open[index] { :open } else { :moving }, call)
+  }
+
   @plant.observe_boiler(Report { is_firing: @is_firing, fired_seconds: 0 }, call)
   boiler = @plant.boiler_order(wanted, @now)
   if boiler is some(order) {

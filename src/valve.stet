@@ -10,6 +10,8 @@ pub const confirmation_lifetime = 20s
 // `leave` sends nothing, so the valve stays as it is.
 pub type Order = open | close | leave
 
+pub type Position = open | moving | closed
+
 // When a call to a device began and ended.
 pub data Call { began: MonotonicTime, ended: MonotonicTime }
 
@@ -20,6 +22,8 @@ pub type Valve {
   pub readonly confirmed_at: MonotonicTime? = none,
   // How long it has been told to open without confirming.
   pub readonly opening_since: MonotonicTime? = none,
+  // The first order to close since it was last told to open, or said that it was closed.
+  pub readonly closing_since: MonotonicTime? = none,
 }
   // A valve doesn't count as open while an order to close could still reach it.
   claim if @confirmed_at is some(at) { at - @last_closing >= 30s }
@@ -31,10 +35,10 @@ pub fn Valve.new(started: MonotonicTime) -> Valve {
   Valve { last_closing: started }
 }
 
-// Notes how an order went. `says_open` is false if the valve didn't answer.
-pub fn Valve.record(edit self, order: Order, says_open: Bool, call: Call) {
+// Notes how an order went. `answer` is none if the valve didn't answer.
+pub fn Valve.record(edit self, order: Order, answer: Position?, call: Call) {
   claim @confirmed_at
-    == if order is :open and says_open and call.began - @last_closing >= order_lifetime {
+    == if order is :open and answer == :open and call.began - @last_closing >= order_lifetime {
       some(call.began)
     } else {
       none
@@ -50,9 +54,20 @@ pub fn Valve.record(edit self, order: Order, says_open: Bool, call: Call) {
       none
     }
 
+  // Nor does asking again, or a pause in asking, give it more time to close.
+  claim @closing_since == match order {
+    _ if answer == :closed => none
+    :open => none
+    :close => some(old @closing_since else call.began)
+    :leave => old @closing_since
+  }
+
+  if order is :close { @closing_since = @closing_since else call.began }
+  if order is :open or answer == :closed { @closing_since = none }
+
   @confirmed_at = none
   match order {
-    :open if says_open and call.began - @last_closing >= order_lifetime => {
+    :open if answer == :open and call.began - @last_closing >= order_lifetime => {
       @confirmed_at = call.began
       @opening_since = none
     }
@@ -72,4 +87,9 @@ pub fn Valve.is_open(self, now: MonotonicTime) -> Bool {
 // Whether it has had all of `patience` to open, and hasn't.
 pub fn Valve.is_stuck(self, patience: Duration, now: MonotonicTime) -> Bool {
   @opening_since is some(since) and now - since >= patience
+}
+
+// Whether it has had all of `patience` to close, and hasn't said that it has.
+pub fn Valve.is_late_closing(self, patience: Duration, now: MonotonicTime) -> Bool {
+  @closing_since is some(since) and now - since >= patience
 }
