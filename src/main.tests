@@ -804,6 +804,20 @@ test "a tenant whose valve is stuck shut pays nothing for a neighbor's heat" {
   })
 }
 
+test "a boiler that runs away all day is shared by everyone" {
+  set_time_limit(120s)
+  with_building(to: "10:00", count: 3, () => {
+    Peers.flats[0].minutes_per_degree = 40.0
+    _ = start_firing()
+    Peers.ignores_orders = true
+    Peers.burner_until = Peers.advance() + (nine_on(0) + 8h + 50m - Clock.now())
+    pass_minutes(9 * 60)
+
+    minutes = statement.divide(recorded(3)).minutes
+    expect minutes.sum() == Peers.fired / 1m and minutes[1..].all(each => 155 <= each <= 157)
+  })
+}
+
 test "a firing is divided between two months at local midnight" {
   berlin = "CET-1CEST,M3.5.0,M10.5.0/3"
   with_building(from: "00:00", to: "00:00", count: 1, time_zone: berlin, () => {
