@@ -818,6 +818,63 @@ test "a boiler that runs away all day is shared by everyone" {
   })
 }
 
+type Interruption = nothing | restart | power_cut | boiler_unreachable
+type FewMinutes = Int where 1 <= it <= 8
+data Runaway { is_for_second: Bool, interruptions: [(Interruption, FewMinutes); 3] }
+
+fn seconds_charged_since(before: Usage) -> List<Int> {
+  ticks = recorded(3).ticks.values()
+  List.filled_by(ticks.size, index => (ticks[index] - before.ticks.values()[index]) / 60)
+}
+
+test "whatever interrupts a runaway, nobody pays over five minutes for heat that they didn't want" (
+  spells: [Runaway; 2],
+) {
+  set_time_limit(120s)
+  with_building(count: 3, () => {
+    _ = start_firing()
+    Peers.ignores_orders = true
+    Peers.burner_until = Peers.advance() + 24h
+    for spell in spells {
+      // While an apartment wants the heat, it pays for all of it.
+      (payer, other) = if spell.is_for_second { (1, 0) } else { (0, 1) }
+      Peers.flats[payer].celsius = 10.0
+      Peers.flats[other].celsius = 21.0
+      pass_minutes(4)
+      wanted = recorded(3)
+      pass_minutes(6)
+      paid = seconds_charged_since(wanted)
+      expect paid[payer] >= 330 and paid.sum() == paid[payer]
+
+      // Its valve is left alone from the round in which it's known to be warm.
+      Peers.flats[payer].celsius = 21.0
+      expect becomes_true(3m, () => {
+        Peers.valve_calls.last() is some(call) and Clock.monotonic() - call.at > 31s
+      })
+
+      unwanted = recorded(3)
+      for (interruption, minutes) in spell.interruptions {
+        match interruption {
+          :nothing => {}
+          :restart | :power_cut => power_loss()
+          :boiler_unreachable =>
+            set_peer_behavior("building", Behavior { response: :stall, path: "/boiler" })
+        }
+
+        if interruption is :restart { _ = start_minder() }
+        pass_minutes(minutes)
+        if interruption is :power_cut { _ = start_minder() }
+        set_peer("building", :ok)
+        wait(40s)
+      }
+
+      charged = seconds_charged_since(unwanted)
+      expect 0 <= charged[payer] - charged[2] <= 300 and charged[other] == charged[2]
+      expect Peers.fired.seconds() - recorded(3).fired_seconds <= 31
+    }
+  })
+}
+
 test "a firing is divided between two months at local midnight" {
   berlin = "CET-1CEST,M3.5.0,M10.5.0/3"
   with_building(from: "00:00", to: "00:00", count: 1, time_zone: berlin, () => {
