@@ -4,13 +4,8 @@
 - **How are the devices reached?** The spec names no hardware. Each thermostat, each valve and the
   boiler's relay is taken to be a small HTTP service on the building's own network, with no sign-in.
   The relay has to have countdown timers and a count of its firing.
-- **How is a shared firing divided?** Equally among the apartments whose valves were confirmed open
-  at the time, whatever their size.
 - **May a restart delay the heating?** It does: every start begins with one whole rest, since neither
   the date nor the disk can be trusted to say when the boiler last stopped.
-- **Who pays for firing that the minder didn't order,** as when it's fired by hand? All the
-  apartments equally, unless a valve was confirmed open when it began. Then those apartments pay for
-  as long as the minder sees it go on, or for five minutes of what it didn't see.
 - **Can a valve have two addresses?** The config's URLs are compared as they're spelled. One valve
   that's listed for two apartments in two spellings would get both their orders, which puts rules 1
   and 5 at risk. Ruling that out needs the valves to say who they are.
@@ -65,6 +60,10 @@ Faults
 Statements
 - Firing belongs to the local month in which it was read from the boiler. A month's last part of a
   minute is charged to nobody.
+- A firing is divided equally among the apartments whose valves are confirmed open, whatever their
+  size, and whether or not it was ordered. When there are none, or the minder can't see, the last
+  payers pay for five more minutes at most, even across a restart. All the apartments share the rest
+  equally, and any firing that begins with no valve confirmed open.
 - A valve is only confirmed by an order to open, so a tenant doesn't pay for unwanted heat that comes
   through one that's stuck open.
 - Spare minutes go to the shares that lost most in rounding, and in a tie to the one listed first.

@@ -4,16 +4,20 @@ import json { Json }
 import time { YearMonth }
 import ./usage { Payers, Usage, share_of }
 
-// The minder's orders can't fire the boiler for longer than this between two readings.
+// The minder's orders can't fire the boiler for longer than this after the payers were last chosen.
 const longest_ordered = 5m
+
+type OrderedSeconds = Int where 0 <= it <= longest_ordered.seconds()
 
 pub data Reading { fired_seconds: Size, at: Moment }
 
 pub type Ledger {
   pub readonly months: Map<YearMonth, Usage> = Map(),
   pub readonly last_reading: Reading? = none,
-  // Who pays for any firing from the last reading until the next.
+  // Who pays for the first five minutes of firing after they were last chosen, and how much of that
+  // has been charged. It's saved so that a restart doesn't begin their five minutes again.
   pub readonly payers: Payers? = none,
+  pub readonly paid_seconds: OrderedSeconds = 0,
 }
 
 pub Ledger is Json { is_saved = true }
@@ -21,9 +25,10 @@ pub Ledger is Json { is_saved = true }
 pub fn Ledger.new() -> Ledger { Ledger {} }
 
 pub fn Ledger.set_payers(edit self, payers: Payers?) {
-  claim identical(self, Ledger { ..old self, payers })
+  claim identical(self, Ledger { ..old self, payers, paid_seconds: 0 })
 
   @payers = payers
+  @paid_seconds = 0
 }
 
 // Returns none if the counter has been reset or replaced, since it has gone back, or further than
@@ -59,13 +64,17 @@ pub fn Ledger.record(edit self, reading: Reading, month: YearMonth, everyone: Pa
       true
     }
 
-  // The payers share the first five minutes, and everyone shares any more.
+  // The payers share what's left of their five minutes, and everyone shares any more.
+  claim @paid_seconds
+    == min(old @paid_seconds + fired_in(@months, month) - fired_in(old @months, month), 300)
+
   claim every name: Text {
     gain = fired_in(@months, month) - fired_in(old @months, month)
+    paid = @paid_seconds - old @paid_seconds
     owed_in(@months, month, name)
       == owed_in(old @months, month, name)
-        + share_of(name, min(gain, 300), old @payers else everyone)
-        + share_of(name, max(gain - 300, 0), everyone)
+        + share_of(name, paid, old @payers else everyone)
+        + share_of(name, gain - paid, everyone)
   }
 
   // The next reading is judged against this one, however little has changed.
@@ -77,7 +86,8 @@ pub fn Ledger.record(edit self, reading: Reading, month: YearMonth, everyone: Pa
 
   // Firing that the minder didn't order, or has no record of, is shared by everyone.
   fired = seconds else 0
-  ordered = min(fired, longest_ordered.seconds())
+  ordered = min(fired, longest_ordered.seconds() - @paid_seconds)
+  @paid_seconds += ordered
   edit usage = @months.get_or_insert(month, Usage.new())
   usage.charge(fired - ordered, everyone)
   usage.charge(ordered, @payers else everyone)

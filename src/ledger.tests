@@ -29,6 +29,26 @@ test "firing that the minder didn't order is shared by everyone" {
   expect ledger.read(3330, 24h) and ledger.seconds() == [1010, 1310, 1010]
 }
 
+test "the payers' five minutes only begin again when they're chosen again" {
+  var ledger = Ledger.new()
+  ledger.set_payers(["Bo"])
+  expect ledger.read(0, 0s) and ledger.read(240, 4m) and ledger.seconds() == [0, 240, 0]
+
+  ledger = json.decode_saved<Ledger>(json.encode(ledger))
+  expect ledger.read(330, 6m) and ledger.read(360, 7m) and ledger.seconds() == [20, 320, 20]
+
+  ledger.set_payers(["Bo"])
+  expect ledger.read(390, 8m) and ledger.seconds() == [20, 350, 20]
+}
+
+test "a ledger from before the payers' time was kept opens with its charges and its payers" {
+  var ledger = json.decode_saved<Ledger>("""
+    \{"months":\{"2027-03":\{"fired_seconds":60,"ticks":\{"Ada":3600,"Bo":0,"Cy":0}}},
+     "last_reading":\{"fired_seconds":60,"at":"1970-01-01T00:00:00.000Z"},"payers":["Bo"]}
+    """)
+  expect ledger.read(390, 6m) and ledger.seconds() == [70, 310, 10]
+}
+
 test "a counter that jumps is charged to nobody" {
   jumped = each(0, 9000, 1 << 32)
   var ledger = Ledger.new()

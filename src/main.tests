@@ -807,8 +807,9 @@ test "a tenant whose valve is stuck shut pays nothing for a neighbor's heat" {
 test "a boiler that runs away all day is shared by everyone" {
   set_time_limit(120s)
   with_building(to: "10:00", count: 3, () => {
-    Peers.flats[0].minutes_per_degree = 40.0
-    _ = start_firing()
+    Peers.flats[0] = Flat { celsius: 15.0, minutes_per_degree: 40.0 }
+    _ = start_minder()
+    expect becomes_true(10m, is_firing)
     Peers.ignores_orders = true
     Peers.burner_until = Peers.advance() + (nine_on(0) + 8h + 50m - Clock.now())
     pass_minutes(9 * 60)

@@ -246,7 +246,8 @@ fn Minder.charge(edit self, report: Report) {
   }
 }
 
-// Those who had a firing go on paying until it has ended, even if their valves have gone silent.
+// Those who had a firing stay its payers until it has ended, even if their valves have gone silent.
+// The ledger limits what they pay meanwhile.
 fn Minder.choose_payers(edit self) {
   // Nobody starts paying without a valve confirmed open.
   claim if @ledger.payers != old @ledger.payers and @ledger.payers is some(payers) {
@@ -257,10 +258,17 @@ fn Minder.choose_payers(edit self) {
     }
   }
 
+  // Nor do the last payers' five minutes begin again without one.
+  claim if @plant.valves.all(each => each.confirmed_at is none) {
+    @ledger.payers is none or identical(@ledger, old @ledger)
+  }
+
   // Everybody who has one pays.
   claim every index, each in @apartments {
     if @plant.valves[index].confirmed_at is not none {
-      @ledger.payers is some(payers) and payers.has(each.settings.name)
+      @ledger.payers is some(payers)
+        and payers.has(each.settings.name)
+        and @ledger.paid_seconds == 0
     }
   }
 
