@@ -1125,6 +1125,60 @@ test "a mistake in the config is named, and nothing is called" {
   })
 }
 
+// Runs the minder on a building that has a thermostat and a valve at each pair of URLs. Its ledger
+// is damaged, so a config that's accepted ends with 1.
+fn run_with_devices(urls: [(Str, Str)]) -> CommandResult {
+  apartments = List.filled_by(urls.size, n => {
+    json.object()
+      .put("name", "Flat {n}")
+      .put("thermostat", urls[n].0)
+      .put("valve", urls[n].1)
+      .put("timetable", List<Int>())
+      .finish()
+  })
+
+  write_file(
+    "building.json",
+    """
+      \{"boiler": "http://127.0.0.1:9/boiler", "apartments": [{apartments.join(", ")}]}
+      """,
+  )
+  write_file("data/ledger.json", "\{")
+  run_command(run_arguments)
+}
+
+test "a device that's listed twice in two spellings is refused" {
+  (one, other) = each(
+    ("http://127.0.0.1:9/valve/1", "http://127.0.0.1:9/valve/1/"),
+    ("http://localhost/valve/1", "HTTP://LocalHost:80/valve/1"),
+    ("https://localhost:443/t/", "https://localhost/t"),
+  )
+  with_building(() => {
+    between = ("http://t2", "http://v2")
+    for urls in [
+      [("http://t1", one), between, ("http://t3", other)],
+      [(one, "http://v1"), between, (other, "http://v3")],
+    ] {
+      refused = run_with_devices(urls)
+      expect refused.exit_code == 2 and refused.stdout == ""
+      expect refused.stderr.contains("the same name, thermostat or valve")
+    }
+  })
+}
+
+test "URLs that differ in their path's case, their port or their query are different devices" {
+  with_building(() => {
+    accepted = run_with_devices([
+      ("http://t1", "http://127.0.0.1:9/valve/a"),
+      ("http://t2", "http://127.0.0.1:9/valve/A"),
+      ("http://t3", "http://127.0.0.1:19/valve/a"),
+      ("http://t4", "http://127.0.0.1:9/valve/b?n=1"),
+      ("http://t5", "http://127.0.0.1:9/valve/b?n=2"),
+    ])
+    expect accepted.exit_code == 1 and accepted.stderr.contains("is damaged")
+  })
+}
+
 test "a building with no apartments is refused" {
   with_building(count: 0, () => {
     refused = run_command(run_arguments)
