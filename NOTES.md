@@ -6,9 +6,6 @@
   The relay has to have countdown timers and a count of its firing.
 - **May a restart delay the heating?** It does: every start begins with one whole rest, since neither
   the date nor the disk can be trusted to say when the boiler last stopped.
-- **Can a valve have two addresses?** The config's URLs are compared as they're spelled. One valve
-  that's listed for two apartments in two spellings would get both their orders, which puts rules 1
-  and 5 at risk. Ruling that out needs the valves to say who they are.
 
 ## Rules that must always hold
 1. The boiler is never asked to fire without a valve confirmed open.

@@ -1,5 +1,6 @@
 // The landlord's description of the building.
 import json { Json }
+import settings
 import system { Setting }
 import ./plant { Timing }
 import ./timetable { Celsius, Period }
@@ -36,10 +37,23 @@ fn are_distinct(apartments: [Apartment]) -> Bool {
   every i in 0..apartments.size {
     apartments[..i].all(other => {
       other.name != apartments[i].name
-        and other.thermostat != apartments[i].thermostat
-        and other.valve != apartments[i].valve
+        and plain_spelling(other.thermostat) != plain_spelling(apartments[i].thermostat)
+        and plain_spelling(other.valve) != plain_spelling(apartments[i].valve)
     })
   }
+}
+
+// URLs that differ only in the case of the scheme or host, a default port or a slash at the end of
+// the path get the same spelling. What isn't a URL is left as it is, for `devices` to refuse.
+fn plain_spelling(address: Setting) -> Text {
+  url = settings.parse_url(address) else return copy Str(address)
+  parts = Url.raw_parts(url) else return copy Str(address)
+  (some(scheme), some(host)) = (parts.scheme, parts.host) else return copy Str(address)
+  port = parts.port else if scheme.equals_no_case_ascii("https") { 443 } else { 80 }
+  var path = parts.path
+  while path.strip_suffix("/") is some(shorter) { path = shorter }
+  query = if parts.query is some(text) { "?{text}" } else { "" }
+  "{scheme.lower_ascii()}://{host.lower_ascii()}:{port}{path}{query}"
 }
 
 pub fn Config.timing(self) -> Timing {
