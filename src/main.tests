@@ -1179,6 +1179,19 @@ test "URLs that differ in their path's case, their port or their query are diffe
   })
 }
 
+test "a URL with a password is refused for that, and its password isn't printed" {
+  device = each("/boiler", "/thermostat/Bo", "/valve/Bo")
+  with_building(() => {
+    text = read_file("building.json") else panic("the scene has a config")
+    url = "http://admin:hunter2@127.0.0.1:9{device}"
+    write_file("building.json", text.replace(peer_address("building") + device, url))
+    refused = run_command(run_arguments)
+    expect refused.exit_code == 2 and refused.stdout == "" and Peers.now is none
+    expect refused.stderr.contains("a URL can't have a name or password")
+    expect refused.stderr.contains("127.0.0.1:9{device}") and not refused.stderr.contains("hunter2")
+  })
+}
+
 test "a building with no apartments is refused" {
   with_building(count: 0, () => {
     refused = run_command(run_arguments)
