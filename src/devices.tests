@@ -45,3 +45,24 @@ test "the pump's timer outlasts the burner's, and an order is sent only once" {
   expect http.sent.map(request => request.body.utf8_lossy())
     == [`{"burner_seconds":120,"pump_seconds":300}`, `{"burner_seconds":0,"pump_seconds":180}`]
 }
+
+fn refusal_of(address: Str) -> Text? {
+  _ = Valve.new(system.any_setting(address)) catch e { return "{e}" }
+  none
+}
+
+// A password that's typed as it is can have any of the marks that divide a URL.
+test "however a URL is mistyped, its refusal shows no part of its password" {
+  starts = ["http://", "HTTPS://", "ftp://", "http:/", "http//", "//", " http://", ""]
+  marks = ["", "@", ":", "/", "?", "#", "/@", "/?", "://", " ", "\\", "%", "é"]
+  ends = ["flat", "flat:9/valve", "flat:99999", "flat/a@b", "flat/..", "flat#top", "a b", ""]
+  for start in starts {
+    for mark in marks {
+      for end in ends {
+        expect refusal_of("{start}admin:hunter{mark}gatherer@{end}") is some(message)
+          and not message.contains("hunter")
+          and not message.contains("gatherer")
+      }
+    }
+  }
+}
