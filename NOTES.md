@@ -19,6 +19,9 @@
 8. Data folders that earlier releases wrote still open, with their charges and learning.
 
 ## Other rules
+The config
+- The refusal of a URL shows nothing that comes before its last @, which could be a password.
+
 Heating
 - Thermostats are polled every minute, and the valves and the boiler every 30 seconds.
 - An apartment starts a firing at 0.5° below its target, and is heated to 0.3° above it. It doesn't

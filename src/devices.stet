@@ -13,8 +13,27 @@ const timeout = 4s
 const one_retry = web.Retry { max_attempts: 2, time_limit: 9s, budget: false }
 
 fn client(address: Setting, retry: web.Retry?) -> web.Client {
-  url = settings.parse_url(address) else fail error.other("{address} isn't an http or https URL")
+  url = settings.parse_url(address) else fail refusal(address)
   web.Client { site: web.site(url), timeout, retry }
+}
+
+// A mistyped URL may not split where it was meant to, so nothing before its last @ is shown.
+fn refusal(address: Str) -> error.Error {
+  (_, rest) = address.cut_last('@')
+  shown: Text = if rest is some(end) { "...@{end}" } else { address }
+  if may_have_sign_in(address) {
+    error.other("{shown} is refused: a URL can't have a name or password")
+  } else {
+    error.other("{shown} isn't an http or https URL")
+  }
+}
+
+fn may_have_sign_in(address: Str) -> Bool {
+  if Url.raw_parts(address) is some(parts) and parts.host is not none {
+    parts.userinfo is not none or parts.may_be_split_inside_password()
+  } else {
+    address.has('@')
+  }
 }
 
 pub type Thermostat { api: web.Client }

@@ -66,3 +66,11 @@ test "however a URL is mistyped, its refusal shows no part of its password" {
     }
   }
 }
+
+test refusal_of {
+  "http://flat/@home"          => none
+  "ftp://flat/valve"           => `"ftp://flat/valve" isn't an http or https URL`
+  "ftp://flat/@home"           => `"...@home" isn't an http or https URL`
+  "http://admin@flat/valve"    => `"...@flat/valve" is refused: a URL can't have a name or password`
+  "http://admin:a/b@flat/door" => `"...@flat/door" is refused: a URL can't have a name or password`
+}
