@@ -785,6 +785,32 @@ test "the statement divides a shared firing, and leaves out nobody" {
   })
 }
 
+const january_ledger = """
+  \{"months": \{"2027-01": \{"fired_seconds": 600,
+    "ticks": \{"Flat 1": 13000, "Flat 2": 13000, "Flat 3": 10000}}}}
+  """
+
+test "a statement from a mistyped folder says that there's no ledger in it" {
+  with_building(() => {
+    write_file("data/ledger.json", january_ledger)
+    expect statement_for("2027-01") == CommandResult {
+      stdout: """
+        Boiler minutes for 2027-01
+        Flat 1        4
+        Flat 2        3
+        Flat 3        3
+        Total fired  10
+
+        """,
+    }
+
+    expect statement_for("2027-02")
+      == CommandResult { exit_code: 1, stderr: "boiler-minder: nothing was recorded in 2027-02\n" }
+    expect run_command("statement 2027-01 --data records")
+      == CommandResult { exit_code: 1, stderr: "boiler-minder: there's no ledger in \"records\"\n" }
+  })
+}
+
 fn saved_ledger() -> Ledger {
   json.decode_saved<Ledger>(read_file("data/ledger.json") else panic("it has been saved"))
 }
