@@ -811,6 +811,21 @@ test "a statement from a mistyped folder says that there's no ledger in it" {
   })
 }
 
+test "whatever is in the folder, only a ledger that was read can say that nothing was recorded" {
+  file =
+    each("other/ledger.json", "data", "data/learned.json", "data/ledger.json", "data/ledger.json/x")
+  contents = each(january_ledger, "\{}", "\{", "")
+  with_building(() => {
+    write_file(file, contents)
+    refused = statement_for("2027-02")
+    expect refused.exit_code == 1 and refused.stdout == ""
+
+    is_ledger = file == "data/ledger.json" and contents.ends_with("}")
+    expect refused.stderr.contains("nothing was recorded") == is_ledger
+    expect is_ledger or refused.stderr.contains("\"data")
+  })
+}
+
 fn saved_ledger() -> Ledger {
   json.decode_saved<Ledger>(read_file("data/ledger.json") else panic("it has been saved"))
 }
