@@ -85,7 +85,8 @@ fn run(folder: Path) -> u8 {
 }
 
 fn print_statement(folder: Path, month: time.YearMonth) -> u8 {
-  ledger = store.read_ledger(folder)
+  ledger =
+    store.read_ledger(folder) else fail error.other("there's no ledger in {folder.display()}")
   usage = ledger.months.get(month) else fail error.other("nothing was recorded in {month}")
   io.write_stdout(statement.divide(usage).text(month))
   0

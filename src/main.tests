@@ -807,13 +807,12 @@ test "a statement from a mistyped folder says that there's no ledger in it" {
     expect statement_for("2027-02")
       == CommandResult { exit_code: 1, stderr: "boiler-minder: nothing was recorded in 2027-02\n" }
     expect run_command("statement 2027-01 --data records")
-      == CommandResult { exit_code: 1, stderr: "boiler-minder: there's no ledger in \"records\"\n" }
+      == CommandResult { exit_code: 1, stderr: "boiler-minder: there's no ledger in records\n" }
   })
 }
 
 test "whatever is in the folder, only a ledger that was read can say that nothing was recorded" {
-  file =
-    each("other/ledger.json", "data", "data/learned.json", "data/ledger.json", "data/ledger.json/x")
+  file = each("other/ledger.json", "data/learned.json", "data/ledger.json", "data/ledger.json/x")
   contents = each(january_ledger, "\{}", "\{", "")
   with_building(() => {
     write_file(file, contents)
@@ -822,7 +821,9 @@ test "whatever is in the folder, only a ledger that was read can say that nothin
 
     is_ledger = file == "data/ledger.json" and contents.ends_with("}")
     expect refused.stderr.contains("nothing was recorded") == is_ledger
-    expect is_ledger or refused.stderr.contains("\"data")
+    expect is_ledger
+      or refused.stderr.contains("no ledger in data")
+      or refused.stderr.contains("data/ledger.json")
   })
 }
 

@@ -16,12 +16,10 @@ pub type Store { folder: Path, pub readonly ledger: Ledger, pub readonly learned
 
 pub fn Store.open(folder: Path) -> Store {
   learned = load<Learned>("{folder}/learned.json") else Learned {}
-  Store { folder, ledger: read_ledger(folder), learned }
+  Store { folder, ledger: read_ledger(folder) else Ledger.new(), learned }
 }
 
-pub fn read_ledger(folder: Path) -> Ledger {
-  load<Ledger>("{folder}/ledger.json") else Ledger.new()
-}
+pub fn read_ledger(folder: Path) -> Ledger? { load<Ledger>("{folder}/ledger.json") }
 
 // Returns none if the file is missing. A damaged one is a failure, or the next save would erase it.
 fn load<T: Json + Owned>(file: Path) -> T? {
