@@ -33,6 +33,10 @@ months = {
 }
 Path("data").mkdir()
 Path("data/ledger.json").write_text(json.dumps({"months": months}))
+
+# Every hour of every apartment is on record, without dates, as earlier releases saved it.
+habits = {f"Flat {n}": {"pace": 900, "pattern": {"seconds": [n * 60] * 168}} for n in range(1, 7)}
+Path("data/learned.json").write_text(json.dumps({"apartments": habits}))
 Path("building.json").write_text(building.config_for(port))
 
 house = building.serve(port)
@@ -54,6 +58,9 @@ finally:
     minder.kill()
 
 assert len(json.loads(Path("data/ledger.json").read_text())["months"]) == 1201
+learned = json.loads(Path("data/learned.json").read_text())["apartments"]
+assert all(None not in each["pattern"].pop("made_at") for each in learned.values())
+assert learned == habits
 minutes = [int(line.split()[-1]) for line in statement("1999-12").splitlines()[1:]]
 assert minutes == [6719, 6720, 6720, 6720, 6720, 6721, 40320], minutes
 
