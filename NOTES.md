@@ -1,11 +1,7 @@
 # Notes
 
 ## Open questions about the spec
-- **How are the devices reached?** The spec names no hardware. Each thermostat, each valve and the
-  boiler's relay is taken to be a small HTTP service on the building's own network, with no sign-in.
-  The relay has to have countdown timers and a count of its firing.
-- **May a restart delay the heating?** It does: every start begins with one whole rest, since neither
-  the date nor the disk can be trusted to say when the boiler last stopped.
+None.
 
 ## Rules that must always hold
 1. The boiler is never asked to fire without a valve confirmed open.
@@ -31,6 +27,8 @@ Heating
 - Warming starts early by the learned time for each degree, plus `valve_wait_minutes`. That time
   begins at 20 minutes, and moves halfway to each unbroken warm-up of a degree or more, or of 0.8°
   if that came twice as fast as expected. A warm-up that gets ahead of time is still finished.
+- Every start begins with one whole rest, since neither the date nor the disk can be trusted to say
+  when the boiler last stopped.
 - A time that the clocks repeat means its first turn, and one that they skip comes an hour later.
 
 Faults
@@ -58,14 +56,16 @@ Faults
 - A second minder on the same data folder is refused.
 
 Statements
+- `statement` exits with 1 if its folder is missing or has no ledger, and says so. It only says that
+  nothing was recorded if the ledger doesn't have that month.
 - Firing belongs to the local month in which it was read from the boiler. A month's last part of a
   minute is charged to nobody.
 - A firing is divided equally among the apartments whose valves are confirmed open, whatever their
   size, and whether or not it was ordered. When there are none, or the minder can't see, the last
   payers pay for five more minutes at most, even across a restart. All the apartments share the rest
   equally, and any firing that begins with no valve confirmed open.
-- A valve is only confirmed by an order to open, so a tenant doesn't pay for unwanted heat that comes
-  through one that's stuck open.
+- A valve is only confirmed by an order to open, so one that's stuck open doesn't make its tenant a
+  payer for heat that the apartment didn't want.
 - Spare minutes go to the shares that lost most in rounding, and in a tie to the one listed first.
 - A counter that goes back, or gains over five minutes more than the time that passed, is logged and
   that jump is charged to nobody. After a restart that time runs from the last reading that was
