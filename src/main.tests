@@ -127,7 +127,7 @@ test "a valve that's known to be stuck doesn't make a neighbor's small need fire
   })
 }
 
-test "a valve that's stuck open is reported once, and its tenant doesn't pay for a neighbor's heat" {
+test "a valve that's stuck open is reported once, and its tenant pays for no neighbor's heat" {
   with_building(count: 2, () => {
     Peers.flats[0].jammed_at = "open"
     minder = start_minder()
@@ -182,7 +182,13 @@ test "whatever a valve answers, the log says just when it's late to close, and w
     minder = start_minder()
     wait(130s)
     for spell in spells {
-      Peers.flats[1].jammed_at = if spell.jam is :free { none } else { spell.jam.name }
+      now = Peers.advance()
+      jammed_at: Text? = if spell.jam is :free { none } else { spell.jam.name }
+      jammed = Flat { ..Peers.flats[1], jammed_at }
+
+      // No minder could keep the pump from an open valve that shut by itself between two calls.
+      shuts_itself = Peers.flats[1].is_open(now) and not jammed.is_open(now)
+      if not (shuts_itself and now < Peers.pump_until) { Peers.flats[1] = jammed }
       Peers.flats[1].celsius = if spell.is_cold { 19.0 } else { 21.0 }
       Peers.flats[0].celsius = if spell.is_neighbor_cold { 19.0 } else { 21.0 }
       for _ in 0..spell.rounds {

@@ -64,7 +64,7 @@ assert learned == habits
 minutes = [int(line.split()[-1]) for line in statement("1999-12").splitlines()[1:]]
 assert minutes == [6719, 6720, 6720, 6720, 6720, 6721, 40320], minutes
 
-# A file that's given as the folder isn't taken for an idle month. The tests' fake disk can't try it.
+# A file that's given as the folder isn't taken for an idle month. A fake disk can't try it.
 command = [program, "statement", "1999-12", "--data", "building.json"]
 refused = subprocess.run(command, capture_output=True, text=True)
 assert refused.returncode == 1 and "isn't a folder" in refused.stderr, refused
