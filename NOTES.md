@@ -1,7 +1,9 @@
 # Notes
 
 ## Open questions about the spec
-None.
+- Should the hour just before an `away` be recorded? If the booking drops a period, it also drops
+  that period's early start, so the hour before is recorded with less heat than usual. The ticket
+  only leaves out hours in which a booking was in force or a `warm` was warmed for, so it's recorded.
 
 ## Rules that must always hold
 1. The boiler is never asked to fire without a valve confirmed open.
@@ -13,6 +15,10 @@ None.
    silent, as far as the README's guess can tell.
 7. A silent apartment is never heated by a record that's over eight days old.
 8. Data folders that earlier releases wrote still open, with their charges and learning.
+9. No booking lowers an apartment's target below its setback, or changes another apartment's target.
+10. A booking or cancellation that was confirmed is never lost, through restarts, power cuts or
+    commands that run at the same moment, and no number is used twice in a data folder.
+11. Rules 1, 2 and 5 hold whenever bookings begin, end or are canceled.
 
 ## Other rules
 The config
@@ -30,6 +36,29 @@ Heating
 - Every start begins with one whole rest, since neither the date nor the disk can be trusted to say
   when the boiler last stopped.
 - A time that the clocks repeat means its first turn, and one that they skip comes an hour later.
+
+Bookings
+- A TIME is written just as in `2099-01-10T08:00`, and CELSIUS as in `19` or `19.5`. A time is fixed
+  by the command's own time zone when it's booked, and one that the clocks skip is printed as the
+  time that it became.
+- A mistake in the command or the config (2) is reported ahead of one in the folder (1). A damaged
+  ledger refuses all four commands, as it does `statement`.
+- `away` drops the parts of the timetable that fall within it, and each part that's left is a period
+  of its own. `warm` adds a period, and like the timetable's it isn't warmed for before the previous
+  day.
+- A silent apartment ignores `away`. A `warm` that hasn't ended raises its heat to 20 minutes in each
+  hour that it touches, whatever its temperature. Like any guess, that comes at the hour's start.
+- An hour isn't recorded if one of the apartment's bookings was in force in it, even one that has
+  since been canceled, or if it had heat while a `warm` that was still to come called for some. A
+  `--from` in the past doesn't undo the records of hours that are over.
+- The minder takes up each booking and cancellation within a minute, and logs it once. When it
+  starts, it logs the bookings that haven't ended or been canceled.
+- A firing that a booking or cancellation leaves with no open valve that wants heat ends as any
+  other does, even if a neighbor's valve is still opening.
+- Bookings that can't be read, or take over 20 seconds to, are logged once, and the minder heats by
+  the last that it read in this run. A missing bookings.json means that there are none, so moving a
+  damaged one away also begins the numbers again.
+- bookings.json keeps the bookings that have ended or been canceled.
 
 Faults
 - A thermostat is silent after five minutes with no reading between -40° and 60°.
