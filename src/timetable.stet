@@ -3,8 +3,10 @@ import json { Json }
 import time
 import zone
 
+pub type Degrees = Decimal(1)
+
 // Anything outside this range comes from a broken sensor or a typing mistake.
-pub type Celsius = Decimal(1) where -40 <= it <= 60
+pub type Celsius = Degrees where -40 <= it <= 60
 
 pub type Weekday = mon | tue | wed | thu | fri | sat | sun
 
@@ -46,7 +48,7 @@ fn Period.on(self, date: time.Date, local: zone.Zone) -> Span {
 
 // When the clocks change, a time that comes twice means its first turn, and one that's skipped is
 // read as if they hadn't changed yet.
-fn moment_at(local: zone.Zone, date: time.Date, time_of_day: time.TimeOfDay) -> Moment {
+pub fn moment_at(local: zone.Zone, date: time.Date, time_of_day: time.TimeOfDay) -> Moment {
   match local.to_moment(zone.LocalTime { date, time: time_of_day }) {
     :unique(moment) => moment
     :ambiguous(one, other) => min(one, other)

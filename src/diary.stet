@@ -1,0 +1,56 @@
+// The tenants' bookings, which change their heating for a while.
+import json { Json }
+import zone
+import ./config { Name }
+import ./timetable { Celsius }
+
+pub const time_format = "%Y-%m-%dT%H:%M"
+
+pub type Warmth = Celsius where 5 <= it <= 30
+pub type Kind = away | warm(Warmth)
+
+// What's asked for. It includes its start, and not its end.
+pub data Request { name: Name, kind: Kind, start: Moment, end: Moment } where start < end
+
+pub data Booking { number: Int, request: Request }
+
+// Whether it's under way or still to come.
+pub fn Booking.stands(self, now: Moment) -> Bool { now < @request.end }
+
+pub fn Booking.text(self, local: zone.Zone) -> Text {
+  kind: Text = match @request.kind {
+    :away => "away"
+    :warm(target) => "warm to {target}"
+  }
+
+  (from, until) = (time_text(@request.start, local), time_text(@request.end, local))
+  "{@number} {@request.name}: {kind} from {from} until {until}"
+}
+
+// `Zone.format` would cut short the last day of 9999, which is how people write "for good".
+fn time_text(moment: Moment, local: zone.Zone) -> Text {
+  zone.format(time_format, moment + 1s * local.offset_at(moment).seconds)
+}
+
+// Nothing is ever taken out, so a wrong date can't lose a booking or free its number.
+pub type Diary { pub readonly bookings: List<Booking> }
+  claim every index, each in @bookings { each.number == index + 1 }
+
+pub Diary is Json { is_saved = true }
+
+pub fn Diary.new() -> Diary { Diary { bookings: [] } }
+
+pub fn Diary.add(edit self, request: Request) -> Booking {
+  // It gets a number that no other has had, and the others stay as they are.
+  claim result.request == request and (old @bookings).all(each => each.number != result.number)
+  claim @bookings == old @bookings + [result]
+
+  booking = Booking { number: @bookings.size + 1, request }
+  @bookings.push(booking)
+  booking
+}
+
+// By start, and then by number.
+pub fn Diary.standing(self, now: Moment) -> List<Booking> {
+  @bookings.filter(each => each.stands(now)).sorted_by(each => (each.request.start, each.number))
+}
