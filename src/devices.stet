@@ -17,6 +17,9 @@ fn client(address: Setting, retry: web.Retry?) -> web.Client {
   web.Client { site: web.site(url), timeout, retry }
 }
 
+// Fails as making a device at this address would.
+pub fn check_address(address: Setting) { _ = client(address, none) }
+
 // A mistyped URL may not split where it was meant to, so nothing before its last @ is shown.
 fn refusal(address: Str) -> error.Error {
   (_, rest) = address.cut_last('@')

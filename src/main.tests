@@ -1253,3 +1253,95 @@ test "an unknown time zone is refused" {
     expect refused.exit_code == 2 and refused.stderr.contains("Nowhere/Else")
   })
 }
+
+// ## Making bookings
+
+// The first two apartments are "Flat 1" and "Flat 2", and the minder has run here before.
+fn with_ledger(time_zone: Str = "UTC", scene: fn()) {
+  with_building(count: 2, time_zone: time_zone, () => {
+    text = read_file("building.json") else panic("the scene has a config")
+    write_file("building.json", text.replace(`"Ada"`, `"Flat 1"`).replace(`"Bo"`, `"Flat 2"`))
+    write_file("data/ledger.json", january_ledger)
+    scene()
+  })
+}
+
+fn booking_command(words: Str) -> Text { "{words} --config building.json --data data" }
+fn try_booking(words: Str) -> CommandResult { run_command(booking_command(words)) }
+fn listing() -> CommandResult { run_command("bookings --data data") }
+fn printed(lines: [Str]) -> CommandResult { CommandResult { stdout: lines.join("\n") + "\n" } }
+
+const holiday = "away 'Flat 2' --from 2099-01-10T08:00 --until 2099-01-24T18:00"
+const holiday_line = "1 Flat 2: away from 2099-01-10T08:00 until 2099-01-24T18:00"
+const guest = "warm 'Flat 2' 19 --from 2099-01-15T09:00 --until 2099-01-15T12:00"
+const guest_line = "2 Flat 2: warm to 19.0 from 2099-01-15T09:00 until 2099-01-15T12:00"
+
+test "bookings are numbered, printed in local time, and listed until they end" {
+  with_ledger(time_zone: "IST-5:30", () => {
+    expect listing() == printed(["No bookings"])
+    expect try_booking(holiday) == printed([holiday_line])
+    expect try_booking(guest) == printed([guest_line])
+
+    today = "3 Flat 1: away from 2027-03-01T14:30 until 2027-03-01T15:00"
+    expect try_booking("away 'Flat 1' --until 2027-03-01T15:00") == printed([today])
+    expect listing() == printed([today, holiday_line, guest_line])
+    move_clock(30m)
+    expect listing() == printed([holiday_line, guest_line])
+    expect try_booking(guest).stdout.starts_with("4 ")
+  })
+}
+
+test "a mistake in a booking is named, changes nothing and uses no number" {
+  (words, message) = each(
+    ("away 'Flat 9' --from 2099-01-10T08:00 --until 2099-01-24T18:00", "Flat 9"),
+    ("away 'Flat 1' --from 2099-01-10T08:00 --until 2099-01-10T08:00", "after --from"),
+    ("away 'Flat 1' --from 2020-01-10T08:00 --until 2027-03-01T09:00", "in the future"),
+    ("away 'Flat 1' --until tomorrow", `"tomorrow" isn't a time`),
+    ("away 'Flat 1'", "--until"),
+    ("warm 'Flat 1' -3 --until 2099-01-10T08:00", "isn't a temperature"),
+  )
+  with_ledger(() => {
+    refused = try_booking(words)
+    expect refused.exit_code == 2 and refused.stdout == "" and refused.stderr.contains(message)
+    expect try_booking(holiday) == printed([holiday_line])
+  })
+}
+
+test "a booking is refused for any config that the minder would refuse" {
+  (right, wrong) = each(
+    (`"celsius": 20`, `"celsius": 200`),
+    (`"boiler": "http`, `"boiler": "ftp`),
+    (`"thermostat": "http`, `"thermostat": "ftp`),
+    (`"valve": "http://`, `"valve": "http://admin:hunter2@`),
+  )
+  with_ledger(() => {
+    text = read_file("building.json") else panic("the scene has a config")
+    write_file("building.json", text.replace(right, wrong))
+    refused = try_booking(holiday)
+    expect refused.exit_code == 2 and refused == run_command(run_arguments)
+    expect listing() == printed(["No bookings"])
+  })
+}
+
+fn any_booking_command() -> Text {
+  each<Text>(booking_command(holiday), booking_command(guest), "bookings --data data")
+}
+
+test "a folder with no ledger takes no bookings" {
+  command = any_booking_command()
+  with_ledger(() => {
+    expect run_command(command.replace("--data data", "--data records"))
+      == CommandResult { exit_code: 1, stderr: "boiler-minder: there's no ledger in records\n" }
+  })
+}
+
+test "bookings that can't be read are refused, and left as they are" {
+  (command, contents) = (any_booking_command(), each<Str>("", "\{", "\{}", `{"bookings":[7]}`))
+  with_ledger(() => {
+    write_file("data/bookings.json", contents)
+    refused = run_command(command)
+    expect refused.exit_code == 1 and refused.stdout == ""
+    expect refused.stderr.contains(`"data/bookings.json" is damaged`)
+    expect read_file("data/bookings.json") == contents
+  })
+}

@@ -1,10 +1,11 @@
-// The two files in the data folder. Each is replaced whole, so a statement can be read at any time.
+// The files in the data folder. Each is replaced whole, so it can be read at any time.
 import cores
 import error
 import io
 import json { Json }
 import ./apartment { Habits }
 import ./config { Name }
+import ./diary { Diary }
 import ./faults
 import ./ledger { Ledger }
 
@@ -20,6 +21,18 @@ pub fn Store.open(folder: Path) -> Store {
 }
 
 pub fn read_ledger(folder: Path) -> Ledger? { load<Ledger>("{folder}/ledger.json") }
+
+pub fn read_diary(folder: Path) -> Diary { load<Diary>("{folder}/bookings.json") else Diary.new() }
+
+// The commands take turns at this, and the minder only reads. The change is on the disk for good
+// when this returns.
+pub fn change_diary<T: Owned, E>(folder: Path, change: fn(edit Diary) -> T fails E) -> T {
+  _lock = io.lock("{folder}/bookings.lock")
+  var diary = read_diary(folder)
+  outcome = change(edit diary)
+  io.save("{folder}/bookings.json", json.encode(diary))
+  outcome
+}
 
 // Returns none if the file is missing. A damaged one is a failure, or the next save would erase it.
 fn load<T: Json + Owned>(file: Path) -> T? {
