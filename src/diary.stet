@@ -12,10 +12,10 @@ pub type Kind = away | warm(Warmth)
 // What's asked for. It includes its start, and not its end.
 pub data Request { name: Name, kind: Kind, start: Moment, end: Moment } where start < end
 
-pub data Booking { number: Int, request: Request }
+pub data Booking { number: Int, request: Request, canceled_at: Moment? = none }
 
 // Whether it's under way or still to come.
-pub fn Booking.stands(self, now: Moment) -> Bool { now < @request.end }
+pub fn Booking.stands(self, now: Moment) -> Bool { @canceled_at is none and now < @request.end }
 
 pub fn Booking.text(self, local: zone.Zone) -> Text {
   kind: Text = match @request.kind {
@@ -43,11 +43,29 @@ pub fn Diary.new() -> Diary { Diary { bookings: [] } }
 pub fn Diary.add(edit self, request: Request) -> Booking {
   // It gets a number that no other has had, and the others stay as they are.
   claim result.request == request and (old @bookings).all(each => each.number != result.number)
-  claim @bookings == old @bookings + [result]
+  claim result.canceled_at is none and @bookings == old @bookings + [result]
 
   booking = Booking { number: @bookings.size + 1, request }
   @bookings.push(booking)
   booking
+}
+
+// Returns false if no booking with that number stands.
+pub fn Diary.cancel(edit self, number: Int, now: Moment) -> Bool {
+  claim result == (old @bookings).any(each => {
+    each.number == number and each.canceled_at is none and now < each.request.end
+  })
+
+  // The others stay as they are.
+  claim @bookings.size == (old @bookings).size
+  claim every index, was in old @bookings {
+    @bookings[index]
+      == if result and was.number == number { Booking { ..was, canceled_at: now } } else { was }
+  }
+
+  index = @bookings.find_where(each => each.number == number and each.stands(now)) else return false
+  @bookings[index].canceled_at = now
+  true
 }
 
 // By start, and then by number.

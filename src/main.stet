@@ -2,6 +2,7 @@
 // boiler-minder statement YYYY-MM --data FOLDER
 // boiler-minder away NAME [--from TIME] --until TIME --config FILE --data FOLDER
 // boiler-minder warm NAME CELSIUS [--from TIME] --until TIME --config FILE --data FOLDER
+// boiler-minder cancel NUMBER --data FOLDER
 // boiler-minder bookings --data FOLDER
 import cli
 import client
@@ -29,6 +30,7 @@ type Command =
   | statement(month: time.YearMonth, Folder)  // divide a month's firing, such as 2027-03's
   | away(name: Text, Book)                    // keep an apartment at its setback for a while
   | warm(name: Text, celsius: Text, Book)     // warm an apartment for a while, to 5 to 30 degrees
+  | cancel(number: Int, Folder)               // cancel a booking, even one that's under way
   | bookings(Folder)                          // list the bookings that are under way or to come
 
 data Run {
@@ -81,7 +83,7 @@ fn load_config() -> Config {
     file = match cli.given<Options>().command {
       :run(given) => given.config.path()
       :away(_, given) | :warm(_, _, given) => given.config.path()
-      :statement(_, _) | :bookings(_) => panic("these have no config")
+      :statement(_, _) | :cancel(_, _) | :bookings(_) => panic("these have no config")
     }
 
     settings.read_json<Config>(file)
@@ -150,6 +152,18 @@ fn book(name: Text, celsius: Text?, given: Book) -> u8 {
   0
 }
 
+fn cancel(folder: Path, number: Int) -> u8 {
+  _ = require_ledger(folder)
+  store.change_diary(folder, (edit diary) => {
+    if not diary.cancel(number, Clock.now()) {
+      fail error.other("no booking {number} is under way or to come")
+    }
+  })
+
+  Console.print("Canceled {number}")
+  0
+}
+
 fn print_bookings(folder: Path) -> u8 {
   local = zone.local(system.time_zone()) catch e { return io.report(2, "{program}: {e}") }
   _ = require_ledger(folder)
@@ -165,6 +179,7 @@ fn main() -> u8 {
     :statement(month, given) => print_statement(given.data.path(), month)
     :away(name, given) => book(name, none, given)
     :warm(name, celsius, given) => book(name, celsius, given)
+    :cancel(number, given) => cancel(given.data.path(), number)
     :bookings(given) => print_bookings(given.data.path())
   } catch e {
     io.report(1, "{program}: {e}")

@@ -1291,6 +1291,42 @@ test "bookings are numbered, printed in local time, and listed until they end" {
   })
 }
 
+fn try_canceling(number: Int) -> CommandResult { run_command("cancel {number} --data data") }
+
+test "canceling a booking leaves the others as they are, and doesn't free its number" {
+  with_ledger(() => {
+    expect try_booking(holiday) == printed([holiday_line])
+    expect try_booking(guest) == printed([guest_line])
+    expect try_canceling(2) == printed(["Canceled 2"])
+
+    late = "3 Flat 1: warm to 21.5 from 2099-01-05T22:00 until 2099-01-06T01:30"
+    expect try_booking("warm 'Flat 1' 21.5 --from 2099-01-05T22:00 --until 2099-01-06T01:30")
+      == printed([late])
+    expect listing() == printed([late, holiday_line])
+  })
+}
+
+test "a booking can be canceled while it's under way, but not twice, or once it has ended" {
+  with_ledger(() => {
+    for _ in 0..2 { _ = try_booking("away 'Flat 1' --until 2027-03-01T10:00") }
+    expect try_canceling(1) == printed(["Canceled 1"])
+    move_clock(1h)
+    saved = read_file("data/bookings.json")
+    for number in [-1, 0, 1, 2, 3] {
+      expect try_canceling(number) == CommandResult {
+        exit_code: 1,
+        stderr: "boiler-minder: no booking {number} is under way or to come\n",
+      }
+    }
+
+    expect read_file("data/bookings.json") == saved
+
+    // Setting the date back doesn't undo a cancellation.
+    move_clock(-2h)
+    expect listing() == printed(["2 Flat 1: away from 2027-03-01T09:00 until 2027-03-01T10:00"])
+  })
+}
+
 test "a mistake in a booking is named, changes nothing and uses no number" {
   (words, message) = each(
     ("away 'Flat 9' --from 2099-01-10T08:00 --until 2099-01-24T18:00", "Flat 9"),
@@ -1324,7 +1360,12 @@ test "a booking is refused for any config that the minder would refuse" {
 }
 
 fn any_booking_command() -> Text {
-  each<Text>(booking_command(holiday), booking_command(guest), "bookings --data data")
+  each<Text>(
+    booking_command(holiday),
+    booking_command(guest),
+    "cancel 1 --data data",
+    "bookings --data data",
+  )
 }
 
 test "a folder with no ledger takes no bookings" {
