@@ -9,9 +9,9 @@ import ./pattern { Pattern }
 import ./store { Learned }
 import ./usage { Usage }
 import server/scenarios {
-  Behavior, CommandResult, DiskFault, HostProcess, Peers, becomes_true, move_clock, peer_address,
-  power_loss, read_file, run_command, set_disk_fault, set_peer, set_peer_behavior, start_command,
-  wait, write_file,
+  Behavior, CommandResult, DiskFault, HostProcess, Peers, becomes_true, check_all_or_nothing,
+  check_concurrent, move_clock, peer_address, power_loss, read_file, run_command, set_disk_fault,
+  set_peer, set_peer_behavior, start_command, wait, write_file,
 }
 
 with scenarios, Peers = Building {}
@@ -1384,5 +1384,50 @@ test "bookings that can't be read are refused, and left as they are" {
     expect refused.exit_code == 1 and refused.stdout == ""
     expect refused.stderr.contains(`"data/bookings.json" is damaged`)
     expect read_file("data/bookings.json") == contents
+  })
+}
+
+fn any_change() -> Text { each<Text>(booking_command(guest), "cancel 1 --data data") }
+
+test "two commands at the same moment come out as if they had taken turns" {
+  (first, second) = (any_change(), any_change())
+  with_ledger(() => {
+    _ = try_booking(holiday)
+    check_concurrent(first, second, reads: ["bookings --data data"])
+  })
+}
+
+test "a kill, a power cut or a failing disk loses no booking or cancellation that was confirmed" {
+  set_time_limit(120s)
+  (is_first, command) = each<(Bool, Text)>(
+    (true, booking_command(holiday)),
+    (false, booking_command(guest)),
+    (false, "cancel 1 --data data"),
+  )
+  with_ledger(() => {
+    if not is_first { _ = try_booking(holiday) }
+    check_all_or_nothing(command, reads: ["bookings --data data"])
+  })
+}
+
+test "wherever a save fails, it changes nothing and uses no number" {
+  command = any_change()
+  with_ledger(() => {
+    _ = try_booking(holiday)
+    for fault in [DiskFault.full, :error] + List.filled_by(9, n => DiskFault.error_after(n)) {
+      set_disk_fault(fault, optional: true)
+      outcome = run_command(command)
+      set_disk_fault(:ok)
+      if outcome.exit_code == 0 {
+        expect fault is :error_after(_)
+        expect outcome == printed([guest_line]) or outcome == printed(["Canceled 1"])
+        return
+      }
+
+      expect outcome.exit_code == 1 and outcome.stdout == "" and outcome.stderr.contains("data/")
+      expect listing() == printed([holiday_line])
+    }
+
+    panic("a save takes fewer syncs than that")
   })
 }

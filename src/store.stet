@@ -29,9 +29,29 @@ pub fn read_diary(folder: Path) -> Diary { load<Diary>("{folder}/bookings.json")
 pub fn change_diary<T: Owned, E>(folder: Path, change: fn(edit Diary) -> T fails E) -> T {
   _lock = io.lock("{folder}/bookings.lock")
   var diary = read_diary(folder)
+  before = json.encode(diary)
   outcome = change(edit diary)
-  io.save("{folder}/bookings.json", json.encode(diary))
+  save_diary(folder, before, json.encode(diary))
   outcome
+}
+
+// A save can fail in its last sync, when the file has already been replaced. A disk that's failing
+// couldn't save the old text again, so that's made ready first, and only has to be renamed.
+fn save_diary(folder: Path, before: Str, after: Str) {
+  file: Path = "{folder}/bookings.json"
+  spare: Path = "{folder}/bookings.undo"
+  io.remove(spare, durable: false)
+  io.stage(file, before, at: spare)
+  io.save(file, after) catch e {
+    io.rename(spare, file, durable: false) catch _ {
+      fail error.other("{e}, and the change couldn't be undone, so see what `bookings` lists")
+    }
+
+    fail e
+  }
+
+  // The change is made, so this mustn't fail it. The next one removes what's left.
+  io.remove(spare, durable: false) catch _ {}
 }
 
 // Returns none if the file is missing. A damaged one is a failure, or the next save would erase it.
