@@ -2,6 +2,7 @@
 import zone
 import ./config
 import ./demand { Need, Room }
+import ./diary { Booking, Diary }
 import ./pattern { Hour, Pattern, Tally }
 import ./plant { Timing }
 import ./thermostats { Sensor }
@@ -34,6 +35,7 @@ pub data Observation {
 pub type Apartment {
   pub readonly settings: config.Apartment,
   pub readonly habits: Habits,
+  pub readonly bookings: List<Booking> = [],
   timing: Timing,
   calling: Calling? = none,
   climb: Climb? = none,
@@ -42,11 +44,21 @@ pub type Apartment {
 }
   claim @timing.valve_wait >= 0s
 
+  // No booking changes another apartment's target.
+  claim every each in @bookings { each.request.name == @settings.name }
+
 pub fn Apartment.new(settings: config.Apartment, habits: Habits, timing: Timing) -> Apartment {
   require timing.valve_wait >= 0s
   claim result.settings == settings and result.habits == habits
 
   Apartment { settings, habits, timing }
+}
+
+pub fn Apartment.take_up(edit self, latest: Diary) {
+  claim @bookings == latest.bookings.filter(each => each.request.name == @settings.name)
+  claim identical(self, Apartment { ..old self, bookings: @bookings })
+
+  @bookings = latest.bookings.filter(each => each.request.name == @settings.name)
 }
 
 // The average of this hour's recent records, among the apartments that have one. It's only used for
@@ -65,27 +77,43 @@ pub fn Apartment.need(
   local: zone.Zone,
   now: Moment,
 ) -> Need {
-  // However empty its timetable, an apartment that's half a degree below its setback needs heat.
+  // Whatever its timetable and its bookings, one that's half a degree below its setback needs heat.
   // Only the last moments that can be represented, some 18,000 years away, are left out.
   claim if sensor is :reads(temperature) and @settings.setback_celsius - temperature >= 0.5 {
     result is :pressing or now + 24h == now + 5m
   }
 
-  // So does one that's as far below the target of a period that has five minutes left.
+  // So does one that's as far below the target of a period that has five minutes left, unless
+  // its tenant is away in them.
   claim if sensor is :reads(temperature) {
     every span in timetable.upcoming(@settings.timetable, local, now) {
       if span.start <= now and span.end - now >= 5m and span.target - temperature >= 0.5 {
-        result is :pressing
+        result is :pressing or any each in @bookings { is_away_in(each, now, now + 5m) }
       }
     }
   }
 
-  // One that's 0.3 degrees above all of its targets needs none.
-  claim if sensor is :reads(temperature) and temperature - @settings.setback_celsius >= 0.3 {
-    if timetable.upcoming(@settings.timetable, local, now)
-        .all(span => temperature - span.target >= 0.3) {
-      result is :satisfied
+  // A `warm` is such a period, even for a tenant who's away.
+  claim if sensor is :reads(temperature) {
+    every each in @bookings {
+      if warmth_of(each, now) is some(target) and target - temperature >= 0.5 {
+        result is :pressing or now < each.request.start or each.request.end - now < 5m
+      }
     }
+  }
+
+  // One that's 0.3 degrees above all of its targets needs none. A period isn't one of them if its
+  // tenant is away for all that's left of it.
+  claim if sensor is :reads(temperature) and temperature - @settings.setback_celsius >= 0.3 {
+    is_above_periods = every span in timetable.upcoming(@settings.timetable, local, now) {
+      temperature - span.target >= 0.3 or any each in @bookings { is_away_for(each, span, now) }
+    }
+
+    is_above_bookings = every each in @bookings {
+      if warmth_of(each, now) is some(target) { temperature - target >= 0.3 }
+    }
+
+    if is_above_periods and is_above_bookings { result is :satisfied }
   }
 
   // A silent one needs heat until it has had its own recent record for this hour, or failing that
@@ -100,22 +128,45 @@ pub fn Apartment.need(
     (result is :satisfied) == (had >= usual) and (usual - had < 5m or result is :pressing)
   }
 
-  is_calling = @calling is not none
   spans = timetable.upcoming(@settings.timetable, local, now)
   match sensor {
     :reads(temperature) => {
       setback = Span { start: now, end: now + 24h, target: @settings.setback_celsius }
-      demand.need(Room { temperature, is_calling }, spans + [setback], now, target => {
-        @timing.valve_wait + @time_to_reach(temperature, target)
-      })
+      periods = diary.at_home(spans, @bookings, now) + diary.warm_spans(@bookings, local, now)
+      @need_for(periods + [setback], temperature, now)
     }
     :silent => {
       hour = pattern.hour_at(local, now)
       recent = @habits.pattern.usual_heat(hour, now) else neighbors_heat
-      pattern.need(@heat_owed(hour, recent, spans), is_calling)
+      pattern.need(@heat_owed(hour, recent, spans), @calling is not none)
     }
     :awaited => :satisfied
   }
+}
+
+spec fn is_away_in(booking: Booking, from: Moment, until: Moment) -> Bool {
+  booking.request.kind is :away
+    and booking.canceled_at is none
+    and booking.request.start < until
+    and from < booking.request.end
+}
+
+spec fn is_away_for(booking: Booking, span: Span, now: Moment) -> Bool {
+  is_away_in(booking, now, span.end)
+    and booking.request.start <= max(span.start, now)
+    and span.end <= booking.request.end
+}
+
+// The target of a `warm` that hasn't ended or been canceled.
+spec fn warmth_of(booking: Booking, now: Moment) -> Celsius? {
+  :warm(target) = booking.request.kind else return none
+  if booking.canceled_at is none and now < booking.request.end { target } else { none }
+}
+
+fn Apartment.need_for(self, spans: [Span], temperature: Celsius, now: Moment) -> Need {
+  demand.need(Room { temperature, is_calling: @calling is not none }, spans, now, target => {
+    @timing.valve_wait + @time_to_reach(temperature, target)
+  })
 }
 
 // A warm-up keeps the time that it was allowed when it began. Otherwise one that got ahead would be

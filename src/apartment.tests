@@ -1,10 +1,11 @@
 import time
+import ./diary { Kind, Request, Warmth }
 import ./timetable { Period, Weekday }
 
 fn utc() -> zone.Zone { zone.parse_posix("UTC0") else panic("that's a zone") }
 
 // An apartment that's observed each minute from midnight on a Monday.
-type Rig { apartment: Apartment, now: Moment, at: MonotonicTime }
+type Rig { apartment: Apartment, now: Moment, at: MonotonicTime, diary: Diary = Diary.new() }
 
 fn time_at(hour: Int, minute: Int) -> time.TimeOfDay {
   time.TimeOfDay { hour, minute, second: 0, ms: 0 }
@@ -239,4 +240,114 @@ test "the neighbors' average holds out of the timetable, and in it even if it's 
   rig = Rig.new()
   expect rig.apartment.need(:silent, 10m, utc(), rig.now + 2h) == :pressing
   expect rig.apartment.need(:silent, 0s, utc(), rig.now + 7h) == :satisfied
+}
+
+// ## Bookings
+
+// That time on the rig's first day.
+fn monday(hour: Int, minute: Int = 0) -> Moment {
+  (time.parse("2027-03-01T00:00:00Z") else panic("that's a time")) + 1h * hour + 1m * minute
+}
+
+fn Rig.book(edit self, kind: Kind, start: Moment, end: Moment, name: config.Name = "Ada") {
+  _ = @diary.add(Request { name, kind, start, end })
+  @apartment.take_up(@diary)
+}
+
+fn Rig.cancel(edit self, number: Int) {
+  expect @diary.cancel(number, @now)
+  @apartment.take_up(@diary)
+}
+
+fn Rig.need_at(self, now: Moment, sensor: Sensor) -> Need {
+  @apartment.need(sensor, none, utc(), now)
+}
+
+test "time away drops the timetable and its early start, but not the setback" {
+  var rig = Rig.new()
+  rig.book(:away, monday(6, 30), monday(8, 10))
+  now = each(monday(6), monday(7))
+  expect rig.need_at(now, :reads(12)) == :satisfied and rig.need_at(now, :reads(11.5)) == :pressing
+}
+
+test "a tenant who returns during a period is warmed for early" {
+  var rig = Rig.new()
+  rig.book(:away, monday(0), monday(8))
+  expect rig.need_at(monday(6, 54), :reads(17)) == :small
+  expect rig.need_at(monday(6, 55), :reads(17)) == :pressing
+}
+
+test "heating that's under way stops when the tenant leaves, or the warmth ends" {
+  (kind, start, end) =
+    each((Kind.away, monday(7), monday(20)), (Kind.warm(25), monday(6), monday(7)))
+  var rig = Rig.new(if kind is :away { 25 } else { 18 })
+  rig.book(kind, start, end)
+  rig.pass(7 * 60 - 1, :reads(19), was_heated: true, last_need: :pressing)
+  expect rig.need(:reads(19)) == :pressing
+  rig.pass(1, :reads(19), was_heated: true, last_need: :pressing)
+  expect rig.need(:reads(19)) == :satisfied
+}
+
+test "warmth is started early as a period is, even for a tenant who's away" {
+  var rig = Rig.new()
+  rig.book(:away, monday(0), monday(24))
+  rig.book(:warm(19), monday(12), monday(14))
+  expect rig.need_at(monday(11, 14), :reads(17)) == :small
+  expect rig.need_at(monday(11, 15), :reads(17)) == :pressing
+}
+
+test "however slow an apartment is, warmth isn't started before the previous day" {
+  period = Period { days: [], from: time_at(0, 0), to: time_at(0, 0), celsius: 20 }
+  var rig = Rig.with_period(period, Habits { pace: 24 * 3600 })
+  rig.book(:warm(30), monday(48), monday(50))
+  expect rig.need_at(monday(23, 59), :reads(17)) == :satisfied
+  expect rig.need_at(monday(24), :reads(17)) == :pressing
+}
+
+type Quarter = Int where 0 <= it < 40
+type Quarters = Int where 1 <= it <= 16
+data Drawn { kind: Kind, from: Quarter, lasts: Quarters, is_canceled: Bool, is_neighbors: Bool }
+
+// The target in one quarter of an hour, straight from the rules.
+fn target_in(quarter: Int, drawn: [Drawn]) -> Celsius {
+  in_force = drawn.filter(each => {
+    not each.is_canceled and not each.is_neighbors and each.from <= quarter < each.from + each.lasts
+  })
+
+  var target: Celsius = 12
+  if 12 <= quarter < 32 and not in_force.any(each => each.kind is :away) { target = 20 }
+  for each in in_force {
+    if each.kind is :warm(celsius) { target = max(target, celsius) }
+  }
+
+  target
+}
+
+test "any bookings give the need that a timetable of the same targets would" (
+  drawn: [Drawn; 5],
+  temperature: Warmth,
+  was_heated: Bool,
+) {
+  period = Period { days: [:mon], from: time_at(3, 0), to: time_at(8, 0), celsius: 20 }
+  var rig = Rig.with_period(period, Habits {})
+  rig.pass(2, :reads(temperature), was_heated)
+  var plain = copy rig.apartment
+  plain.settings.timetable = List.filled_by(60, quarter => Period {
+    days: [:mon],
+    from: time.time_of_day(monday(0, 15 * quarter)),
+    to: time.time_of_day(monday(0, 15 * quarter + 15)),
+    celsius: target_in(quarter, drawn),
+  })
+
+  for index, each in drawn {
+    (start, end) = (monday(0, 15 * each.from), monday(0, 15 * (each.from + each.lasts)))
+    rig.book(each.kind, start, end, if each.is_neighbors { "Bo" } else { "Ada" })
+    if each.is_canceled { rig.cancel(index + 1) }
+  }
+
+  for step in 1..180 {
+    now = monday(0, 5 * step)
+    expect rig.need_at(now, :reads(temperature))
+      == plain.need(:reads(temperature), none, utc(), now)
+  }
 }

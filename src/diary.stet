@@ -2,7 +2,7 @@
 import json { Json }
 import zone
 import ./config { Name }
-import ./timetable { Celsius }
+import ./timetable { Celsius, Span }
 
 pub const time_format = "%Y-%m-%dT%H:%M"
 
@@ -71,4 +71,24 @@ pub fn Diary.cancel(edit self, number: Int, now: Moment) -> Bool {
 // By start, and then by number.
 pub fn Diary.standing(self, now: Moment) -> List<Booking> {
   @bookings.filter(each => each.stands(now)).sorted_by(each => (each.request.start, each.number))
+}
+
+// What time away leaves of a timetable's upcoming spans.
+pub fn at_home(take spans: List<Span>, bookings: [Booking], now: Moment) -> List<Span> {
+  for each in bookings {
+    if each.request.kind is :away and each.stands(now) {
+      spans = timetable.without(spans, each.request.start, each.request.end, now)
+    }
+  }
+
+  spans
+}
+
+// The upcoming spans of extra warmth, as far ahead as a timetable is read.
+pub fn warm_spans(bookings: [Booking], local: zone.Zone, now: Moment) -> List<Span> {
+  bookings.filter_map(each => {
+    Request { kind: :warm(target), start, end, name: _ } = each.request else return none
+    if not each.stands(now) or not timetable.is_in_sight(start, local, now) { return none }
+    Span { start, end, target }
+  })
 }

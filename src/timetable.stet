@@ -36,6 +36,22 @@ pub fn upcoming(periods: [Period], local: zone.Zone, now: Moment) -> List<Span> 
   spans
 }
 
+// Whether a span with this start is near enough for `upcoming` to return it.
+pub fn is_in_sight(start: Moment, local: zone.Zone, now: Moment) -> Bool {
+  start <= now or local.to_local(start).date <= add_days(local.to_local(now).date, 1)
+}
+
+// Returns what's left of the spans outside a gap, apart from the pieces that are over.
+pub fn without(spans: [Span], from: Moment, until: Moment, now: Moment) -> List<Span> {
+  var left = List<Span>()
+  for span in spans {
+    if span.start < from and now < from { left.push(Span { ..span, end: min(span.end, from) }) }
+    if until < span.end { left.push(Span { ..span, start: max(span.start, until) }) }
+  }
+
+  left
+}
+
 fn Period.on(self, date: time.Date, local: zone.Zone) -> Span {
   runs_overnight = @to.ms_since_midnight() <= @from.ms_since_midnight()
   end_date = if runs_overnight { add_days(date, 1) } else { date }
