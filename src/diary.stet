@@ -73,6 +73,23 @@ pub fn Diary.standing(self, now: Moment) -> List<Booking> {
   @bookings.filter(each => each.stands(now)).sorted_by(each => (each.request.start, each.number))
 }
 
+// The log's lines for what has been booked or canceled since an earlier reading. With none, they're
+// just the bookings that stand.
+pub fn Diary.news(self, earlier: read Diary?, local: zone.Zone, now: Moment) -> List<Text> {
+  known = earlier else return @standing(now).map(each => "booked: {each.text(local)}")
+  var lines = List<Text>()
+  for index, each in @bookings {
+    was = known.bookings.get(index)
+    is_new = was?.request != each.request
+    if is_new { lines.push("booked: {each.text(local)}") }
+    if each.canceled_at is not none and (is_new or was?.canceled_at is none) {
+      lines.push("canceled: {each.text(local)}")
+    }
+  }
+
+  lines
+}
+
 // What time away leaves of a timetable's upcoming spans.
 pub fn at_home(take spans: List<Span>, bookings: [Booking], now: Moment) -> List<Span> {
   for each in bookings {

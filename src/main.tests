@@ -1431,3 +1431,147 @@ test "wherever a save fails, it changes nothing and uses no number" {
     panic("a save takes fewer syncs than that")
   })
 }
+
+// ## Heating by bookings
+
+fn book_ok(words: Str) { expect try_booking(words).exit_code == 0 }
+
+// Returns once it has saved a ledger, so that it can take bookings.
+fn start_bookable() -> HostProcess {
+  minder = start_minder()
+  wait(5s)
+  minder
+}
+
+fn booking_news(minder: HostProcess) -> List<Text> {
+  minder.stderr().lines().filter(line => line.contains("ed: ")).map(line => copy line)
+}
+
+test "a tenant who's away isn't heated, and comes home to a warm apartment" {
+  with_building(count: 2, () => {
+    _ = start_bookable()
+    book_ok("away Ada --until 2027-03-01T11:00")
+    wait(1m)
+    Peers.flats[0] = Flat { celsius: 17.0, minutes_per_degree: 20.0 }
+    Peers.flats[1].celsius = 19.0
+    pass_minutes(50)
+    expect Peers.flats[0].heated == 0s and Peers.flats[1].celsius > 20.2
+    pass_minutes(69)
+    expect Peers.flats[0].celsius >= 20.0
+  })
+}
+
+test "extra warmth is ready on time, shares its firing, and is charged as usual" {
+  with_building(count: 2, () => {
+    Peers.flats[0].minutes_per_degree = 20.0
+    Peers.flats[1].celsius = 19.8
+    _ = start_bookable()
+    book_ok("warm Ada 22 --from 2027-03-01T10:00 --until 2027-03-01T10:30")
+    pass_minutes(24)
+    expect Peers.firings == 0
+    pass_minutes(36)
+    expect Peers.flats[0].celsius >= 22.0 and Peers.flats[1].celsius > 20.2
+
+    pass_minutes(30)
+    Peers.flats[0].celsius = 20.5
+    pass_minutes(15)
+    expect Peers.firings == 1
+    for index, ticks in recorded(3).ticks.values() {
+      expect (1s * ticks / 60 - Peers.flats[index].fair_share).abs() <= 1m
+    }
+  })
+}
+
+type RoundSecond = Int where 0 <= it < 30
+
+test "each booking and cancellation is taken up within a minute, with no rest, and logged once" (
+  second: RoundSecond,
+) {
+  with_building(count: 1, () => {
+    Peers.flats[0].valve_travel = 0s
+    minder = start_minder()
+    pass_minutes(5)
+    wait(1s * second)
+    book_ok("warm Ada 25 --until 2027-03-01T12:00")
+    expect becomes_true(1m, () => Peers.flats[0].opened_at is not none)
+    expect becomes_true(31s, is_firing)
+    wait(1s * second)
+    expect try_canceling(1).exit_code == 0
+    expect becomes_true(1m, () => not is_firing())
+
+    pass_minutes(2)
+    line = "1 Ada: warm to 25.0 from 2027-03-01T09:05 until 2027-03-01T12:00"
+    expect booking_news(minder) == ["booked: {line}", "canceled: {line}"]
+  })
+}
+
+test "a firing that a neighbor still wants goes on through bookings and cancellations" {
+  with_building(count: 2, () => {
+    Peers.flats[1].celsius = 15.0
+    minder = start_firing()
+    book_ok("away Bo --until 2027-03-02T09:00")
+    pass_minutes(2)
+    expect Peers.flats[1].opened_at is none
+
+    // These two come between one reading and the next.
+    book_ok("away Ada --from 2027-03-02T09:00 --until 2027-03-03T09:00")
+    for number in [2, 1] { expect try_canceling(number).exit_code == 0 }
+    pass_minutes(3)
+    expect Peers.flats[1].is_open(Clock.monotonic()) and is_firing() and Peers.firings == 1
+    expect booking_news(minder).size == 4
+  })
+}
+
+test "bookings outlast a power cut, and one whose name has left the config does nothing" {
+  with_building(count: 3, () => {
+    _ = start_bookable()
+    for name in ["Ada", "Bo"] { book_ok("away {name} --until 2027-03-02T09:00") }
+    power_loss()
+    expect try_canceling(2).exit_code == 0
+    book_ok("warm Cy 30 --until 2027-03-02T09:00")
+
+    text = read_file("building.json") else panic("the scene has a config")
+    write_file("building.json", text.replace(`"Cy"`, `"Di"`))
+    for index in [0, 1] { Peers.flats[index].celsius = 19.0 }
+    minder = start_minder()
+    pass_minutes(10)
+    expect Peers.flats.map(flat => flat.heated > 0s)[..3] == [false, true, false]
+    expect booking_news(minder).size == 2
+  })
+}
+
+type Unreadable = damaged | denied | hung
+
+fn Unreadable.begin(self) {
+  match self {
+    :damaged => write_file("data/bookings.json", "\{")
+    :denied => scenarios.main_host().edit_disk(disk => disk.denied = ["data/bookings.json"])
+    :hung => set_disk_fault(:stalled("data/bookings.json"))
+  }
+}
+
+test "while the bookings can't be read, the last ones hold, or the timetables after a restart" {
+  trouble = each(Unreadable.all)
+  with_building(count: 1, () => {
+    var minder = start_bookable()
+    book_ok("away Ada --until 2027-03-02T09:00")
+    saved = read_file("data/bookings.json") else panic("it has been saved")
+    wait(1m)
+    trouble.begin()
+    Peers.flats[0].celsius = 15.0
+    pass_minutes(10)
+    expect Peers.firings == 0 and minder.stderr().count("reading the bookings") == 1
+
+    minder.signal(:term)
+    expect minder.wait_for_exit(5s) == 0
+    minder = start_minder()
+    pass_minutes(10)
+    expect is_firing() and minder.stderr().count("reading the bookings") == 1
+
+    set_disk_fault(:ok)
+    scenarios.main_host().edit_disk(disk => disk.denied = [])
+    write_file("data/bookings.json", saved)
+    expect becomes_true(1m, () => not is_firing())
+    expect minder.stderr().contains("reading the bookings: working again")
+  })
+}

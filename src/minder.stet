@@ -1,5 +1,5 @@
-// The control loop. Each round chooses the apartments to heat, calls every valve and the boiler at
-// once, saves the accounts, and then gives the boiler its order.
+// The control loop. Each round takes up the latest bookings, chooses the apartments to heat, calls
+// every valve and the boiler at once, saves the accounts, and then gives the boiler its order.
 import system
 import tasks
 import zone
@@ -8,6 +8,7 @@ import ./burner { Report }
 import ./config { Config }
 import ./demand { Demand, Need }
 import ./devices
+import ./diary { Diary }
 import ./faults { FaultList, Faults }
 import ./ledger { Ledger, Reading }
 import ./pattern
@@ -17,6 +18,7 @@ import ./store { Learned, Store }
 import ./thermostats { Board, Readings }
 import ./usage { Payers }
 import ./valve { Call, Position }
+import ./watcher { Diaries, Inbox }
 
 const round_interval = 30s
 
@@ -33,6 +35,7 @@ type Minder {
   wanted: List<Bool>,
   was_alight: Bool = false,  // by the boiler's latest report, or an order to light it since
   ledger: Ledger,
+  diary: Diary? = none,  // as it was last read
 }
   claim @apartments.size <= 6
   claim @valves.size == @apartments.size
@@ -70,13 +73,18 @@ pub fn run(building: Config, local: zone.Zone, saved: Store) {
     ledger: saved.ledger,
   }
 
+  folder = saved.folder
   Log.line("started, and giving the boiler its {building.min_rest_minutes}-minute rest")
-  with Readings = Board.new(count, started), Faults = FaultList.new(), Saves = Outbox.new() {
-    (_, _, last_saved) = tasks.race(
+  with Readings = Board.new(count, started),
+      Faults = FaultList.new(),
+      Saves = Outbox.new(),
+      Diaries = Inbox.new() {
+    (_, _, _, last_saved) = tasks.race(
       () => minder.run_rounds(),
       () => tasks.each_index(count, index => {
         thermostats.poll(index, building.apartments[index].name, sensors[index])
       }),
+      () => watcher.run(folder),
       () => saver.run(saved),
     )
     tasks.uncanceled(shutdown_time, () => minder.shut_down(last_saved))
@@ -92,6 +100,7 @@ fn Minder.run_rounds(edit self) {
   loop {
     began = Clock.monotonic()
     @learn()
+    @take_up_bookings()
     @choose_apartments()
     @call_devices()
     saver.save(@ledger, @learned())
@@ -118,6 +127,16 @@ fn Minder.learn(edit self) {
     sensor = Readings.sensor(index, now)
     each.observe(Observation { at: now, date, hour, sensor, last_need: @needs[index], was_heated })
   }
+}
+
+fn Minder.take_up_bookings(edit self) {
+  // Bookings only reach the boiler through the apartments' needs, so its rest and its firing go on.
+  claim identical(self, Minder { ..old self, apartments: @apartments, diary: @diary })
+
+  latest = Diaries.pick_up() else return
+  for line in latest.news(@diary, @local, Clock.now()) { Log.line("{system.unquoted_line(line)}") }
+  for edit each in @apartments { each.take_up(latest) }
+  @diary = latest
 }
 
 fn Minder.choose_apartments(edit self) {

@@ -13,7 +13,11 @@ pub data Learned { apartments: Map<Name, Habits> = Map() }
 pub Learned is Json { is_saved = true }
 
 // Keeps what each file holds, so that it's only written when it has changed.
-pub type Store { folder: Path, pub readonly ledger: Ledger, pub readonly learned: Learned }
+pub type Store {
+  pub readonly folder: Path,
+  pub readonly ledger: Ledger,
+  pub readonly learned: Learned,
+}
 
 pub fn Store.open(folder: Path) -> Store {
   learned = load<Learned>("{folder}/learned.json") else Learned {}
