@@ -12,6 +12,9 @@ import ./warm_up { Pace }
 // What a silent apartment gets in each hour of its timetable, if nobody has a recent record.
 const heat_without_pattern = 20m
 
+// The least that it gets in each hour of a `warm`.
+const heat_when_booked = 20m
+
 pub data Habits { pace: Pace = warm_up.first_guess, pattern: Pattern = Pattern {} }
 
 // An unbroken spell of calling for heat. `from` is what the thermostat said when it began, and
@@ -118,12 +121,18 @@ pub fn Apartment.need(
 
   // A silent one needs heat until it has had its own recent record for this hour, or failing that
   // its neighbors', or 20 minutes in a timetabled hour. A small rest doesn't start a firing.
+  // A `warm` that touches the hour raises that to 20 minutes, and `away` makes no difference.
   claim if sensor is :silent {
     hour = pattern.hour_at(local, now)
     is_timetabled =
       timetable.upcoming(@settings.timetable, local, now).any(span => span.start < hour.start + 1h)
     recent = @habits.pattern.usual_heat(hour, now) else neighbors_heat
-    usual = recent else if is_timetabled { 20m } else { 0s }
+    guess = recent else if is_timetabled { 20m } else { 0s }
+    is_booked = any each in @bookings {
+      warmth_of(each, now) is not none and each.request.start < hour.start + 1h
+    }
+
+    usual = if is_booked { max(guess, 20m) } else { guess }
     had = if @tally is some(tally) and tally.hour == hour { tally.heated } else { 0s }
     (result is :satisfied) == (had >= usual) and (usual - had < 5m or result is :pressing)
   }
@@ -138,7 +147,7 @@ pub fn Apartment.need(
     :silent => {
       hour = pattern.hour_at(local, now)
       recent = @habits.pattern.usual_heat(hour, now) else neighbors_heat
-      pattern.need(@heat_owed(hour, recent, spans), @calling is not none)
+      pattern.need(@heat_owed(hour, recent, spans, now), @calling is not none)
     }
     :awaited => :satisfied
   }
@@ -179,10 +188,25 @@ fn Apartment.time_to_reach(self, temperature: Celsius, target: Celsius) -> Durat
   max(from_here, warm_up.time_to_reach(@habits.pace, first, target) - lasted)
 }
 
-fn Apartment.heat_owed(self, hour: Hour, recent: Duration?, spans: [Span]) -> Duration {
+// Time away is ignored, since this guess is all that stands against frost.
+fn Apartment.heat_owed(
+  self,
+  hour: Hour,
+  recent: Duration?,
+  spans: [Span],
+  now: Moment,
+) -> Duration {
   is_timetabled = spans.any(span => span.start < hour.start + 1h)
-  usual = recent else if is_timetabled { heat_without_pattern } else { 0s }
+  guess = recent else if is_timetabled { heat_without_pattern } else { 0s }
+  usual = if @has_warmth_in(hour, now) { max(guess, heat_when_booked) } else { guess }
   if @tally is some(tally) and tally.hour == hour { usual - tally.heated } else { usual }
+}
+
+// Whether a `warm` that hasn't ended touches this hour.
+fn Apartment.has_warmth_in(self, hour: Hour, now: Moment) -> Bool {
+  @bookings.any(each => {
+    each.request.kind is :warm(_) and each.stands(now) and each.request.start < hour.start + 1h
+  })
 }
 
 pub fn Apartment.observe(edit self, latest: Observation) {

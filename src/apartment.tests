@@ -351,3 +351,29 @@ test "any bookings give the need that a timetable of the same targets would" (
       == plain.need(:reads(temperature), none, utc(), now)
   }
 }
+
+// The need of a silent apartment that's on record as needing none, with warmth from 10:50 to 12:10.
+fn silent_need_with_warmth(hour: Int, minute: Int) -> Need {
+  var rig = Rig.new()
+  rig.book(:warm(5), monday(10, 50), monday(12, 10))
+  rig.apartment.need(:silent, 0s, utc(), monday(hour, minute))
+}
+
+test silent_need_with_warmth {
+  9, 59  => :satisfied
+  10, 0  => :pressing
+  12, 9  => :pressing
+  12, 10 => :satisfied
+}
+
+test "warmth raises a silent apartment's guess to 20 minutes, and neither adds to it nor lowers it" {
+  (guess, minutes) = each((5m, 20), (35m, 35))
+  var rig = Rig.new()
+  rig.book(:warm(21), monday(0), monday(3))
+  rig.book(:warm(25), monday(1), monday(2))
+  rig.pass(60, :silent)
+  rig.pass(minutes - 1, :silent, was_heated: true)
+  expect rig.apartment.need(:silent, guess, utc(), rig.now) == :pressing
+  rig.pass(1, :silent, was_heated: true)
+  expect rig.apartment.need(:silent, guess, utc(), rig.now) == :satisfied
+}

@@ -1575,3 +1575,15 @@ test "while the bookings can't be read, the last ones hold, or the timetables af
     expect minder.stderr().contains("reading the bookings: working again")
   })
 }
+
+test "a silent apartment is heated though its tenant is away, and for warmth until it's canceled" {
+  with_building(from: "10:00", to: "11:00", count: 1, () => {
+    Peers.flats[0].is_silent = true
+    _ = start_bookable()
+    book_ok("away Ada --until 2027-03-02T09:00")
+    book_ok("warm Ada 19 --from 2027-03-01T12:45 --until 2027-03-01T15:00")
+    expect hourly_heat(4) == [0, 20, 0, 20]
+    expect try_canceling(2).exit_code == 0
+    expect hourly_heat(1) == [0]
+  })
+}
