@@ -209,14 +209,24 @@ fn Apartment.has_warmth_in(self, hour: Hour, now: Moment) -> Bool {
   })
 }
 
-pub fn Apartment.observe(edit self, latest: Observation) {
+pub fn Apartment.observe(edit self, latest: Observation, local: zone.Zone) {
   claim @previous == latest
 
   previous = replace(edit @previous, latest) else return
+
+  // This comes first, so that it sees what the last round's need was judged by.
+  was_warmed_early = latest.was_heated and @was_warmth_calling(previous, local)
   @follow_call(previous, latest)
   @follow_climb(previous, latest)
-  @follow_hour(previous, latest)
+  @follow_hour(previous, latest, was_warmed_early)
   @follow_date(previous, latest)
+}
+
+// Whether a `warm` that was still to come had any need of heat.
+fn Apartment.was_warmth_calling(self, then: Observation, local: zone.Zone) -> Bool {
+  :reads(temperature) = then.sensor else return false
+  ahead = diary.warm_spans(@bookings, local, then.date).filter(span => then.date < span.start)
+  @need_for(ahead, temperature, then.date) is not :satisfied
 }
 
 fn Apartment.follow_call(edit self, previous: Observation, latest: Observation) {
@@ -247,13 +257,24 @@ fn Apartment.follow_climb(edit self, previous: Observation, latest: Observation)
   }
 }
 
-fn Apartment.follow_hour(edit self, previous: Observation, latest: Observation) {
+fn Apartment.follow_hour(
+  edit self,
+  previous: Observation,
+  latest: Observation,
+  was_warmed_early: Bool,
+) {
   var tally = @tally else Tally { hour: previous.hour }
   elapsed = latest.at - previous.at
   if latest.was_heated { tally.heated += elapsed }
   if latest.was_heated and previous.sensor is :silent { tally.guessed += elapsed }
   if not latest.was_heated and @has_waited_too_long() { tally.went_without = true }
   if previous.sensor is :reads(_) { tally.heard += elapsed }
+
+  (from, until) = (tally.hour.start, min(tally.hour.start + 1h, latest.date))
+  if was_warmed_early or @bookings.any(each => each.was_in_force(from, until)) {
+    tally.is_booked = true
+  }
+
   if tally.hour != latest.hour {
     @habits.pattern.record(tally)
     tally = Tally { hour: latest.hour }

@@ -41,7 +41,10 @@ fn Rig.pass(
     @now += 1m
     @at += 1m
     hour = pattern.hour_at(utc(), @now)
-    @apartment.observe(Observation { at: @at, date: @now, hour, sensor, last_need, was_heated })
+    @apartment.observe(
+      Observation { at: @at, date: @now, hour, sensor, last_need, was_heated },
+      utc(),
+    )
   }
 }
 
@@ -376,4 +379,48 @@ test "warmth raises a silent apartment's guess to 20 minutes, and neither adds t
   expect rig.apartment.need(:silent, guess, utc(), rig.now) == :pressing
   rig.pass(1, :silent, was_heated: true)
   expect rig.apartment.need(:silent, guess, utc(), rig.now) == :satisfied
+}
+
+fn Rig.recorded_hours(self) -> List<Int> {
+  List
+    .filled_by(24, hour => hour)
+    .filter(hour => @apartment.habits.pattern.seconds[hour] is not none)
+}
+
+type Minute = Int where 1 <= it < 5 * 60
+data Stay { kind: Kind, from: Minute, lasts: Minute, canceled_at: Minute?, is_neighbors: Bool }
+
+test "an hour is recorded just if none of the apartment's bookings was in force in it" (
+  stays: [Stay; 2],
+) {
+  var rig = Rig.new(), expected: List<Int> = [0, 1, 2, 3, 4]
+  for stay in stays {
+    name: config.Name = if stay.is_neighbors { "Bo" } else { "Ada" }
+    rig.book(stay.kind, monday(0, stay.from), monday(0, stay.from + stay.lasts), name)
+  }
+
+  for minute in 1..=5 * 60 {
+    rig.pass(1, :reads(20))
+    for index, stay in stays {
+      if minute >= stay.from + stay.lasts { continue }
+      if stay.canceled_at == minute { rig.cancel(index + 1) }
+      is_in_force = stay.from <= minute and not (stay.canceled_at is some(at) and at <= minute)
+      if is_in_force and not stay.is_neighbors { expected.retain(hour => hour != minute / 60) }
+    }
+  }
+
+  expect rig.recorded_hours() == expected
+}
+
+test "an hour isn't recorded if it had early heat for warmth, though the warm-up is learned" {
+  (celsius, was_heated, hours) =
+    each<(Warmth, Bool, List<Int>)>((22, true, [0]), (22, false, [0, 1]), (15, true, [0, 1]))
+  var rig = Rig.new()
+  rig.book(:warm(celsius), monday(2, 30), monday(4))
+  rig.pass(90, :reads(17))
+  rig.pass(20, :reads(19), was_heated)
+  rig.cancel(1)
+  rig.pass(10, :reads(19))
+  expect rig.recorded_hours() == hours
+  expect rig.apartment.habits.pace == if was_heated { 15 * 60 } else { 20 * 60 }
 }

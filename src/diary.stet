@@ -17,6 +17,12 @@ pub data Booking { number: Int, request: Request, canceled_at: Moment? = none }
 // Whether it's under way or still to come.
 pub fn Booking.stands(self, now: Moment) -> Bool { @canceled_at is none and now < @request.end }
 
+// One that has been canceled was in force until then.
+pub fn Booking.was_in_force(self, from: Moment, until: Moment) -> Bool {
+  end = min(@request.end, @canceled_at else @request.end)
+  max(@request.start, from) < min(end, until)
+}
+
 pub fn Booking.text(self, local: zone.Zone) -> Text {
   kind: Text = match @request.kind {
     :away => "away"

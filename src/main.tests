@@ -1587,3 +1587,35 @@ test "a silent apartment is heated though its tenant is away, and for warmth unt
     expect hourly_heat(1) == [0]
   })
 }
+
+fn recorded_hours(name: Str) -> List<Int> {
+  seconds = habits_of(name).pattern.seconds
+  List.filled_by(24, hour => hour).filter(hour => seconds[hour] is not none)
+}
+
+test "neither a holiday nor early warmth becomes a pattern, and a neighbor's is still recorded" {
+  set_time_limit(120s)
+  with_building(count: 3, () => {
+    _ = start_bookable()
+    book_ok("away Ada --from 2027-03-01T10:59 --until 2027-03-01T12:00")
+    book_ok("warm Bo 22 --from 2027-03-01T11:10 --until 2027-03-01T12:00")
+    pass_minutes(4 * 60 + 1)
+    expect recorded_hours("Ada") == [9, 12] and recorded_hours("Bo") == [9, 12]
+    expect recorded_hours("Cy") == [9, 10, 11, 12]
+    expect (habits_of("Bo").pace - 15 * 60).abs() <= 30
+  })
+}
+
+test "a restart doesn't forget that a booking was in force earlier in the hour" {
+  is_canceled = each(true, false)
+  with_building(count: 2, () => {
+    _ = start_bookable()
+    book_ok("away Ada --until 2027-03-01T{if is_canceled { "23:00" } else { "09:01" }}")
+    wait(1m)
+    if is_canceled { expect try_canceling(1).exit_code == 0 }
+    power_loss()
+    _ = start_minder()
+    pass_minutes(60)
+    expect recorded_hours("Ada").is_empty() and recorded_hours("Bo") == [9]
+  })
+}

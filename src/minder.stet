@@ -125,7 +125,10 @@ fn Minder.learn(edit self) {
   for index, edit each in @apartments {
     was_heated = is_firing and @plant.valves[index].confirmed_at is not none
     sensor = Readings.sensor(index, now)
-    each.observe(Observation { at: now, date, hour, sensor, last_need: @needs[index], was_heated })
+    each.observe(
+      Observation { at: now, date, hour, sensor, last_need: @needs[index], was_heated },
+      @local,
+    )
   }
 }
 

@@ -28,6 +28,7 @@ pub data Tally {
   guessed: Duration = 0s,  // the part of that heat that was given while the thermostat was silent
   heard: Duration = 0s,  // the time for which the thermostat was answering
   went_without: Bool = false,  // whether a breakdown kept it from the heat that it called for
+  is_booked: Bool = false,  // whether a booking was in force, or was warmed for early
 }
 
 // An hour that has never been recorded is none in both lists.
@@ -49,10 +50,10 @@ pub fn Pattern.move_dates_back(edit self, by: Duration) {
   for of_week in 0..hours_in_week { @made_at[of_week] = @made_at[of_week].map(made => made - by) }
 }
 
-// Only an hour that the thermostat governed is kept, so that neither a repeat nor a breakdown
+// Only an hour that the thermostat governed is kept, so that no repeat, breakdown or holiday
 // becomes the pattern.
 pub fn Pattern.record(edit self, tally: Tally) {
-  if tally.heard < 55m or tally.went_without { return }
+  if tally.heard < 55m or tally.went_without or tally.is_booked { return }
 
   // A tally begins and ends between rounds, so it's seldom exactly an hour long.
   @seconds[tally.hour.of_week] = (tally.heated - tally.guessed).seconds().clamp(0, 3600)
