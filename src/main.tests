@@ -1619,3 +1619,47 @@ test "a restart doesn't forget that a booking was in force earlier in the hour" 
     expect recorded_hours("Ada").is_empty() and recorded_hours("Bo") == [9]
   })
 }
+
+type Lead = Int where -3 <= it <= 3
+data Spell { is_for_second: Bool, lead: Lead, lasts: FewMinutes }
+type BookingEvent = away(Spell) | warm(Spell) | cancel(FewMinutes) | restart
+
+fn Spell.words(self, command: Str, celsius: Str) -> Text {
+  from = Clock.now() + 1m * @lead
+  times = [from, max(from, Clock.now()) + 1m * @lasts].map(at => zone.format("%Y-%m-%dT%H:%M", at))
+  name = if @is_for_second { "Bo" } else { "Ada" }
+  "{command} {name} {celsius} --from {times[0]} --until {times[1]}"
+}
+
+// Ada is too cold for her timetable, and Bo only for a booking. The building checks every order.
+test "the boiler's rules hold whenever bookings begin, end or are canceled" (
+  events: [(BookingEvent, RoundSecond); 8],
+) {
+  set_time_limit(120s)
+  with_building(count: 2, () => {
+    Peers.flats[0] = Flat { celsius: 17.0, minutes_per_degree: 1000.0 }
+    Peers.flats[1] = Flat { minutes_per_degree: 1000.0, valve_travel: 100s }
+    var minder = start_bookable()
+    pass_minutes(3)
+    for (event, second) in events {
+      match event {
+        :away(spell) => book_ok(spell.words("away", ""))
+        :warm(spell) => book_ok(spell.words("warm", "22"))
+        :cancel(number) => {
+          is_listed = listing().stdout.lines().any(line => line.starts_with("{number} "))
+          expect try_canceling(number).exit_code == if is_listed { 0 } else { 1 }
+        }
+        :restart => {
+          minder.signal(:kill)
+          minder = start_minder()
+        }
+      }
+
+      wait(1m)
+      wait(2s * second)
+    }
+
+    pass_minutes(18)
+    expect is_firing() and Peers.flats[1].opened_at is none
+  })
+}
