@@ -2,7 +2,7 @@
 import zone
 import ./config
 import ./demand { Need, Room }
-import ./diary { Booking, Diary }
+import ./diary { Booking, Diary, is_away_for, is_away_in, warmth_of }
 import ./pattern { Hour, Pattern, Tally }
 import ./plant { Timing }
 import ./thermostats { Sensor }
@@ -151,25 +151,6 @@ pub fn Apartment.need(
     }
     :awaited => :satisfied
   }
-}
-
-spec fn is_away_in(booking: Booking, from: Moment, until: Moment) -> Bool {
-  booking.request.kind is :away
-    and booking.canceled_at is none
-    and booking.request.start < until
-    and from < booking.request.end
-}
-
-spec fn is_away_for(booking: Booking, span: Span, now: Moment) -> Bool {
-  is_away_in(booking, now, span.end)
-    and booking.request.start <= max(span.start, now)
-    and span.end <= booking.request.end
-}
-
-// The target of a `warm` that hasn't ended or been canceled.
-spec fn warmth_of(booking: Booking, now: Moment) -> Celsius? {
-  :warm(target) = booking.request.kind else return none
-  if booking.canceled_at is none and now < booking.request.end { target } else { none }
 }
 
 fn Apartment.need_for(self, spans: [Span], temperature: Celsius, now: Moment) -> Need {

@@ -97,14 +97,45 @@ pub fn Diary.news(self, earlier: read Diary?, local: zone.Zone, now: Moment) -> 
 }
 
 // What time away leaves of a timetable's upcoming spans.
-pub fn at_home(take spans: List<Span>, bookings: [Booking], now: Moment) -> List<Span> {
-  for each in bookings {
+pub fn at_home(spans: [Span], bookings: [Booking], now: Moment) -> List<Span> {
+  // A span that's under way keeps its next five minutes, unless its tenant is away in them.
+  claim keeps_next_minutes(result, spans, bookings, now)
+
+  // Nothing is left of one that its tenant is away for, and no target is added.
+  claim has_only_rests(result, spans, bookings, now)
+
+  var left = copy spans
+  for done, each in bookings {
+    invariant keeps_next_minutes(left, spans, bookings[..done], now)
+    invariant has_only_rests(left, spans, bookings[..done], now)
+
     if each.request.kind is :away and each.stands(now) {
-      spans = timetable.without(spans, each.request.start, each.request.end, now)
+      left = timetable.without(left, each.request.start, each.request.end, now)
     }
   }
 
-  spans
+  left
+}
+
+spec fn keeps_next_minutes(left: [Span], spans: [Span], bookings: [Booking], now: Moment) -> Bool {
+  every span in spans {
+    if has_minutes_left(span, now)
+        and not any each in bookings { is_away_in(each, now, now + 5m) } {
+      any piece in left { piece.target == span.target and has_minutes_left(piece, now) }
+    }
+  }
+}
+
+spec fn has_minutes_left(span: Span, now: Moment) -> Bool {
+  span.start <= now and span.end - now >= 5m
+}
+
+spec fn has_only_rests(left: [Span], spans: [Span], bookings: [Booking], now: Moment) -> Bool {
+  every piece in left {
+    any span in spans {
+      piece.is_part_of(span) and not any each in bookings { is_away_for(each, span, now) }
+    }
+  }
 }
 
 // The upcoming spans of extra warmth, as far ahead as a timetable is read.
@@ -114,4 +145,23 @@ pub fn warm_spans(bookings: [Booking], local: zone.Zone, now: Moment) -> List<Sp
     if not each.stands(now) or not timetable.is_in_sight(start, local, now) { return none }
     Span { start, end, target }
   })
+}
+
+pub spec fn is_away_in(booking: Booking, from: Moment, until: Moment) -> Bool {
+  booking.request.kind is :away
+    and booking.canceled_at is none
+    and booking.request.start < until
+    and from < booking.request.end
+}
+
+pub spec fn is_away_for(booking: Booking, span: Span, now: Moment) -> Bool {
+  is_away_in(booking, now, span.end)
+    and booking.request.start <= max(span.start, now)
+    and span.end <= booking.request.end
+}
+
+// The target of a `warm` that hasn't ended or been canceled.
+pub spec fn warmth_of(booking: Booking, now: Moment) -> Celsius? {
+  :warm(target) = booking.request.kind else return none
+  if booking.canceled_at is none and now < booking.request.end { target } else { none }
 }

@@ -43,6 +43,16 @@ pub fn is_in_sight(start: Moment, local: zone.Zone, now: Moment) -> Bool {
 
 // Returns what's left of the spans outside a gap, apart from the pieces that are over.
 pub fn without(spans: [Span], from: Moment, until: Moment, now: Moment) -> List<Span> {
+  claim every span in spans {
+    if span.start < from and now < from { result.has(Span { ..span, end: min(span.end, from) }) }
+  }
+
+  claim every piece in result {
+    any span in spans {
+      piece.is_part_of(span) and (max(span.start, now) < from or until < span.end)
+    }
+  }
+
   var left = List<Span>()
   for span in spans {
     if span.start < from and now < from { left.push(Span { ..span, end: min(span.end, from) }) }
@@ -50,6 +60,10 @@ pub fn without(spans: [Span], from: Moment, until: Moment, now: Moment) -> List<
   }
 
   left
+}
+
+pub spec fn Span.is_part_of(self, whole: Span) -> Bool {
+  @target == whole.target and whole.start <= @start and @end <= whole.end
 }
 
 fn Period.on(self, date: time.Date, local: zone.Zone) -> Span {
