@@ -369,7 +369,7 @@ test silent_need_with_warmth {
   12, 10 => :satisfied
 }
 
-test "warmth raises a silent apartment's guess to 20 minutes, and neither adds to it nor lowers it" {
+test "warmth raises a silent apartment's guess to 20 minutes, and leaves a larger one alone" {
   (guess, minutes) = each((5m, 20), (35m, 35))
   var rig = Rig.new()
   rig.book(:warm(21), monday(0), monday(3))

@@ -138,6 +138,8 @@ fn load_checked_config() -> Config {
 }
 
 fn book(name: Text, celsius: Text?, given: Book) -> u8 {
+  claim before Console.print(_) { store.change_diary returned _ }
+
   building = load_checked_config() catch e { return io.report(2, "{program}: {e}") }
   local = zone.local(system.time_zone()) catch e { return io.report(2, "{program}: {e}") }
   words = Wording { name, celsius, from: given.from, until: given.until }
@@ -153,6 +155,8 @@ fn book(name: Text, celsius: Text?, given: Book) -> u8 {
 }
 
 fn cancel(folder: Path, number: Int) -> u8 {
+  claim before Console.print(_) { store.change_diary returned _ }
+
   _ = require_ledger(folder)
   store.change_diary(folder, (edit diary) => {
     if not diary.cancel(number, Clock.now()) {

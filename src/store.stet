@@ -31,6 +31,11 @@ pub fn read_diary(folder: Path) -> Diary { load<Diary>("{folder}/bookings.json")
 // The commands take turns at this, and the minder only reads. The change is on the disk for good
 // when this returns.
 pub fn change_diary<T: Owned, E>(folder: Path, change: fn(edit Diary) -> T fails E) -> T {
+  claim if succeeds { io.save returned _ }
+
+  // Bookings that can't be read are never written over.
+  claim before save_diary(_, _, _) { read_diary returned _ }
+
   _lock = io.lock("{folder}/bookings.lock")
   var diary = read_diary(folder)
   before = json.encode(diary)
