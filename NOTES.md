@@ -3,7 +3,8 @@
 ## Open questions about the spec
 - Should the hour just before an `away` be recorded? If the booking drops a period, it also drops
   that period's early start, so the hour before is recorded with less heat than usual. The ticket
-  only leaves out hours in which a booking was in force or a `warm` was warmed for, so it's recorded.
+  only leaves out hours in which a booking was in force or a `warm` was warmed for, so it's
+  recorded.
 
 ## Rules that must always hold
 1. The boiler is never asked to fire without a valve confirmed open.
@@ -46,11 +47,12 @@ Bookings
 - `away` drops the parts of the timetable that fall within it, and each part that's left is a period
   of its own. `warm` adds a period, and like the timetable's it isn't warmed for before the previous
   day.
-- A silent apartment ignores `away`. A `warm` that hasn't ended raises its heat to 20 minutes in each
-  hour that it touches, whatever its temperature. Like any guess, that comes at the hour's start.
+- A silent apartment ignores `away`. A `warm` that hasn't ended raises its heat to 20 minutes in
+  each hour that it touches, whatever its temperature. Like any guess, that comes at the hour's
+  start.
 - An hour isn't recorded if one of the apartment's bookings was in force in it, even one that has
   since been canceled, or if it had heat while a `warm` that was still to come called for some. A
-  `--from` in the past doesn't undo the records of hours that are over.
+  `--from` in the past doesn't undo the records that have already been made.
 - The minder takes up each booking and cancellation within a minute, and logs it once. When it
   starts, it logs the bookings that haven't ended or been canceled.
 - A firing that a booking or cancellation leaves with no open valve that wants heat ends as any
