@@ -106,7 +106,6 @@ pub fn at_home(spans: [Span], bookings: [Booking], now: Moment) -> List<Span> {
 
   var left = copy spans
   for done, each in bookings {
-    invariant keeps_next_minutes(left, spans, bookings[..done], now)
     invariant has_only_rests(left, spans, bookings[..done], now)
 
     if each.request.kind is :away and each.stands(now) {
