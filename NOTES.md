@@ -1,10 +1,9 @@
 # Notes
 
 ## Open questions about the spec
-- Should the hour just before an `away` be recorded? If the booking drops a period, it also drops
-  that period's early start, so the hour before is recorded with less heat than usual. The ticket
-  only leaves out hours in which a booking was in force or a `warm` was warmed for, so it's
-  recorded.
+- What should an exercise do if no valve opens at all? The ticket says that a stuck valve isn't
+  waited for, but the pump would then push against shut valves. So it isn't run, and the log says
+  `exercise dropped`.
 
 ## Rules that must always hold
 1. The boiler is never asked to fire without a valve confirmed open.
@@ -20,6 +19,9 @@
 10. A booking or cancellation that was confirmed is never lost, through restarts, power cuts or
     commands that run at the same moment, and no number is used twice in a data folder.
 11. Rules 1, 2 and 5 hold whenever bookings begin, end or are canceled.
+12. An exercise never fires the boiler, and never adds to anyone's charge.
+13. An exercise never counts as heat in what's learned or recorded.
+14. Rules 1, 2 and 5 hold through an exercise, even one that's dropped or cut off by a restart.
 
 ## Other rules
 The config
@@ -53,6 +55,9 @@ Bookings
 - An hour isn't recorded if one of the apartment's bookings was in force in it, even one that has
   since been canceled, or if it had heat while a `warm` that was still to come called for some. A
   `--from` in the past doesn't undo the records that have already been made.
+- Nor is an hour recorded if an `away` kept the apartment from an early start in it: at some moment
+  it wasn't to be heated, but would have been for a period still to come, in a firing of its own or
+  in a neighbor's that was under way.
 - The minder takes up each booking and cancellation within a minute, and logs it once. When it
   starts, it logs the bookings that haven't ended or been canceled.
 - A firing that a booking or cancellation leaves with no open valve that wants heat ends as any
@@ -61,6 +66,22 @@ Bookings
   the last that it read in this run. A missing bookings.json means that there are none, so moving a
   damaged one away also begins the numbers again.
 - bookings.json keeps the bookings that have ended or been canceled.
+
+The exercise
+- It's dropped when an apartment is chosen for heating, and not in advance. A small need that's
+  waiting for a neighbor's firing doesn't drop it. The firing doesn't wait for the other valves to
+  close.
+- It's also dropped if the boiler is firing without an order, if no valve opens, or if it isn't over
+  in `valve_wait_minutes` plus `pump_overrun_minutes` plus ten minutes, as when the boiler doesn't
+  answer.
+- It's done once the pump has had its five minutes and every valve has been told to close.
+- The pump is ordered for at most `pump_overrun_minutes` at a time, and only with a valve confirmed
+  open and the boiler out. After a drop or a stop, it runs until that order ends.
+- The pump's five minutes are put off if they'd end before the overrun of a firing or of a start.
+- An order to the pump that gets no answer holds a firing back until 30 seconds have passed, since
+  it could still arrive and put the burner out.
+- Setting the date over a minute past its time skips the week, and setting it back doesn't repeat
+  the latest exercise unless the minder is restarted.
 
 Faults
 - A thermostat is silent after five minutes with no reading between -40° and 60°.
@@ -95,8 +116,8 @@ Statements
   size, and whether or not it was ordered. When there are none, or the minder can't see, the last
   payers pay for five more minutes at most, even across a restart. All the apartments share the rest
   equally, and any firing that begins with no valve confirmed open.
-- A valve is only confirmed by an order to open, so one that's stuck open doesn't make its tenant a
-  payer for heat that the apartment didn't want.
+- A valve only counts here if it was told to open for heating, so one that's stuck open or being
+  exercised doesn't make its tenant a payer for heat that the apartment didn't want.
 - Spare minutes go to the shares that lost most in rounding, and in a tie to the one listed first.
 - A counter that goes back, or gains over five minutes more than the time that passed, is logged and
   that jump is charged to nobody. After a restart that time runs from the last reading that was
