@@ -24,8 +24,8 @@ data Calling { from: Sensor, lasted: Duration = 0s, waited: Duration = 0s }
 // An unbroken spell of heating that's under way.
 data Climb { since: MonotonicTime, from: Celsius }
 
-// How things stand at the start of a round. `last_need` and `was_heated` are about the time since
-// the last one.
+// How things stand at the start of a round. The last three fields are about the time since the last
+// one.
 pub data Observation {
   at: MonotonicTime,
   date: Moment,
@@ -33,6 +33,7 @@ pub data Observation {
   sensor: Sensor,
   last_need: Need,
   was_heated: Bool,
+  was_firing: Bool,  // whether the boiler was, for any apartment
 }
 
 pub type Apartment {
@@ -195,11 +196,12 @@ pub fn Apartment.observe(edit self, latest: Observation, local: zone.Zone) {
 
   previous = replace(edit @previous, latest) else return
 
-  // This comes first, so that it sees what the last round's need was judged by.
+  // These come first, so that they see what the last round's need was judged by.
   was_warmed_early = latest.was_heated and @was_warmth_calling(previous, local)
+  was_kept_back = @was_kept_from_early_start(previous, latest.was_firing, local)
   @follow_call(previous, latest)
   @follow_climb(previous, latest)
-  @follow_hour(previous, latest, was_warmed_early)
+  @follow_hour(previous, latest, was_warmed_early or was_kept_back)
   @follow_date(previous, latest)
 }
 
@@ -208,6 +210,25 @@ fn Apartment.was_warmth_calling(self, then: Observation, local: zone.Zone) -> Bo
   :reads(temperature) = then.sensor else return false
   ahead = diary.warm_spans(@bookings, local, then.date).filter(span => then.date < span.start)
   @need_for(ahead, temperature, then.date) is not :satisfied
+}
+
+// Whether it wasn't to be heated, but without its time away would have been, for a period that was
+// still to come.
+fn Apartment.was_kept_from_early_start(
+  self,
+  then: Observation,
+  was_firing: Bool,
+  local: zone.Zone,
+) -> Bool {
+  :reads(temperature) = then.sensor else return false
+  if not @bookings.any(each => each.request.kind is :away and each.stands(then.date)) {
+    return false
+  }
+
+  spans = timetable.upcoming(@settings.timetable, local, then.date)
+  ahead = spans.filter(span => then.date < span.start)
+  demand.gets_heat(@need_for(ahead, temperature, then.date), was_firing)
+    and not demand.gets_heat(@need(then.sensor, none, local, then.date), was_firing)
 }
 
 fn Apartment.follow_call(edit self, previous: Observation, latest: Observation) {
@@ -242,7 +263,7 @@ fn Apartment.follow_hour(
   edit self,
   previous: Observation,
   latest: Observation,
-  was_warmed_early: Bool,
+  was_start_changed: Bool,  // whether a booking added an early start, or took one away
 ) {
   var tally = @tally else Tally { hour: previous.hour }
   elapsed = latest.at - previous.at
@@ -252,7 +273,7 @@ fn Apartment.follow_hour(
   if previous.sensor is :reads(_) { tally.heard += elapsed }
 
   (from, until) = (tally.hour.start, min(tally.hour.start + 1h, latest.date))
-  if was_warmed_early or @bookings.any(each => each.was_in_force(from, until)) {
+  if was_start_changed or @bookings.any(each => each.was_in_force(from, until)) {
     tally.is_booked = true
   }
 

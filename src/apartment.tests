@@ -36,13 +36,15 @@ fn Rig.pass(
   sensor: Sensor,
   was_heated: Bool = false,
   last_need: Need = :satisfied,
+  was_neighbor_heated: Bool = false,
 ) {
+  was_firing = was_heated or was_neighbor_heated
   for _ in 0..minutes {
     @now += 1m
     @at += 1m
     hour = pattern.hour_at(utc(), @now)
     @apartment.observe(
-      Observation { at: @at, date: @now, hour, sensor, last_need, was_heated },
+      Observation { at: @at, date: @now, hour, sensor, last_need, was_heated, was_firing },
       utc(),
     )
   }
@@ -423,4 +425,77 @@ test "an hour isn't recorded if it had early heat for warmth, though the warm-up
   rig.pass(10, :reads(19))
   expect rig.recorded_hours() == hours
   expect rig.apartment.habits.pace == if was_heated { 15 * 60 } else { 20 * 60 }
+}
+
+// The hours before 06:00 that are recorded, with the tenant away between these minutes of the day.
+// At 17 degrees the early start is at 05:25, and at 18.5 it's at 05:55.
+fn hours_before_leaving(celsius: Celsius, from: Int, until: Int, is_shared: Bool) -> List<Int> {
+  var rig = Rig.new()
+  rig.now = monday(4)
+  rig.book(:away, monday(0, from), monday(0, until))
+  rig.pass(120, :reads(celsius), was_neighbor_heated: is_shared)
+  rig.recorded_hours()
+}
+
+test hours_before_leaving {
+  17, 390, 720, false   => [4]
+  17, 375, 720, false   => [4]
+  18.5, 390, 720, false => [4]
+  15, 390, 720, false   => []
+
+  // What's left of the period is too short to be heated for, or is started later.
+  17, 394, 720, false   => [4]
+  17, 390, 400, false   => [4]
+
+  // It starts as early as ever, or wouldn't have started yet.
+  17, 395, 720, false   => [4, 5]
+  19, 390, 720, false   => [4, 5]
+
+  // It would have joined a neighbor's firing, unless it was warm enough.
+  19, 390, 720, true    => [4]
+  20, 390, 720, true    => [4, 5]
+}
+
+test "canceling time away doesn't bring back an hour that has lost some of its early start" {
+  (minutes, hours) = each<(Int, List<Int>)>((20, [5]), (30, []))
+  var rig = Rig.new()
+  rig.now = monday(5)
+  rig.book(:away, monday(6, 30), monday(12))
+  rig.pass(minutes, :reads(17))
+  rig.cancel(1)
+  rig.pass(60 - minutes, :reads(17))
+  expect rig.recorded_hours() == hours
+}
+
+// Heats a room whenever its need is pressing, from midnight until its period begins.
+fn Rig.heat_until_period(edit self, from_degrees: Warmth) {
+  var degrees: Celsius = from_degrees, need = Need.satisfied
+  for minute in 1..=7 * 60 {
+    if need is :pressing and minute % 2 == 0 { degrees += 0.1 }
+    @pass(1, :reads(degrees), need is :pressing, need)
+    need = @need(:reads(degrees))
+  }
+}
+
+test "no time away leaves an hour before it on record with less heat than it would have had" (
+  from_degrees: Warmth,
+  from: Quarter,
+  lasts: Quarters,
+) {
+  period = Period { days: [:mon], from: time_at(7, 0), to: time_at(9, 0), celsius: 25 }
+  var home = Rig.with_period(period, Habits {})
+  var away = copy home
+  start = monday(5, 5 * from)
+  away.book(:away, start, start + 15m * lasts)
+  home.heat_until_period(from_degrees)
+  away.heat_until_period(from_degrees)
+  for hour in 0..7 {
+    if monday(hour + 1) > start { break }
+    (usual, had) = (home.apartment.habits.pattern, away.apartment.habits.pattern)
+    if had.seconds[hour] is some(seconds) {
+      expect usual.seconds[hour] is some(least) and seconds >= least
+    } else {
+      expect usual.seconds[hour] != 0
+    }
+  }
 }

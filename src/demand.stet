@@ -56,5 +56,9 @@ pub fn combine(demands: [Demand]) -> List<Bool> {
 
   // A stuck valve stays pressing for good, and would have the others fire for every small need.
   is_firing_due = demands.any(demand => demand.need is :pressing and not demand.is_valve_stuck)
-  demands.map(demand => demand.need is :pressing or (demand.need is :small and is_firing_due))
+  demands.map(demand => gets_heat(demand.need, is_firing_due))
+}
+
+pub fn gets_heat(need: Need, is_firing_due: Bool) -> Bool {
+  need is :pressing or (need is :small and is_firing_due)
 }

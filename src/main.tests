@@ -1606,6 +1606,39 @@ test "neither a holiday nor early warmth becomes a pattern, and a neighbor's is 
   })
 }
 
+test "time away from a period's start doesn't leave a silent apartment cold two mornings later" {
+  set_time_limit(120s)
+  with_building(from: "11:00", count: 1, () => {
+    Peers.flats[0].minutes_per_degree = 20.0
+    _ = start_bookable()
+    book_ok("away Ada --from 2027-03-02T11:00 --until 2027-03-02T16:00")
+    for day in [0, 1, 3] {
+      Peers.flats[0].is_silent = day == 3
+      skip_to_day(day)
+      Peers.flats[0].celsius = 16.0
+      pass_minutes(120)
+      expect if day == 1 { Peers.flats[0].celsius == 16.0 } else { Peers.flats[0].celsius > 19.9 }
+
+      wait(40s)  // The hour is recorded in this time.
+      Peers.flats[0].celsius = 20.5
+      pass_minutes(10)
+    }
+  })
+}
+
+test "an hour isn't recorded if time away kept its apartment out of a neighbor's firing" {
+  is_neighbor_cold = each(true, false)
+  with_building(from: "10:20", count: 2, () => {
+    Peers.flats[0].celsius = 19.7
+    _ = start_bookable()
+    book_ok("away Ada --from 2027-03-01T10:20 --until 2027-03-01T16:00")
+    pass_minutes(45)
+    if is_neighbor_cold { Peers.flats[1].celsius = 17.0 }
+    pass_minutes(16)
+    expect recorded_hours("Ada").has(9) != is_neighbor_cold and recorded_hours("Bo") == [9]
+  })
+}
+
 test "a restart doesn't forget that a booking was in force earlier in the hour" {
   is_canceled = each(true, false)
   with_building(count: 2, () => {

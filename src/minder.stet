@@ -121,12 +121,12 @@ fn Minder.learn(edit self) {
   now = Clock.monotonic()
   date = Clock.now()
   hour = pattern.hour_at(@local, date)
-  is_firing = @plant.burner.phase is :firing(_)
+  was_firing = @plant.burner.phase is :firing(_)
   for index, edit each in @apartments {
-    was_heated = is_firing and @plant.valves[index].confirmed_at is not none
+    was_heated = was_firing and @plant.valves[index].confirmed_at is not none
     sensor = Readings.sensor(index, now)
     each.observe(
-      Observation { at: now, date, hour, sensor, last_need: @needs[index], was_heated },
+      Observation { at: now, date, hour, sensor, last_need: @needs[index], was_heated, was_firing },
       @local,
     )
   }

@@ -28,7 +28,7 @@ pub data Tally {
   guessed: Duration = 0s,  // the part of that heat that was given while the thermostat was silent
   heard: Duration = 0s,  // the time for which the thermostat was answering
   went_without: Bool = false,  // whether a breakdown kept it from the heat that it called for
-  is_booked: Bool = false,  // whether a booking was in force, or was warmed for early
+  is_booked: Bool = false,  // whether a booking was in force, or changed an early start
 }
 
 // An hour that has never been recorded is none in both lists.
