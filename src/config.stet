@@ -3,7 +3,7 @@ import json { Json }
 import settings
 import system { Setting }
 import ./plant { Timing }
-import ./timetable { Celsius, Period }
+import ./timetable { Celsius, Period, WeeklyTime }
 
 pub const max_apartments = 6
 
@@ -28,6 +28,7 @@ pub data Config is Json {
   min_rest_minutes: Minutes = 10,
   pump_overrun_minutes: Minutes = 3,
   valve_wait_minutes: Minutes = 5,
+  exercise: WeeklyTime? = none,
   apartments: List<Apartment>,
 }
   where 1 <= apartments.size <= max_apartments, "there must be one to six apartments",

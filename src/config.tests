@@ -26,6 +26,7 @@ test "what's left out has the README's default" {
   building = plain_config(1)
   expect building.timing() == Timing { min_rest: 10m, pump_overrun: 3m, valve_wait: 5m }
   expect building.apartments[0].setback_celsius == 12
+  expect building.exercise is none
 }
 
 test "there may be six apartments, and no more" {

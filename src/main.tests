@@ -1696,3 +1696,39 @@ test "the boiler's rules hold whenever bookings begin, end or are canceled" (
     expect is_firing() and Peers.flats[1].opened_at is none
   })
 }
+
+// ## The exercise
+
+fn set_exercise(field: Str) {
+  text = read_file("building.json") else panic("the scene has a config")
+  write_file("building.json", text.replace(`"apartments"`, "\"exercise\": {field}, \"apartments\""))
+}
+
+test "a config with an exercise takes bookings" {
+  field = each(`{"day": "wed", "at": "11:00"}`, `{"day": "sun", "at": "00:00"}`)
+  with_ledger(() => {
+    set_exercise(field)
+    expect try_booking("away 'Flat 2' --from 2099-07-04T08:00 --until 2099-07-18T18:00")
+      == printed(["1 Flat 2: away from 2099-07-04T08:00 until 2099-07-18T18:00"])
+    expect try_booking("warm 'Flat 1' 19.5 --from 2099-07-01T09:00 --until 2099-07-01T10:00")
+      == printed(["2 Flat 1: warm to 19.5 from 2099-07-01T09:00 until 2099-07-01T10:00"])
+  })
+}
+
+test "a mistake in the exercise is refused as in any bad config" {
+  (field, message) = each(
+    (`{"at": "11:00"}`, "day is needed"),
+    (`{"day": "wed"}`, "at is needed"),
+    (`{"day": "wednesday", "at": "11:00"}`, "day"),
+    (`{"day": "wed", "at": "25:00"}`, "at"),
+    (`{"day": "wed", "at": "11:00", "minutes": 5}`, "isn't allowed here"),
+    (`"wed"`, "exercise"),
+  )
+  with_ledger(() => {
+    set_exercise(field)
+    refused = run_command(run_arguments)
+    expect refused.exit_code == 2 and refused.stdout == "" and Peers.now is none
+    expect refused.stderr.contains("building.json") and refused.stderr.contains(message)
+    expect try_booking(guest) == refused and listing() == printed(["No bookings"])
+  })
+}

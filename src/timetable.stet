@@ -18,6 +18,8 @@ pub data Period is Json {
   celsius: Celsius,
 }
 
+pub data WeeklyTime is Json { day: Weekday, at: time.TimeOfDay }
+
 // A stretch of time in which an apartment should be at least this warm.
 pub data Span { start: Moment, end: Moment, target: Celsius }
 
@@ -27,13 +29,27 @@ pub fn upcoming(periods: [Period], local: zone.Zone, now: Moment) -> List<Span> 
   var spans = List<Span>()
   for date in add_days(today, -1).through(add_days(today, 1)) {
     for period in periods {
-      if not period.days.has(Weekday.all[date.weekday() - 1]) { continue }
+      if not period.days.has(weekday_of(date)) { continue }
       span = period.on(date, local)
       if now < span.end { spans.push(span) }
     }
   }
 
   spans
+}
+
+// Returns its turn in the minute up to now, if it had one.
+pub fn WeeklyTime.in_last_minute(self, local: zone.Zone, now: Moment) -> Moment? {
+  claim if result is some(turn) { 0s <= now - turn < 1m }
+
+  today = local.to_local(now).date
+  for date in add_days(today, -1).through(add_days(today, 1)) {
+    if weekday_of(date) != @day { continue }
+    turn = moment_at(local, date, @at)
+    if 0s <= now - turn < 1m { return turn }
+  }
+
+  none
 }
 
 // Whether a span with this start is near enough for `upcoming` to return it.
@@ -85,6 +101,8 @@ pub fn moment_at(local: zone.Zone, date: time.Date, time_of_day: time.TimeOfDay)
     :skipped(one, other) => max(one, other)
   }
 }
+
+fn weekday_of(date: time.Date) -> Weekday { Weekday.all[date.weekday() - 1] }
 
 fn add_days(date: time.Date, days: Int) -> time.Date {
   date.plus_days(days) else panic("the date is between the years 1 and 9998")

@@ -35,3 +35,24 @@ test "periods follow the clocks when they change" {
   expect upcoming(sundays, london(), at("2027-10-30T12:00:00Z"))
     == [Span { start: at("2027-10-31T00:30:00Z"), end: at("2027-10-31T07:00:00Z"), target: 19 }]
 }
+
+fn turn_in_london(day: Weekday, time_of_day: Str, now: Str) -> Text? {
+  weekly = json.decode<WeeklyTime>("\{\"day\": \"{day.name}\", \"at\": \"{time_of_day}\"}")
+  weekly.in_last_minute(london(), at(now)).map(turn => time.format(turn))
+}
+
+test turn_in_london {
+  :wed, "11:00", "2027-03-03T10:59:59Z"    => none
+  :wed, "11:00", "2027-03-03T11:00:00Z"    => "2027-03-03T11:00:00.000Z"
+  :wed, "11:00", "2027-03-03T11:00:59Z"    => "2027-03-03T11:00:00.000Z"
+  :wed, "11:00", "2027-03-03T11:01:00Z"    => none
+  :wed, "11:00", "2027-03-04T11:00:00Z"    => none
+  :sun, "00:00", "2027-07-03T23:00:10Z"    => "2027-07-03T23:00:00.000Z"
+  :sun, "23:59:50", "2027-03-08T00:00:10Z" => "2027-03-07T23:59:50.000Z"
+
+  // The clocks skip this time in March, and repeat it in October.
+  :sun, "01:30", "2027-03-28T00:30:10Z"    => none
+  :sun, "01:30", "2027-03-28T01:30:10Z"    => "2027-03-28T01:30:00.000Z"
+  :sun, "01:30", "2027-10-31T00:30:10Z"    => "2027-10-31T00:30:00.000Z"
+  :sun, "01:30", "2027-10-31T01:30:10Z"    => none
+}
