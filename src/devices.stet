@@ -82,9 +82,17 @@ pub fn Boiler.read(self) -> Report {
 // even if the minder has died.
 pub fn Boiler.send(self, order: burner.Order) {
   burn = if order is :fire { burner.lease } else { 0s }
-  body = json.object()
-    .put("burner_seconds", burn.seconds())
-    .put("pump_seconds", (burn + @pump_overrun).seconds())
-    .finish()
+  @set_timers(burn, burn + @pump_overrun)
+}
+
+pub fn Boiler.run_pump(self, time: Duration) {
+  claim before Boiler.set_timers(_, burn, pump) { burn == 0s and pump == time }
+
+  @set_timers(0s, time)
+}
+
+fn Boiler.set_timers(self, burn: Duration, pump: Duration) {
+  body =
+    json.object().put("burner_seconds", burn.seconds()).put("pump_seconds", pump.seconds()).finish()
   _ = @orders.request("/", web.Request { method: "PUT", body: :json(body), effect: :once })
 }

@@ -46,6 +46,13 @@ test "the pump's timer outlasts the burner's, and an order is sent only once" {
     == [`{"burner_seconds":120,"pump_seconds":300}`, `{"burner_seconds":0,"pump_seconds":180}`]
 }
 
+test "the pump can be run without the burner" {
+  var http = web.FakeHttp { replies: [web.reply(204)] }
+  with Http = edit http { Boiler.new("http://boiler", 3m).run_pump(150s) }
+  expect http.sent.map(request => request.body.utf8_lossy())
+    == [`{"burner_seconds":0,"pump_seconds":150}`]
+}
+
 fn refusal_of(address: Str) -> Text? {
   _ = Valve.new(system.any_setting(address)) catch e { return "{e}" }
   none

@@ -1,7 +1,7 @@
 // The interlock between the valves and the boiler. The rest of the program says which apartments
 // it wants heated, and this decides what each device may be told.
 import ./burner { Burner, Report }
-import ./valve { Call, Position, Valve }
+import ./valve { Call, Position, Valve, confirmation_lifetime, order_lifetime }
 
 pub data Timing {
   min_rest: Duration,
@@ -9,15 +9,22 @@ pub data Timing {
   valve_wait: Duration,  // how long a firing is held back for a slow valve
 }
 
-// `wanted`, wherever it's passed, has an item for each valve.
+// `wanted` and `to_open`, wherever they're passed, have an item for each valve.
 pub type Plant {
   pub readonly timing: Timing,
   pub readonly burner: Burner,
   pub readonly valves: List<Valve>,
+  // The latest that any order for the pump alone could keep it running.
+  pub readonly pump_until: MonotonicTime? = none,
+  // The end of the last such order's call that got no answer.
+  pub readonly pump_doubt: MonotonicTime? = none,
 }
   claim @burner.min_rest == @timing.min_rest
   claim every method { @timing == old @timing }
   claim every method except [record_valve] { @valves == old @valves }
+  claim every method except [record_pump] {
+    @pump_until == old @pump_until and @pump_doubt == old @pump_doubt
+  }
 
 pub fn Plant.new(timing: Timing, valve_count: Size, started: MonotonicTime) -> Plant {
   claim result.timing == timing and result.valves.all(each => each.confirmed_at is none)
@@ -30,28 +37,34 @@ pub fn Plant.new(timing: Timing, valve_count: Size, started: MonotonicTime) -> P
   }
 }
 
-pub fn Plant.valve_order(self, index: Size, wanted: [Bool], now: MonotonicTime) -> valve.Order {
-  require index < @valves.size, wanted.size == @valves.size
-  claim (result is :open) == wanted[index]
+pub fn Plant.valve_order(self, index: Size, to_open: [Bool], now: MonotonicTime) -> valve.Order {
+  require index < @valves.size, to_open.size == @valves.size
+  claim (result is :open) == to_open[index]
 
   // Until the pump has stopped, a valve is only closed if another is open and is staying open.
   claim if result is :close {
-    (@burner.phase is :resting(since) and now - since >= @timing.pump_overrun)
-      or any other in 0..@valves.size {
-        other != index and wanted[other] and @valves[other].confirmed_at is not none
-      }
+    has_overrun = @burner.phase is :resting(since) and now - since >= @timing.pump_overrun
+    (has_overrun and not (@pump_until is some(end) and now < end)) or any other in 0..@valves.size {
+      other != index and to_open[other] and @valves[other].confirmed_at is not none
+    }
   }
 
-  if wanted[index] { return :open }
-  if @burner.has_rested(@timing.pump_overrun, now) { return :close }
+  if to_open[index] { return :open }
+  has_rested = @burner.has_rested(@timing.pump_overrun, now)
+  if has_rested and not @may_be_pumping(now) { return :close }
 
   // After a firing, the valves stay as they are, to take the heat that the pump carries off.
-  if @burner.phase is not :firing(_) { return :leave }
+  if not has_rested and @burner.phase is not :firing(_) { return :leave }
   for other, each in @valves {
-    if wanted[other] and each.confirmed_at is not none { return :close }
+    if to_open[other] and each.confirmed_at is not none { return :close }
   }
 
   :leave
+}
+
+// Whether an order for the pump alone may still be keeping it running.
+pub fn Plant.may_be_pumping(self, now: MonotonicTime) -> Bool {
+  @pump_until is some(end) and now < end
 }
 
 pub fn Plant.record_valve(
@@ -95,10 +108,16 @@ pub fn Plant.boiler_order(edit self, wanted: [Bool], now: MonotonicTime) -> burn
     old @burner.phase is :resting(since) and now - since >= @timing.min_rest
   }
 
-  // Once it has rested, an open valve that wants heat gets it as soon as the others that want heat
-  // are open too, or have had their time. So a stuck valve doesn't keep a neighbor cold.
+  // Nor while a late order for the pump alone could put it out again.
+  claim if result == :fire and old @burner.phase is not :firing(_) {
+    not is_in_doubt(@pump_doubt, now)
+  }
+
+  // Otherwise, once it has rested, an open valve that wants heat gets it as soon as the others that
+  // want heat are open too, or have had their time. So a stuck valve doesn't keep a neighbor cold.
   claim if old @burner.phase is :resting(since)
       and now - since >= @timing.min_rest
+      and not is_in_doubt(@pump_doubt, now)
       and is_fresh(old @burner.seen_at, now)
       and any index, each in @valves { wanted[index] and is_fresh(each.confirmed_at, now) } {
     (result == :fire) == every index, each in @valves {
@@ -132,12 +151,17 @@ pub fn Plant.boiler_order(edit self, wanted: [Bool], now: MonotonicTime) -> burn
   }
 
   // A firing waits to start until the slower valves can share it, but doesn't pause for them.
-  is_held_back = is_any_opening and @burner.phase is not :firing(_)
+  may_be_put_out = @pump_doubt is some(ended) and now - ended < order_lifetime
+  is_held_back = (is_any_opening or may_be_put_out) and @burner.phase is not :firing(_)
   @burner.next_order(is_any_open and not is_held_back, now)
 }
 
 spec fn is_fresh(heard: MonotonicTime?, now: MonotonicTime) -> Bool {
   heard is some(at) and now - at <= 20s
+}
+
+spec fn is_in_doubt(unanswered: MonotonicTime?, now: MonotonicTime) -> Bool {
+  unanswered is some(ended) and now - ended < 30s
 }
 
 pub fn Plant.record_boiler(edit self, order: burner.Order, is_confirmed: Bool, call: Call) {
@@ -146,4 +170,44 @@ pub fn Plant.record_boiler(edit self, order: burner.Order, is_confirmed: Bool, c
   }
 
   @burner.record(order, is_confirmed, call)
+}
+
+// Returns how long to run the pump for without the burner, if it may be run now. That may be less
+// than `needed`. Pass its outcome to `record_pump`.
+pub fn Plant.pump_order(self, needed: Duration, now: MonotonicTime) -> Duration? {
+  // The pump never pushes against shut valves.
+  claim if result is not none {
+    any each in @valves { is_fresh(each.confirmed_at, now) }
+  }
+
+  // The order neither puts out a firing, nor cuts its overrun short.
+  claim if result is some(time) {
+    @burner.phase is :resting(since)
+      and is_fresh(@burner.seen_at, now)
+      and time >= @timing.pump_overrun - max(now - since, 0s)
+  }
+
+  // A new run knows nothing of it, and only waits for an overrun before it closes the valves.
+  claim if result is some(time) { time <= @timing.pump_overrun and time <= needed }
+
+  time = min(needed, @timing.pump_overrun)
+  is_out = @burner.seen_at is some(at)
+    and now - at <= confirmation_lifetime
+    and @burner.has_rested(@timing.pump_overrun - time, now)
+  if is_out and @valves.any(each => each.is_open(now)) { time } else { none }
+}
+
+pub fn Plant.record_pump(edit self, time: Duration, is_confirmed: Bool, call: Call) {
+  // The boiler needs no extra rest for it.
+  claim @burner == old @burner
+
+  // An order that got no answer may be carried out 30 seconds late, and no order is forgotten.
+  claim @pump_doubt == if is_confirmed { old @pump_doubt } else { some(call.ended) }
+  claim @pump_until is some(end)
+    and end >= call.ended + if is_confirmed { time } else { 30s + time }
+    and end >= (old @pump_until else end)
+
+  end = call.ended + if is_confirmed { time } else { order_lifetime + time }
+  @pump_until = max(end, @pump_until else end)
+  if not is_confirmed { @pump_doubt = call.ended }
 }

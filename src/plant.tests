@@ -68,3 +68,58 @@ test "the first apartment to finish is shut off, and the last stays open for the
 
   expect rig.round([false, false], [false, true]).valves == [:close, :close]
 }
+
+// ## The pump alone
+
+// A round that opens the valves for no firing.
+fn Rig.open_valves(edit self, answer: Position) {
+  @now += 30s
+  call = Call { began: @now, ended: @now }
+  for index in 0..2 { @plant.record_valve(index, :open, answer, call) }
+  @plant.observe_boiler(Report { is_firing: @is_firing, fired_seconds: 0 }, call)
+}
+
+test "the pump runs alone only with a valve open and the boiler out, for an overrun at most" {
+  var rig = rested()
+  rig.open_valves(:moving)
+  expect rig.plant.pump_order(5m, rig.now) is none
+  rig.open_valves(:open)
+  expect rig.plant.pump_order(5m, rig.now) == 3m and rig.plant.pump_order(1m, rig.now) == 1m
+  expect rig.plant.pump_order(5m, rig.now + 21s) is none
+  rig.is_firing = true
+  rig.open_valves(:open)
+  expect rig.plant.pump_order(5m, rig.now) is none
+}
+
+test "an order for the pump doesn't cut a firing's overrun short" {
+  var rig = rested()
+  expect rig.round([true, true], [true, true]).boiler == :fire
+  expect rig.round([false, false], [true, true]).boiler == :stop
+  rig.open_valves(:open)
+  expect rig.plant.pump_order(5m, rig.now) == 3m and rig.plant.pump_order(179s, rig.now) is none
+}
+
+fn pumping(is_confirmed: Bool) -> Rig {
+  var rig = rested()
+  rig.open_valves(:open)
+  rig.plant.record_pump(2m, is_confirmed, Call { began: rig.now, ended: rig.now + 4s })
+  rig
+}
+
+test "the valves wait for the pump to stop, and for longer if its order may be late" {
+  (is_confirmed, rounds) = each((true, 4), (false, 5))
+  var rig = pumping(is_confirmed)
+  for _ in 0..rounds {
+    expect rig.round([false, false], [true, true]).valves == [:leave, :leave]
+  }
+
+  expect rig.round([false, false], [true, true]).valves == [:close, :close]
+}
+
+test "heating takes over from the pump at once, unless a late order could put the burner out" {
+  is_confirmed = each(true, false)
+  var rig = pumping(is_confirmed)
+  first = rig.round([true, false], [true, true])
+  expect first.valves == [:open, :close] and (first.boiler == :fire) == is_confirmed
+  expect rig.round([true, false], [true, false]).boiler == :fire
+}
