@@ -32,6 +32,7 @@ pub shared data Building {
   burner_until: MonotonicTime = MonotonicTime.distant_past(),
   pump_until: MonotonicTime = MonotonicTime.distant_past(),
   fired: Duration = 0s,
+  pumped: Duration = 0s,
   firings: Int = 0,
   valve_calls: List<ValveCall> = [],
   ignores_orders: Bool = false,  // as a relay does that has been switched to manual
@@ -82,6 +83,7 @@ pub fn Building.advance(edit self) -> MonotonicTime {
   since = @now else now
   burned = max(min(now, @burner_until) - since, 0s)
   @fired += burned
+  @pumped += max(min(now, @pump_until) - since, 0s)
   open_count = @flats.count(flat => flat.is_open(since))
   for edit flat in @flats {
     flat.celsius -= flat.degrees_lost_per_hour * (now - since).float_seconds() / 3600.0

@@ -1732,3 +1732,111 @@ test "a mistake in the exercise is refused as in any bad config" {
     expect try_booking(guest) == refused and listing() == printed(["No bookings"])
   })
 }
+
+// The scene's exercise is at 09:10, ten minutes after it begins.
+fn with_exercise(count: Int = 2, time_zone: Str = "UTC", scene: fn()) {
+  with_building(count: count, time_zone: time_zone, () => {
+    set_exercise(`{"day": "mon", "at": "09:10"}`)
+    scene()
+  })
+}
+
+fn exercise_news(minder: HostProcess) -> List<Text> {
+  minder.stderr().lines().filter_map(line => line.strip_prefix("exercise ").map(news => copy news))
+}
+
+fn is_pumping() -> Bool { Clock.monotonic() < Peers.pump_until }
+fn are_valves_closed() -> Bool { Peers.flats.all(flat => flat.opened_at is none) }
+fn has_pumped(time: Duration) -> Bool { time <= Peers.pumped + 100ms and Peers.pumped <= time + 2s }
+
+test "an exercise opens every valve, whatever is booked, then runs the pump, then closes them" {
+  overrun = each(2, 5, 8)
+  with_exercise(count: 6, () => {
+    text = read_file("building.json") else panic("the scene has a config")
+    write_file("building.json", text.replace(`overrun_minutes": 2`, "overrun_minutes\": {overrun}"))
+    Peers.flats[4].valve_travel = 3m
+    minder = start_bookable()
+    book_ok("away Bo --until 2027-03-02T09:00")
+    pass_minutes(9)
+    wait(50s)
+    expect are_valves_closed()
+    wait(1m)
+    expect Peers.flats.all(flat => flat.opened_at is not none)
+
+    expect becomes_true(4m, is_pumping)
+    while is_pumping() {
+      expect Peers.flats.all(flat => flat.is_open(Clock.monotonic()))
+      expect exercise_news(minder).is_empty()
+      wait(10s)
+    }
+
+    wait(31s)
+    expect are_valves_closed() and exercise_news(minder) == ["done"]
+    pass_minutes(45)
+    expect has_pumped(5m) and Peers.fired == 0s and exercise_news(minder) == ["done"]
+    expect recorded(3).fired_seconds == 0 and habits_of("Ada").pattern.seconds[9] == 0
+  })
+}
+
+test "without the field there's no exercise" {
+  with_building(count: 2, () => {
+    minder = start_minder()
+    pass_minutes(20)
+    expect Peers.pumped == 0s and exercise_news(minder).is_empty()
+    expect Peers.valve_calls.all(call => not call.to_open)
+  })
+}
+
+test "it comes each week, on its day and by local time, and only once if the date is set back" {
+  // The scene begins at 08:00 in the Azores.
+  with_exercise(time_zone: "AZO1", () => {
+    minder = start_minder()
+    for (day, hours, count) in [(0, 0, 0), (0, 1, 1), (0, 1, 1), (1, 1, 1), (7, 1, 2)] {
+      move_clock(nine_on(day) + 1h * hours + 9m - Clock.now())
+      pass_minutes(10)
+      expect exercise_news(minder) == List.filled<Text>(count, "done") and has_pumped(5m * count)
+    }
+  })
+}
+
+test "a minder that starts after the time skips the week" {
+  (start, news) = each<(Duration, List<Text>)>((599s, ["done"]), (601s, []))
+  with_exercise(() => {
+    move_clock(start)
+    minder = start_minder()
+    pass_minutes(12)
+    expect exercise_news(minder) == news and has_pumped(5m * news.size)
+  })
+}
+
+test "an exercise is dropped if an apartment is to be heated at its time" {
+  with_exercise(() => {
+    minder = start_firing()
+    pass_minutes(15)
+    expect exercise_news(minder) == ["dropped"] and is_firing() and Peers.firings == 1
+    expect Peers.valve_calls.all(call => call.flat == 0 or not call.to_open)
+  })
+}
+
+type ExerciseSecond = Int where 0 <= it <= 320
+
+test "heating takes over from an exercise with no rest, and only its own tenant has it or pays" (
+  second: ExerciseSecond,
+) {
+  set_time_limit(120s)
+  with_exercise(() => {
+    Peers.flats[1].celsius = 19.8  // A small need alone doesn't drop it.
+    minder = start_minder()
+    pass_minutes(10)
+    for _ in 0..second / 30 { wait(30s) }
+    wait(1s * (second % 30))
+    expect exercise_news(minder).is_empty()
+
+    Peers.flats[1].celsius = 19.0
+    expect becomes_true(125s, is_firing)
+    pass_minutes(20)
+    expect exercise_news(minder) == ["dropped"] and Peers.firings == 1 and are_valves_closed()
+    expect Peers.flats[0].heated == 0s
+    expect recorded(3).ticks.values() == [0, Peers.fired.seconds() * 60]
+  })
+}

@@ -1,5 +1,6 @@
 // The control loop. Each round takes up the latest bookings, chooses the apartments to heat, calls
-// every valve and the boiler at once, saves the accounts, and then gives the boiler its order.
+// every valve and the boiler at once, saves the accounts, and then gives the boiler its order. An
+// exercise only has the valves and the pump while no apartment is chosen.
 import system
 import tasks
 import zone
@@ -9,6 +10,7 @@ import ./config { Config }
 import ./demand { Demand, Need }
 import ./devices
 import ./diary { Diary }
+import ./exercise { Exercise, Schedule }
 import ./faults { FaultList, Faults }
 import ./ledger { Ledger, Reading }
 import ./pattern
@@ -32,10 +34,13 @@ type Minder {
   boiler: devices.Boiler,
   valves: List<devices.Valve>,
   needs: List<Need>,
-  wanted: List<Bool>,
-  was_alight: Bool = false,  // by the boiler's latest report, or an order to light it since
+  wanted: List<Bool>,             // the apartments to heat
+  was_alight: Bool = false,       // by the boiler's latest report, or an order to light it since
+  is_running_away: Bool = false,  // whether that report was of firing without an order
   ledger: Ledger,
   diary: Diary? = none,  // as it was last read
+  schedule: Schedule,
+  exercise: Exercise? = none,
 }
   claim @apartments.size <= 6
   claim @valves.size == @apartments.size
@@ -71,6 +76,7 @@ pub fn run(building: Config, local: zone.Zone, saved: Store) {
     needs: List.filled(count, Need.satisfied),
     wanted: List.filled(count, false),
     ledger: saved.ledger,
+    schedule: Schedule.new(building.exercise, started),
   }
 
   folder = saved.folder
@@ -102,20 +108,25 @@ fn Minder.run_rounds(edit self) {
     @learn()
     @take_up_bookings()
     @choose_apartments()
+    @begin_or_drop_exercise(began)
     @call_devices()
+    @finish_exercise()
     saver.save(@ledger, @learned())
     if tasks.is_canceled() { return }
     @order_boiler()
+    @order_pump()
     if tasks.sleep(began + round_interval - Clock.monotonic()) is not :woke { return }
   }
 }
 
 fn Minder.learn(edit self) {
-  // An apartment learns from the firings that reach it, and not from its neighbors'.
+  // An apartment learns from the firings that reach it, and not from its neighbors' or an exercise.
   claim every index, each in @apartments {
     each.previous is some(seen)
       and seen.was_heated
-        == (@plant.burner.phase is :firing(_) and @plant.valves[index].confirmed_at is not none)
+        == (@plant.burner.phase is :firing(_)
+          and @wanted[index]
+          and @plant.valves[index].confirmed_at is not none)
   }
 
   now = Clock.monotonic()
@@ -123,7 +134,7 @@ fn Minder.learn(edit self) {
   hour = pattern.hour_at(@local, date)
   was_firing = @plant.burner.phase is :firing(_)
   for index, edit each in @apartments {
-    was_heated = was_firing and @plant.valves[index].confirmed_at is not none
+    was_heated = was_firing and @wanted[index] and @plant.valves[index].confirmed_at is not none
     sensor = Readings.sensor(index, now)
     each.observe(
       Observation { at: now, date, hour, sensor, last_need: @needs[index], was_heated, was_firing },
@@ -189,12 +200,34 @@ fn Minder.choose_apartments(edit self) {
   @wanted = demand.combine(demands)
 }
 
+// `began` is from before the apartments were chosen, so any valve that's stuck has been logged.
+fn Minder.begin_or_drop_exercise(edit self, began: MonotonicTime) {
+  if @schedule.take_turn(@local, Clock.now(), began) { @exercise = Exercise.new(began) }
+  under_way = @exercise else return
+  if @wanted.has(true) or @is_running_away or under_way.is_hopeless(@plant, began) {
+    @exercise = none
+    Log.line("exercise dropped")
+  }
+}
+
+fn Minder.finish_exercise(edit self) {
+  if @exercise is some(under_way) and under_way.is_done(@plant) {
+    @exercise = none
+    Log.line("exercise done")
+  }
+}
+
+fn Minder.valves_to_open(self, now: MonotonicTime) -> List<Bool> {
+  is_exercising = @exercise is some(under_way) and under_way.holds_valves_open(@plant, now)
+  if is_exercising { List.filled(@wanted.size, true) } else { @wanted }
+}
+
 fn Minder.call_devices(edit self) {
   // A valve gets no order but the one that the interlock has chosen for it in this round.
   claim before Minder.drive_valve(minder, index, order) {
     identical(minder, old self)
       and any Clock.monotonic returned now {
-        order == (old @plant).valve_order(index, old @wanted, now)
+        order == (old @plant).valve_order(index, (old self).valves_to_open(now), now)
       }
   }
 
@@ -215,11 +248,14 @@ fn Minder.call_devices(edit self) {
 
   // No valve is left out, so none goes on counting as open on an earlier round's word.
   claim every index, each in @plant.valves {
-    if each.confirmed_at is some(at) { @wanted[index] and Clock.monotonic returned at }
+    if each.confirmed_at is some(at) {
+      (@wanted[index] or @exercise is not none) and Clock.monotonic returned at
+    }
   }
 
   began = Clock.monotonic()
-  orders = List.filled_by(@valves.size, index => @plant.valve_order(index, @wanted, began))
+  to_open = @valves_to_open(began)
+  orders = List.filled_by(@valves.size, index => @plant.valve_order(index, to_open, began))
   (report, answers) = tasks.all(
     () => @read_boiler(),
     () => tasks.map_index(orders.size, index => @drive_valve(index, orders[index])),
@@ -253,8 +289,10 @@ fn Minder.log_burner(edit self, report: Report) {
   if not report.is_firing {
     if @was_alight { Log.line("the boiler has stopped") }
     faults.note("the burner", none)
+    @is_running_away = false
   } else if @plant.burner.phase is :settling | :resting(_) {
     faults.note("the burner", "firing without an order")
+    @is_running_away = true
   }
 
   @was_alight = report.is_firing
@@ -271,23 +309,21 @@ fn Minder.charge(edit self, report: Report) {
 // Those who had a firing stay its payers until it has ended, even if their valves have gone silent.
 // The ledger limits what they pay meanwhile.
 fn Minder.choose_payers(edit self) {
-  // Nobody starts paying without a valve confirmed open.
+  // Nobody starts paying without a valve confirmed open for heating, and not just for an exercise.
   claim if @ledger.payers != old @ledger.payers and @ledger.payers is some(payers) {
     every name in payers {
-      any index, each in @apartments {
-        each.settings.name == name and @plant.valves[index].confirmed_at is not none
-      }
+      any index, each in @apartments { each.settings.name == name and @is_open_for_heat(index) }
     }
   }
 
   // Nor do the last payers' five minutes begin again without one.
-  claim if @plant.valves.all(each => each.confirmed_at is none) {
+  claim if every index in 0..@valves.size { not @is_open_for_heat(index) } {
     @ledger.payers is none or identical(@ledger, old @ledger)
   }
 
   // Everybody who has one pays.
   claim every index, each in @apartments {
-    if @plant.valves[index].confirmed_at is not none {
+    if @is_open_for_heat(index) {
       @ledger.payers is some(payers)
         and payers.has(each.settings.name)
         and @ledger.paid_seconds == 0
@@ -296,12 +332,18 @@ fn Minder.choose_payers(edit self) {
 
   // Once the boiler is out, nobody goes on paying without one.
   claim if @plant.burner.phase is :resting(_)
-      and @plant.valves.all(each => each.confirmed_at is none) {
+      and every index in 0..@valves.size { not @is_open_for_heat(index) } {
     @ledger.payers is none
   }
 
-  payers = Payers.of(@names_where(index => @plant.valves[index].confirmed_at is not none))
+  payers = Payers.of(
+    @names_where(index => @wanted[index] and @plant.valves[index].confirmed_at is not none)
+  )
   if payers is not none or @plant.burner.phase is :resting(_) { @ledger.set_payers(payers) }
+}
+
+spec fn Minder.is_open_for_heat(self, index: Int) -> Bool {
+  0 <= index < @wanted.size and @wanted[index] and @plant.valves[index].confirmed_at is not none
 }
 
 fn Minder.learned(self) -> Learned {
@@ -352,6 +394,16 @@ fn Minder.order_boiler(edit self) {
     @was_alight = is_confirmed
     Log.line("firing for {system.unquoted_line(@names_where(index => @wanted[index]).join(", "))}")
   }
+}
+
+fn Minder.order_pump(edit self) {
+  edit under_way = @exercise else return
+  began = Clock.monotonic()
+  needed = under_way.pump_needed(@plant, began) else return
+  time = @plant.pump_order(needed, began) else return
+  is_confirmed = faults.attempt("orders to the boiler", () => @boiler.run_pump(time)) is not none
+  @plant.record_pump(time, is_confirmed, Call { began, ended: Clock.monotonic() })
+  if is_confirmed { under_way.record_pump(time, began) }
 }
 
 fn Minder.names_where(self, test: fn(Int) -> Bool) -> List<Text> {

@@ -184,7 +184,7 @@ pub fn Plant.pump_order(self, needed: Duration, now: MonotonicTime) -> Duration?
   claim if result is some(time) {
     @burner.phase is :resting(since)
       and is_fresh(@burner.seen_at, now)
-      and time >= @timing.pump_overrun - max(now - since, 0s)
+      and now - since >= @timing.pump_overrun - time
   }
 
   // A new run knows nothing of it, and only waits for an overrun before it closes the valves.
