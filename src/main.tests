@@ -1840,3 +1840,134 @@ test "heating takes over from an exercise with no rest, and only its own tenant 
     expect recorded(3).ticks.values() == [0, Peers.fired.seconds() * 60]
   })
 }
+
+test "an exercise that's due as a firing ends goes ahead, and is neither charged nor recorded" {
+  with_building(to: "09:20", count: 2, () => {
+    set_exercise(`{"day": "mon", "at": "09:20"}`)
+    Peers.flats[0].celsius = 15.0
+    minder = start_minder()
+    pass_minutes(19)
+    expect is_firing()
+    pass_minutes(42)
+    expect exercise_news(minder) == ["done"] and Peers.flats[1].heated == 0s
+    expect recorded(3).ticks.values() == [Peers.fired.seconds() * 60, 0]
+    expect habits_of("Ada").pattern.seconds[9] is some(had)
+      and (had - Peers.fired.seconds()).abs() <= 1
+    expect habits_of("Bo").pattern.seconds[9] == 0 and habits_of("Bo").pace == 20 * 60
+  })
+}
+
+test "a stuck valve is logged and isn't waited for, but with none open the pump isn't run" {
+  (count, news, pumped) = each<(Int, Text, Duration)>((2, "done", 5m), (1, "dropped", 0s))
+  with_exercise(count: count, () => {
+    Peers.flats[0].valve_travel = forever
+    minder = start_minder()
+    pass_minutes(14)
+    wait(59s)
+    expect Peers.pumped == 0s and exercise_news(minder).is_empty()
+    wait(62s)
+    expect is_pumping() == (count == 2)
+    expect minder.stderr().count("Ada's heating: the valve hasn't opened") == 1
+
+    pass_minutes(6)
+    expect exercise_news(minder) == [news] and has_pumped(pumped) and are_valves_closed()
+  })
+}
+
+test "a valve that won't close doesn't keep an exercise from being done" {
+  with_exercise(() => {
+    Peers.flats[0].jammed_at = "open"
+    minder = start_minder()
+    pass_minutes(18)
+    expect exercise_news(minder) == ["done"] and minder.stderr().count("hasn't closed") == 1
+  })
+}
+
+test "the pump has its five minutes after an outage, and a long one drops the exercise" {
+  (outage, news, pumped) = each<(Int, Text, Duration)>((4, "done", 5m), (20, "dropped", 2m))
+  with_exercise(() => {
+    minder = start_minder()
+    pass_minutes(10)
+    expect becomes_true(3m, is_pumping)
+    set_peer_behavior("building", Behavior { response: :stall, path: "/boiler" })
+    pass_minutes(outage)
+    set_peer("building", :ok)
+    pass_minutes(6)
+    expect exercise_news(minder) == [news] and has_pumped(pumped) and are_valves_closed()
+  })
+}
+
+// The building fails the test if the last valve is closed under the pump.
+test "wherever a stop or a restart falls, the pump is left an open valve, and nothing is resumed" (
+  second: ExerciseSecond,
+  is_killed: Bool,
+) {
+  set_time_limit(120s)
+  with_exercise(() => {
+    first = start_minder()
+    pass_minutes(10)
+    for _ in 0..second / 30 { wait(30s) }
+    wait(1s + 1s * (second % 30))
+    first.signal(if is_killed { :kill } else { :term })
+    if not is_killed { expect first.wait_for_exit(5s) == 0 }
+
+    wait(1s)
+    (calls, pump_until) = (Peers.valve_calls.size, Peers.pump_until)
+    minder = start_minder()
+    pass_minutes(8)
+    expect exercise_news(minder).is_empty() and Peers.pump_until == pump_until
+    expect are_valves_closed() and Peers.valve_calls[calls..].all(call => not call.to_open)
+  })
+}
+
+test "a boiler that's running away isn't given every valve" {
+  with_exercise(() => {
+    minder = start_minder()
+    pass_minutes(8)
+    Peers.ignores_orders = true
+    Peers.burner_until = Peers.advance() + 1h
+    pass_minutes(4)
+    expect exercise_news(minder) == ["dropped"] and are_valves_closed()
+  })
+}
+
+test "a firing by hand is shared by everyone, and not just by those whose valves were exercised" {
+  (lasts, news) = each<(Duration, Text)>((10s, "done"), (40s, "dropped"))
+  with_exercise(() => {
+    Peers.flats[0].valve_travel = forever
+    minder = start_minder()
+    pass_minutes(12)
+    wait(5s)
+    Peers.burner_until = Peers.advance() + lasts
+    pass_minutes(50)
+    share = Peers.fired.seconds() * 30
+    expect share > 0 and recorded(3).ticks.values() == [share, share]
+    expect exercise_news(minder) == [news] and habits_of("Bo").pattern.seconds[9] == 0
+  })
+}
+
+// Calls are lost, refused, or carried out up to 30 s late. The building checks every order.
+test "on a bad network, an exercise ends, breaks no safety rule, and fires nothing by itself" (
+  loss: Percent,
+  is_boilers: Bool,
+  chilled_after: FewMinutes?,
+) {
+  set_time_limit(120s)
+  with_exercise(() => {
+    minder = start_minder()
+    pass_minutes(9)
+    path = if is_boilers { "/boiler" } else { "/valve" }
+    set_peer_behavior("building", Behavior { response: :flaky(loss), path }, optional: true)
+    for minute in 0..20 {
+      if chilled_after == minute { Peers.flats[0].celsius = 10.0 }
+      wait(1m)
+    }
+
+    expect exercise_news(minder).size == 1
+    set_peer("building", :ok)
+    pass_minutes(8)
+    expect is_firing() == (chilled_after is not none) and Peers.flats[1].opened_at is none
+    expect recorded(3).ticks.values()[1] == 0
+    if chilled_after is none { expect Peers.fired == 0s and are_valves_closed() }
+  })
+}
