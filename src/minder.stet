@@ -103,6 +103,13 @@ fn Minder.run_rounds(edit self) {
     after Minder.call_devices returned _ { saver.save called }
   }
 
+  // Heating comes first, so an exercise has neither the valves nor the pump while it's wanted.
+  claim before Minder.call_devices(minder) {
+    minder.exercise is none or not minder.wanted.has(true)
+  }
+
+  claim before Minder.order_pump(minder) { minder.exercise is none or not minder.wanted.has(true) }
+
   loop {
     began = Clock.monotonic()
     @learn()
@@ -202,6 +209,9 @@ fn Minder.choose_apartments(edit self) {
 
 // `began` is from before the apartments were chosen, so any valve that's stuck has been logged.
 fn Minder.begin_or_drop_exercise(edit self, began: MonotonicTime) {
+  // An exercise has no say in who's heated or charged, or in the boiler's rest.
+  claim identical(self, Minder { ..old self, schedule: @schedule, exercise: @exercise })
+
   if @schedule.take_turn(@local, Clock.now(), began) { @exercise = Exercise.new(began) }
   under_way = @exercise else return
   if @wanted.has(true) or @is_running_away or under_way.is_hopeless(@plant, began) {
@@ -211,6 +221,8 @@ fn Minder.begin_or_drop_exercise(edit self, began: MonotonicTime) {
 }
 
 fn Minder.finish_exercise(edit self) {
+  claim identical(self, Minder { ..old self, exercise: @exercise })
+
   if @exercise is some(under_way) and under_way.is_done(@plant) {
     @exercise = none
     Log.line("exercise done")
@@ -218,6 +230,9 @@ fn Minder.finish_exercise(edit self) {
 }
 
 fn Minder.valves_to_open(self, now: MonotonicTime) -> List<Bool> {
+  claim result.size == @wanted.size
+  claim if @exercise is none { result == @wanted }
+
   is_exercising = @exercise is some(under_way) and under_way.holds_valves_open(@plant, now)
   if is_exercising { List.filled(@wanted.size, true) } else { @wanted }
 }
@@ -397,6 +412,21 @@ fn Minder.order_boiler(edit self) {
 }
 
 fn Minder.order_pump(edit self) {
+  claim identical(self, Minder { ..old self, plant: @plant, exercise: @exercise })
+  claim @plant.burner == (old @plant).burner
+  claim if old @exercise is none { devices.Boiler.run_pump never called }
+
+  // The interlock is asked with the time as it is now, and is told how its order went.
+  claim before Plant.pump_order(_, _, now) { Clock.monotonic returned now }
+  claim after devices.Boiler.run_pump(_, time) returned _ {
+    Plant.record_pump(_, time, true) called
+  }
+
+  claim after devices.Boiler.run_pump(_, time) failed _ {
+    Plant.record_pump(_, time, false) called
+      and any Clock.monotonic returned ended { @plant.pump_doubt == ended }
+  }
+
   edit under_way = @exercise else return
   began = Clock.monotonic()
   needed = under_way.pump_needed(@plant, began) else return

@@ -103,6 +103,11 @@ pub fn Plant.boiler_order(edit self, wanted: [Bool], now: MonotonicTime) -> burn
     any each in @valves { each.confirmed_at is some(at) and now - at <= 20s }
   }
 
+  // Valves that are only open for an exercise never fire it.
+  claim if result == :fire {
+    any index, each in @valves { wanted[index] and is_fresh(each.confirmed_at, now) }
+  }
+
   // Nor is it lit before it has had its rest.
   claim if result == :fire and old @burner.phase is not :firing(_) {
     old @burner.phase is :resting(since) and now - since >= @timing.min_rest
