@@ -11,6 +11,8 @@ pub data Flat {
   celsius: F64 = 20.5,
   minutes_per_degree: F64 = 10.0,
   degrees_lost_per_hour: F64 = 0.0,
+  lead_lost_per_hour: F64 = 0.0,  // the part of its lead over 2 degrees outdoors
+  reading_step: F64? = none,      // what its thermostat rounds to
   is_silent: Bool = false,
   valve_travel: Duration = 1m,
   opened_at: MonotonicTime? = none,  // when its valve was told to open
@@ -22,6 +24,10 @@ pub data Flat {
 pub fn Flat.is_open(self, now: MonotonicTime) -> Bool {
   if @jammed_at is some(position) { return position == "open" }
   @opened_at is some(at) and now - at >= @valve_travel
+}
+
+fn Flat.reading(self) -> F64 {
+  if @reading_step is some(step) { (@celsius / step).round() * step } else { @celsius }
 }
 
 pub data ValveCall { flat: Int, at: MonotonicTime, to_open: Bool, answer: Text }
@@ -60,7 +66,7 @@ pub Building is Peers {
       ["GET", "thermostat", name] => {
         flat = @flats[index_of(name)]
         if flat.is_silent { return FakeResponse { status: 0 } }
-        FakeResponse { body: json.object().put("celsius", flat.celsius).finish() }
+        FakeResponse { body: json.object().put("celsius", flat.reading()).finish() }
       }
       ["PUT", "valve", name] => {
         (flat, to_open) = (index_of(name), request.body == `{"open":true}`)
@@ -86,7 +92,8 @@ pub fn Building.advance(edit self) -> MonotonicTime {
   @pumped += max(min(now, @pump_until) - since, 0s)
   open_count = @flats.count(flat => flat.is_open(since))
   for edit flat in @flats {
-    flat.celsius -= flat.degrees_lost_per_hour * (now - since).float_seconds() / 3600.0
+    loss = flat.degrees_lost_per_hour + flat.lead_lost_per_hour * (flat.celsius - 2.0)
+    flat.celsius -= loss * (now - since).float_seconds() / 3600.0
     if flat.is_open(since) {
       flat.celsius += burned.float_seconds() / 60.0 / flat.minutes_per_degree
       flat.heated += burned

@@ -33,6 +33,20 @@ fn with_building(
   )
 }
 
+// The building's own are a rest of 4 minutes and an overrun of 2.
+fn set_times(rest: Int = 10, overrun: Int = 3, valve_wait: Int = 5) {
+  text = read_file("building.json") else panic("the scene has a config")
+  (boiler, _) = text.cut(',')
+  (_, some(apartments)) = text.cut_text(`"apartments"`) else panic("it has apartments")
+  write_file(
+    "building.json",
+    """
+      {boiler}, "min_rest_minutes": {rest}, "pump_overrun_minutes": {overrun},
+       "valve_wait_minutes": {valve_wait}, "apartments"{apartments}
+      """,
+  )
+}
+
 const run_arguments = "run --config building.json --data data"
 
 fn start_minder() -> HostProcess { start_command(run_arguments) }
@@ -293,6 +307,18 @@ test "it learns to start a slow apartment earlier, and a quick one later" {
     early = [0, 1, 2, 3, 4].map(day => minutes_early(day))
     expect (early[0] - at_first).abs() <= 2
     expect -3 <= early[4] <= 8
+  })
+}
+
+test "by the fifth morning, an apartment is within a step of its target, by any thermostat" {
+  set_time_limit(300s)
+  (step, margin) = each((0.1, 0.15), (0.5, 0.5), (1.0, 1.0))  // Tenths are to read 19.9 by then.
+  with_building(from: "07:00", to: "22:00", count: 1, () => {
+    set_times()
+    Peers.flats[0] = Flat { minutes_per_degree: 30.0, lead_lost_per_hour: 0.05, reading_step: step }
+    _ = start_minder()
+    pass_minutes((22 + 4 * 24) * 60)
+    expect (Peers.flats[0].celsius - 20.0).abs() <= margin
   })
 }
 
