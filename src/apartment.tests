@@ -128,6 +128,35 @@ test "whatever was learned before, warm-ups are finished, and come to end on tim
   expect -6 - real / 5 <= minutes_late <= 5
 }
 
+type Tenths = Int where 1 <= it <= 10
+type QuickMinutesPerDegree = Int where 10 <= it <= 30
+
+// The room is set to 20 from 07:00 to 22:00, and each hour loses a twentieth of its lead over 2.
+// Its thermostat's readings are `step` apart, and `offset` moves them off the round numbers.
+test "however coarse its thermostat, a room comes to be within a step of its target on time" (
+  step: Tenths,
+  offset: Tenths,
+  heating: QuickMinutesPerDegree,
+) {
+  set_time_limit(120s)
+  period = Period { days: Weekday.all, from: time_at(7, 0), to: time_at(22, 0), celsius: 20 }
+  var rig = Rig.with_period(period, Habits {})
+  var degrees = 18.0, need = Need.satisfied
+  for minute in 1..=10 * 24 * 60 {
+    was_heated = need is :pressing
+    degrees += (if was_heated { 1.0 / F64(heating) } else { 0.0 }) - (degrees - 2.0) / 20.0 / 60.0
+    steps = ((degrees * 10.0 - F64(offset)) / F64(step)).round().to_int_clamped(0, 300)
+    sensor = Sensor.reads(Celsius.units(steps * step + offset))
+    rig.pass(1, sensor, was_heated, need)
+    need = rig.need(sensor)
+
+    // Any room is left to drift from 0.5 below its target to 0.3 above it.
+    if minute > 4 * 24 * 60 and minute % (24 * 60) == 7 * 60 {
+      expect 20.0 - max(F64(step) / 10.0, 0.5) <= degrees <= 20.35 + F64(step) / 10.0
+    }
+  }
+}
+
 test "a warm-up's rise isn't lost to a room that cools as soon as it ends" {
   var rig = Rig.new()
   rig.pass(1, :reads(19))
