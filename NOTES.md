@@ -36,6 +36,9 @@ Heating
 - Warming starts early by the learned time for each degree, plus `valve_wait_minutes`. That time
   begins at 20 minutes, and moves halfway to each unbroken warm-up of a degree or more, or of 0.8°
   if that came twice as fast as expected. A warm-up that gets ahead of time is still finished.
+- A thermostat's step is the smallest change in its readings during a warm-up. If that's over 0.1°,
+  the rise counts for one step less, so a coarse thermostat errs toward starting early. The 0.8° go
+  by the readings, and a rise of one such step teaches nothing.
 - Every start begins with one whole rest, since neither the date nor the disk can be trusted to say
   when the boiler last stopped.
 - A time that the clocks repeat means its first turn, and one that they skip comes an hour later.

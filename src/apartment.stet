@@ -6,7 +6,7 @@ import ./diary { Booking, Diary, is_away_for, is_away_in, warmth_of }
 import ./pattern { Hour, Pattern, Tally }
 import ./plant { Timing }
 import ./thermostats { Sensor }
-import ./timetable { Celsius, Span }
+import ./timetable { Celsius, Degrees, Span }
 import ./warm_up { Pace }
 
 // What a silent apartment gets in each hour of its timetable, if nobody has a recent record.
@@ -21,8 +21,8 @@ pub data Habits { pace: Pace = warm_up.first_guess, pattern: Pattern = Pattern {
 // `waited` is how much of it has passed without heat.
 data Calling { from: Sensor, lasted: Duration = 0s, waited: Duration = 0s }
 
-// An unbroken spell of heating that's under way.
-data Climb { since: MonotonicTime, from: Celsius }
+// An unbroken spell of heating that's under way. `step` is the smallest change in its readings.
+data Climb { since: MonotonicTime, from: Celsius, step: Degrees? = none }
 
 // How things stand at the start of a round. The last three fields are about the time since the last
 // one.
@@ -253,9 +253,17 @@ fn Apartment.follow_climb(edit self, previous: Observation, latest: Observation)
 
   if latest.was_heated {
     @climb = @climb else Climb { since: previous.at, from: before }
-  } else if @climb.take() is some(climb) {
+  }
+
+  var climb = @climb.take() else return
+  change = (after - before).abs()
+  if change > 0 { climb.step = min(change, climb.step else change) }
+
+  if latest.was_heated {
+    @climb = climb
+  } else if climb.step is some(step) {
     reached = max(before, after)
-    @habits.pace = warm_up.learn(@habits.pace, climb.from, reached, previous.at - climb.since)
+    @habits.pace = warm_up.learn(@habits.pace, climb.from, reached, step, previous.at - climb.since)
   }
 }
 

@@ -88,7 +88,7 @@ test "a warm-up is learned once it ends, unless the thermostat fell silent in it
   (midway, pace) = each((Sensor.reads(18), 15 * 60), (Sensor.silent, 20 * 60))
   var rig = Rig.new()
   rig.pass(1, :reads(17))
-  rig.pass(15, :reads(17.5), was_heated: true)
+  rig.pass(15, :reads(17.9), was_heated: true)
   rig.pass(1, midway, was_heated: true)
   rig.pass(4, :reads(19), was_heated: true)
   expect rig.apartment.habits.pace == 20 * 60
@@ -449,7 +449,8 @@ test "an hour isn't recorded if it had early heat for warmth, though the warm-up
   var rig = Rig.new()
   rig.book(:warm(celsius), monday(2, 30), monday(4))
   rig.pass(90, :reads(17))
-  rig.pass(20, :reads(19), was_heated)
+  rig.pass(1, :reads(17.1), was_heated)
+  rig.pass(19, :reads(19), was_heated)
   rig.cancel(1)
   rig.pass(10, :reads(19))
   expect rig.recorded_hours() == hours
