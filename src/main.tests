@@ -666,6 +666,26 @@ test "the log says that the boiler has stopped only when it's out, and then alwa
   })
 }
 
+fn ignition_news(minder: HostProcess) -> List<Text> {
+  minder.stderr().lines().filter_map(line => line.strip_prefix("ignition: ").map(news => copy news))
+}
+
+test "a boiler that doesn't light is reported once, and is tried after each rest until it does" {
+  with_building(count: 1, () => {
+    Peers.ignores_orders = true
+    Peers.flats[0].celsius = 15.0
+    minder = start_minder()
+    pass_minutes(20)
+    expect minder.stderr().count("firing for Ada") == 4
+    expect ignition_news(minder) == ["the boiler didn't light"]
+
+    Peers.ignores_orders = false
+    expect becomes_true(6m, is_firing)
+    pass_minutes(5)
+    expect ignition_news(minder) == ["the boiler didn't light", "working again"]
+  })
+}
+
 test "the boiler goes out by itself if the minder is killed" {
   with_building(count: 2, () => {
     start_firing().signal(:kill)
