@@ -686,6 +686,67 @@ test "a boiler that doesn't light is reported once, and is tried after each rest
   })
 }
 
+type Lighting = lights | stays_out | goes_out | refused
+data Attempt { lighting: Lighting, is_report_lost: Bool, is_fired_by_hand_after: Bool }
+
+// Returns just after the minder's next order to light the boiler.
+fn await_lighting(minder: HostProcess) {
+  orders = minder.stderr().count("firing for")
+  Peers.flats[0].celsius = 15.0
+  expect becomes_true(10m, () => minder.stderr().count("firing for") > orders)
+}
+
+test "however each lighting goes, the log says just when one has failed, and when they work again" (
+  attempts: [Attempt; 4],
+) {
+  set_time_limit(120s)
+  with_building(count: 1, () => {
+    minder = start_minder()
+    var news = List<Text>()
+    for attempt in attempts {
+      Peers.ignores_orders = attempt.lighting is :stays_out
+      if attempt.lighting is :refused { Peers.order_to_refuse = 120 }
+      await_lighting(minder)
+      wait(5s)
+      if attempt.lighting is :goes_out { Peers.burner_until = Peers.advance() }
+      if attempt.is_report_lost {
+        set_peer_behavior("building", Behavior { response: :stall, path: "/boiler" })
+      }
+
+      wait(40s)
+      set_peer("building", :ok)
+      wait(20s)
+      is_reported = news.size % 2 == 1
+      if attempt.lighting is :stays_out and not is_reported { news.push("the boiler didn't light") }
+      if attempt.lighting is :lights and is_reported { news.push("working again") }
+      expect ignition_news(minder) == news
+
+      Peers.flats[0].celsius = 25.0
+      pass_minutes(3)
+      if attempt.is_fired_by_hand_after {
+        Peers.ignores_orders = false
+        Peers.burner_until = Peers.advance() + 1m
+      }
+
+      wait(1m)
+      expect ignition_news(minder) == news
+    }
+  })
+}
+
+test "however soon the minder is stopped, it reports just a boiler that didn't light" {
+  (is_dead, delay) = (each(true, false), each(0s, 10s, 40s))
+  with_building(count: 1, () => {
+    Peers.ignores_orders = is_dead
+    minder = start_minder()
+    await_lighting(minder)
+    wait(delay)
+    minder.signal(:term)
+    expect minder.wait_for_exit(5s) == 0 and not is_firing()
+    expect ignition_news(minder).join("") == if is_dead { "the boiler didn't light" } else { "" }
+  })
+}
+
 test "the boiler goes out by itself if the minder is killed" {
   with_building(count: 2, () => {
     start_firing().signal(:kill)
