@@ -22,6 +22,7 @@
 12. An exercise never fires the boiler, and never adds to anyone's charge.
 13. An exercise never counts as heat in what's learned or recorded.
 14. Rules 1, 2 and 5 hold through an exercise, even one that's dropped or cut off by a restart.
+15. A boiler that's seen not to have lit is logged.
 
 ## Other rules
 The config
@@ -105,6 +106,10 @@ Faults
 - A firing ends when no valve that wants heat is confirmed open, when the boiler goes out by itself,
   or after two rounds in a row in which it couldn't be renewed.
 - A boiler that's found firing without an order is logged, stopped and rested.
+- `ignition: the boiler didn't light` is logged once if the first report after an accepted order to
+  light shows no firing and no gain on the counter. The minder tries again after each rest.
+  `ignition: working again` takes a report of `firing` that follows an order, and not a gain alone.
+  A restart begins this afresh, and a signal before that first report stops the boiler a second late.
 - A disk that can't be written, or takes over five seconds to save, is logged, and the heating goes
   on. A damaged ledger.json or learned.json stops the minder from starting, until it's mended or
   moved away.

@@ -28,7 +28,7 @@ pub type Burner {
   pub readonly last_doubt: MonotonicTime,
   // When the latest report was asked for.
   pub readonly seen_at: MonotonicTime? = none,
-  fired_seconds: Size = 0,
+  pub readonly fired_seconds: Size = 0,
 }
   // Only a report starts a rest, only an order starts a firing, and no doubt is forgotten.
   claim every method except [observe] {

@@ -34,9 +34,10 @@ type Minder {
   boiler: devices.Boiler,
   valves: List<devices.Valve>,
   needs: List<Need>,
-  wanted: List<Bool>,             // the apartments to heat
-  was_alight: Bool = false,       // by the boiler's latest report, or an order to light it since
+  wanted: List<Bool>,  // the apartments to heat
+  was_alight: Bool = false,  // by the boiler's latest report, or an order to light it since
   is_running_away: Bool = false,  // whether that report was of firing without an order
+  is_lighting: Bool = false,  // whether it has accepted an order to light, and not reported since
   ledger: Ledger,
   diary: Diary? = none,  // as it was last read
   schedule: Schedule,
@@ -283,6 +284,7 @@ fn Minder.call_devices(edit self) {
   }
 
   if report is some(heard) {
+    @log_ignition(heard)
     @log_burner(heard)
     @plant.observe_boiler(heard, call)
     @charge(heard)
@@ -297,6 +299,17 @@ fn Minder.log_closing(self, index: Size, position: Position, call: Call) {
   } else if @plant.valves[index].is_late_closing(@plant.timing.valve_wait, call.began) {
     faults.note(subject, "the valve hasn't closed")
   }
+}
+
+// The plant mustn't have seen this report yet, since its count has to be from before the order.
+fn Minder.log_ignition(edit self, report: Report) {
+  if report.is_firing {
+    if @is_lighting or @plant.burner.phase is :firing(_) { faults.note("ignition", none) }
+  } else if @is_lighting and report.fired_seconds <= @plant.burner.fired_seconds {
+    faults.note("ignition", "the boiler didn't light")
+  }
+
+  @is_lighting = false
 }
 
 // Goes by what the boiler reports, since it may accept an order and not carry it out.
@@ -407,6 +420,7 @@ fn Minder.order_boiler(edit self) {
 
   if order is :fire and not was_firing {
     @was_alight = is_confirmed
+    @is_lighting = is_confirmed
     Log.line("firing for {system.unquoted_line(@names_where(index => @wanted[index]).join(", "))}")
   }
 }
@@ -450,8 +464,12 @@ fn Minder.shut_down(edit self, take store: Store) {
   if @plant.burner.phase is :firing(_) | :stopping {
     @wanted = List.filled(@wanted.size, false)
     _ = tasks.sleep(@plant.burner.last_doubt + valve.order_lifetime - Clock.monotonic())
+
+    // A firing of under a second might not show on the counter, as if it had never lit.
+    if @is_lighting { _ = tasks.sleep(1s) }
     @order_boiler()
     if @read_boiler() is some(report) {
+      @log_ignition(report)
       @log_burner(report)
       @charge(report)
     }
