@@ -771,6 +771,22 @@ test "the rest is honored across a restart, whatever the date does" {
   })
 }
 
+// The building fails the test if the last valve is closed under the pump.
+test "a restart with a shorter overrun doesn't close the last valve under the pump" {
+  with_building(count: 2, () => {
+    set_times(rest: 4, overrun: 10)
+    minder = start_firing()
+    minder.signal(:term)
+    expect minder.wait_for_exit(1m) == 0
+
+    set_times(rest: 4, overrun: 3)
+    Peers.flats[0].celsius = 22.0
+    _ = start_minder()
+    pass_minutes(12)
+    expect Peers.pump_until - Peers.burner_until >= 3m and are_valves_closed()
+  })
+}
+
 test "a firing ends in an outage, and starts again after a rest" {
   outage = each(70s, 119s, 5m)
   with_building(count: 2, () => {
