@@ -37,12 +37,13 @@ fn with_building(
 fn set_times(rest: Int = 10, overrun: Int = 3, valve_wait: Int = 5) {
   text = read_file("building.json") else panic("the scene has a config")
   (boiler, _) = text.cut(',')
-  (_, some(apartments)) = text.cut_text(`"apartments"`) else panic("it has apartments")
+  next_field = if text.contains(`"exercise"`) { `"exercise"` } else { `"apartments"` }
+  (_, some(others)) = text.cut_text(next_field) else panic("it has apartments")
   write_file(
     "building.json",
     """
       {boiler}, "min_rest_minutes": {rest}, "pump_overrun_minutes": {overrun},
-       "valve_wait_minutes": {valve_wait}, "apartments"{apartments}
+       "valve_wait_minutes": {valve_wait}, {next_field}{others}
       """,
   )
 }
@@ -784,6 +785,51 @@ test "a restart with a shorter overrun doesn't close the last valve under the pu
     _ = start_minder()
     pass_minutes(12)
     expect Peers.pump_until - Peers.burner_until >= 3m and are_valves_closed()
+  })
+}
+
+type Overrun = Int where 2 <= it <= 12
+type Few = Int where 0 <= it <= 3
+type Ending = signal | kill | power_cut | lost_folder
+data Shift { overrun: Overrun, is_cold: Bool, lasts: FewMinutes, ending: Ending, downtime: Few }
+
+// The pump is started by a firing, or by the exercise at 09:10. The building checks every order.
+test "whatever the overruns, and however each run ends, the pump is left an open valve" (
+  shifts: [Shift; 3],
+  last_overrun: Overrun,
+  refusals: Few,
+) {
+  set_time_limit(120s)
+  with_exercise(() => {
+    var folder: Text = "data"
+    for shift in shifts {
+      set_times(rest: 4, overrun: shift.overrun)
+      Peers.flats[0].celsius = if shift.is_cold { 10.0 } else { 25.0 }
+      minder = start_command(run_arguments.replace("--data data", "--data {folder}"))
+      pass_minutes(shift.lasts + 2)
+      wait(10s)
+      match shift.ending {
+        :signal => {
+          minder.signal(:term)
+          expect minder.wait_for_exit(1m) == 0
+        }
+        :kill | :lost_folder => minder.signal(:kill)
+        :power_cut => power_loss()
+      }
+
+      if shift.ending is :lost_folder { folder += "2" }
+      wait(1s + 1m * shift.downtime)
+    }
+
+    set_times(rest: 4, overrun: last_overrun)
+    Peers.flats[0].celsius = 25.0
+    _ = start_minder()
+    for minute in 0..24 {
+      if minute < last_overrun + refusals { Peers.order_to_refuse = 0 }
+      wait(1m)
+    }
+
+    expect not is_pumping() and are_valves_closed()
   })
 }
 
