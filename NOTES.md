@@ -10,7 +10,8 @@
 2. The boiler gets its minimum rest between firings, even across a restart.
 3. The whole minutes charged to the apartments add up exactly to the minutes fired.
 4. Nobody is charged a whole minute more or less than their share.
-5. The last open valve isn't closed while the boiler may be firing or the pump running.
+5. The last open valve isn't closed while the boiler may be firing or the pump running, even across a
+   restart with an edited config.
 6. An apartment isn't left cold because a neighbor's valve is stuck, or because its thermostat is
    silent, as far as the README's guess can tell.
 7. A silent apartment is never heated by a record that's over eight days old.
@@ -42,6 +43,9 @@ Heating
   by the readings, and a rise of one such step teaches nothing.
 - Every start begins with one whole rest, since neither the date nor the disk can be trusted to say
   when the boiler last stopped.
+- Nor can they say how long the pump was last told to run. So once the boiler has been out for this
+  run's `pump_overrun_minutes`, a minder that has given it no other order tells the pump to stop,
+  unless a valve is confirmed open. The last valve isn't closed until the boiler accepts an order.
 - A time that the clocks repeat means its first turn, and one that they skip comes an hour later.
 
 Bookings
@@ -80,7 +84,8 @@ The exercise
   answer.
 - It's done once the pump has had its five minutes and every valve has been told to close.
 - The pump is ordered for at most `pump_overrun_minutes` at a time, and only with a valve confirmed
-  open and the boiler out. After a drop or a stop, it runs until that order ends.
+  open and the boiler out. After a drop or a stop, it runs until that order ends, or a new run stops
+  it.
 - The pump's five minutes are put off if they'd end before the overrun of a firing or of a start.
 - An order to the pump that gets no answer holds a firing back until 30 seconds have passed, since
   it could still arrive and put the burner out.

@@ -824,7 +824,7 @@ test "whatever the overruns, and however each run ends, the pump is left an open
     set_times(rest: 4, overrun: last_overrun)
     Peers.flats[0].celsius = 25.0
     _ = start_minder()
-    for minute in 0..24 {
+    for minute in 0..30 {
       if minute < last_overrun + refusals { Peers.order_to_refuse = 0 }
       wait(1m)
     }
@@ -2081,10 +2081,11 @@ test "wherever a stop or a restart falls, the pump is left an open valve, and no
     if not is_killed { expect first.wait_for_exit(5s) == 0 }
 
     wait(1s)
-    (calls, pump_until) = (Peers.valve_calls.size, Peers.pump_until)
+    pump_left = max(Peers.pump_until - Peers.advance(), 0s)
+    (calls, pumped) = (Peers.valve_calls.size, Peers.pumped + pump_left)
     minder = start_minder()
     pass_minutes(8)
-    expect exercise_news(minder).is_empty() and Peers.pump_until == pump_until
+    expect exercise_news(minder).is_empty() and Peers.pumped == pumped and not is_pumping()
     expect are_valves_closed() and Peers.valve_calls[calls..].all(call => not call.to_open)
   })
 }

@@ -428,7 +428,11 @@ fn Minder.order_boiler(edit self) {
 fn Minder.order_pump(edit self) {
   claim identical(self, Minder { ..old self, plant: @plant, exercise: @exercise })
   claim @plant.burner == (old @plant).burner
-  claim if old @exercise is none { devices.Boiler.run_pump never called }
+
+  // Outside an exercise, it's only told to stop what an earlier run may have left running.
+  claim before devices.Boiler.run_pump(_, time) {
+    old @exercise is not none or (time == 0s and not (old @plant).has_set_pump)
+  }
 
   // The interlock is asked with the time as it is now, and is told how its order went.
   claim before Plant.pump_order(_, _, now) { Clock.monotonic returned now }
@@ -441,13 +445,18 @@ fn Minder.order_pump(edit self) {
       and any Clock.monotonic returned ended { @plant.pump_doubt == ended }
   }
 
-  edit under_way = @exercise else return
   began = Clock.monotonic()
-  needed = under_way.pump_needed(@plant, began) else return
+  needed = @pump_needed(began) else return
   time = @plant.pump_order(needed, began) else return
   is_confirmed = faults.attempt("orders to the boiler", () => @boiler.run_pump(time)) is not none
   @plant.record_pump(time, is_confirmed, Call { began, ended: Clock.monotonic() })
+  edit under_way = @exercise else return
   if is_confirmed { under_way.record_pump(time, began) }
+}
+
+fn Minder.pump_needed(self, now: MonotonicTime) -> Duration? {
+  if @exercise is some(under_way) { return under_way.pump_needed(@plant, now) }
+  if @plant.needs_pump_stopped(now) { 0s } else { none }
 }
 
 fn Minder.names_where(self, test: fn(Int) -> Bool) -> List<Text> {

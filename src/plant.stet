@@ -18,6 +18,9 @@ pub type Plant {
   pub readonly pump_until: MonotonicTime? = none,
   // The end of the last such order's call that got no answer.
   pub readonly pump_doubt: MonotonicTime? = none,
+  // Whether the boiler has accepted an order in this run. Until then the pump may be running on an
+  // earlier run's, for however long that run's config said.
+  pub readonly has_set_pump: Bool = false,
 }
   claim @burner.min_rest == @timing.min_rest
   claim every method { @timing == old @timing }
@@ -25,10 +28,12 @@ pub type Plant {
   claim every method except [record_pump] {
     @pump_until == old @pump_until and @pump_doubt == old @pump_doubt
   }
+  claim every method except [record_boiler, record_pump] { @has_set_pump == old @has_set_pump }
 
 pub fn Plant.new(timing: Timing, valve_count: Size, started: MonotonicTime) -> Plant {
   claim result.timing == timing and result.valves.all(each => each.confirmed_at is none)
   claim result.burner.phase is :settling and result.burner.last_doubt == started
+  claim not result.has_set_pump
 
   Plant {
     timing,
@@ -44,7 +49,8 @@ pub fn Plant.valve_order(self, index: Size, to_open: [Bool], now: MonotonicTime)
   // Until the pump has stopped, a valve is only closed if another is open and is staying open.
   claim if result is :close {
     has_overrun = @burner.phase is :resting(since) and now - since >= @timing.pump_overrun
-    (has_overrun and not (@pump_until is some(end) and now < end)) or any other in 0..@valves.size {
+    has_stopped = @has_set_pump and has_overrun and not (@pump_until is some(end) and now < end)
+    has_stopped or any other in 0..@valves.size {
       other != index and to_open[other] and @valves[other].confirmed_at is not none
     }
   }
@@ -62,9 +68,15 @@ pub fn Plant.valve_order(self, index: Size, to_open: [Bool], now: MonotonicTime)
   :leave
 }
 
-// Whether an order for the pump alone may still be keeping it running.
+// Whether an earlier run's order, or one for the pump alone, may still be keeping it running.
 pub fn Plant.may_be_pumping(self, now: MonotonicTime) -> Bool {
-  @pump_until is some(end) and now < end
+  not @has_set_pump or (@pump_until is some(end) and now < end)
+}
+
+// Whether the pump has to be told to stop before any valve can close. The relay doesn't report on
+// it. With a valve open there's no need, and an order that got no answer would delay the firing.
+pub fn Plant.needs_pump_stopped(self, now: MonotonicTime) -> Bool {
+  not @has_set_pump and not @valves.any(each => each.is_open(now))
 }
 
 pub fn Plant.record_valve(
@@ -174,14 +186,17 @@ pub fn Plant.record_boiler(edit self, order: burner.Order, is_confirmed: Bool, c
     @burner.last_doubt == call.ended and @burner.phase == old @burner.phase
   }
 
+  claim @has_set_pump == (old @has_set_pump or is_confirmed)
+
   @burner.record(order, is_confirmed, call)
+  if is_confirmed { @has_set_pump = true }
 }
 
 // Returns how long to run the pump for without the burner, if it may be run now. That may be less
-// than `needed`. Pass its outcome to `record_pump`.
+// than `needed`, and 0s stops it. Pass its outcome to `record_pump`.
 pub fn Plant.pump_order(self, needed: Duration, now: MonotonicTime) -> Duration? {
   // The pump never pushes against shut valves.
-  claim if result is not none {
+  claim if result is some(time) and time != 0s {
     any each in @valves { is_fresh(each.confirmed_at, now) }
   }
 
@@ -192,14 +207,14 @@ pub fn Plant.pump_order(self, needed: Duration, now: MonotonicTime) -> Duration?
       and now - since >= @timing.pump_overrun - time
   }
 
-  // A new run knows nothing of it, and only waits for an overrun before it closes the valves.
+  // Nor does it outlast an overrun, so the pump stops soon if the minder dies.
   claim if result is some(time) { time <= @timing.pump_overrun and time <= needed }
 
   time = min(needed, @timing.pump_overrun)
   is_out = @burner.seen_at is some(at)
     and now - at <= confirmation_lifetime
     and @burner.has_rested(@timing.pump_overrun - time, now)
-  if is_out and @valves.any(each => each.is_open(now)) { time } else { none }
+  if is_out and (time == 0s or @valves.any(each => each.is_open(now))) { time } else { none }
 }
 
 pub fn Plant.record_pump(edit self, time: Duration, is_confirmed: Bool, call: Call) {
@@ -212,7 +227,9 @@ pub fn Plant.record_pump(edit self, time: Duration, is_confirmed: Bool, call: Ca
     and end >= call.ended + if is_confirmed { time } else { 30s + time }
     and end >= (old @pump_until else end)
 
+  claim @has_set_pump == (old @has_set_pump or is_confirmed)
+
   end = call.ended + if is_confirmed { time } else { order_lifetime + time }
   @pump_until = max(end, @pump_until else end)
-  if not is_confirmed { @pump_doubt = call.ended }
+  if is_confirmed { @has_set_pump = true } else { @pump_doubt = call.ended }
 }

@@ -29,7 +29,24 @@ fn rested() -> Rig {
   now = Clock.monotonic()
   var rig = Rig { plant: Plant.new(timing, 2, now), now }
   for _ in 0..30 { _ = rig.round([false, false], [false, false]) }
+  rig.plant.record_pump(0s, true, Call { began: rig.now, ended: rig.now })
   rig
+}
+
+test "a new run stops the pump after one overrun, and closes no valve until that's accepted" {
+  now = Clock.monotonic()
+  var rig = Rig { plant: Plant.new(timing, 2, now), now }
+  for round in 1..=20 {
+    expect rig.round([false, false], [true, true]).valves == [:leave, :leave]
+    expect rig.plant.needs_pump_stopped(rig.now)
+    expect rig.plant.pump_order(0s, rig.now) == if round >= 7 { some(0s) } else { none }
+    if round >= 7 {
+      rig.plant.record_pump(0s, round == 20, Call { began: rig.now, ended: rig.now })
+    }
+  }
+
+  expect rig.round([false, false], [true, true]).valves == [:close, :close]
+  expect not rig.plant.needs_pump_stopped(rig.now)
 }
 
 test "the boiler waits for the slower of two valves" {
