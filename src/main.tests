@@ -131,6 +131,17 @@ test "a stuck valve is reported, never fires the boiler, and doesn't keep a neig
   })
 }
 
+test "valves that open in 280 seconds aren't called stuck, and share a firing" {
+  with_building(count: 2, () => {
+    Peers.flats[0] = Flat { celsius: 19.5, valve_travel: 280s }
+    Peers.flats[1] = Flat { celsius: 19.7, valve_travel: 280s }
+    minder = start_minder()
+    pass_minutes(20)
+    expect not minder.stderr().contains("hasn't opened")
+    expect Peers.firings == 1 and Peers.flats.all(flat => flat.celsius > 20.2)
+  })
+}
+
 test "a valve that's known to be stuck doesn't make a neighbor's small need fire the boiler" {
   with_building(count: 2, () => {
     Peers.flats[0] = Flat { celsius: 15.0, valve_travel: forever }
@@ -2040,6 +2051,16 @@ test "a stuck valve is logged and isn't waited for, but with none open the pump 
 
     pass_minutes(6)
     expect exercise_news(minder) == [news] and has_pumped(pumped) and are_valves_closed()
+  })
+}
+
+test "valves that open in 280 seconds aren't called stuck, and have their exercise" {
+  with_exercise(() => {
+    for edit flat in Peers.flats { flat.valve_travel = 280s }
+    minder = start_minder()
+    pass_minutes(22)
+    expect not minder.stderr().contains("hasn't opened")
+    expect exercise_news(minder) == ["done"] and has_pumped(5m)
   })
 }
 
