@@ -2064,6 +2064,64 @@ test "valves that open in 280 seconds aren't called stuck, and have their exerci
   })
 }
 
+type SpareSeconds = Int where 0 <= it <= 60
+type Errand = heating | exercise
+
+// Ada's valve opens with `spare` seconds of its wait left. For heating, Bo has a small need.
+test "a valve that opens within its wait never counts as stuck" (
+  valve_wait: FewMinutes,
+  spare: SpareSeconds,
+  errand: Errand,
+  is_neighbor_hung: Bool,
+) {
+  set_time_limit(120s)
+  with_exercise(count: 3, () => {
+    set_times(rest: 4, valve_wait: valve_wait)
+    Peers.flats[0].valve_travel = 1m * valve_wait - 1s * spare
+    if is_neighbor_hung {
+      set_peer_behavior("building", Behavior { response: :stall, path: "/valve/Cy" })
+    }
+
+    minder = start_minder()
+    pass_minutes(6)
+    if errand is :heating {
+      Peers.flats[0].celsius = 19.0
+      Peers.flats[1].celsius = 19.7
+    }
+
+    expect becomes_true(14m, is_pumping)
+      and Peers.flats[..2].all(flat => flat.is_open(Clock.monotonic()))
+    pass_minutes(7)
+    expect not minder.stderr().contains("Ada's")
+    if errand is :exercise { expect exercise_news(minder) == ["done"] }
+  })
+}
+
+// Ada's valve never opens, and a small need of Bo's mustn't be left to fire the boiler alone.
+test "a valve that doesn't open is given up on within 30 seconds of its wait" (
+  valve_wait: FewMinutes,
+  errand: Errand,
+  is_need_small: Bool,
+) {
+  set_time_limit(120s)
+  with_exercise(() => {
+    set_times(rest: 4, valve_wait: valve_wait)
+    Peers.flats[0].valve_travel = forever
+    minder = start_minder()
+    pass_minutes(6)
+    if errand is :heating {
+      Peers.flats[0].celsius = 19.0
+      Peers.flats[1].celsius = if is_need_small { 19.7 } else { 19.0 }
+    }
+
+    expect becomes_true(5m, () => Peers.flats[0].opened_at is not none)
+    pass_minutes(valve_wait)
+    wait(31s)
+    expect minder.stderr().contains("Ada's heating: the valve hasn't opened")
+    expect is_pumping() == (errand is :exercise or not is_need_small)
+  })
+}
+
 test "a valve that won't close doesn't keep an exercise from being done" {
   with_exercise(() => {
     Peers.flats[0].jammed_at = "open"
