@@ -104,7 +104,8 @@ Faults
   given while it was silent.
 - An hour isn't recorded if the apartment was kept waiting in it for longer than `min_rest_minutes`
   plus `valve_wait_minutes`, counted over one call for heat.
-- A valve that hasn't opened in `valve_wait_minutes` is logged, and the others go ahead.
+- A valve is stuck if it doesn't say "open" in the first round that begins `valve_wait_minutes` after
+  it was told to open, which is up to 30 seconds more. It's logged, and the others go ahead.
 - A valve is logged once if it still answers "open" or "moving" to an order to close,
   `valve_wait_minutes` or more after the first one, answered or not, since it was last told to open
   or said "closed". It's logged again when it next says "closed". A restart begins this afresh.

@@ -41,9 +41,8 @@ pub fn Exercise.pump_needed(self, plant: Plant, now: MonotonicTime) -> Duration?
   if @unordered <= 0s { return none }
 
   // The pump waits to start until the slower valves are open, but doesn't pause for them.
-  is_any_opening = plant.valves.any(
-    each => not each.is_open(now) and not each.is_stuck(plant.timing.valve_wait, now)
-  )
+  is_any_opening =
+    plant.valves.any(each => not each.is_open(now) and not each.is_stuck(plant.timing.valve_wait))
   if @unordered == pump_time and is_any_opening { none } else { @time_left(now).round_up(1s) }
 }
 
@@ -65,6 +64,6 @@ pub fn Exercise.is_done(self, plant: Plant) -> Bool {
 // Whether a breakdown keeps it from being done.
 pub fn Exercise.is_hopeless(self, plant: Plant, now: MonotonicTime) -> Bool {
   timing = plant.timing
-  plant.valves.all(each => each.is_stuck(timing.valve_wait, now))
+  plant.valves.all(each => each.is_stuck(timing.valve_wait))
     or now - @began >= timing.valve_wait + timing.pump_overrun + time_limit
 }

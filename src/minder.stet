@@ -118,9 +118,10 @@ fn Minder.run_rounds(edit self) {
     @choose_apartments()
     @begin_or_drop_exercise(began)
     @call_devices()
-    @finish_exercise()
+    @finish_or_drop_exercise(began)
     saver.save(@ledger, @learned())
     if tasks.is_canceled() { return }
+    @drop_lapsed_choices()
     @order_boiler()
     @order_pump()
     if tasks.sleep(began + round_interval - Clock.monotonic()) is not :woke { return }
@@ -162,25 +163,45 @@ fn Minder.take_up_bookings(edit self) {
 }
 
 fn Minder.choose_apartments(edit self) {
-  // A valve counts as stuck just when its time is up.
-  claim before demand.combine(demands) {
-    any Clock.monotonic returned now {
-      every index, valve in (old @plant).valves {
-        index < demands.size
-          and demands[index].is_valve_stuck
-            == (valve.opening_since is some(asked)
-              and now - asked >= (old @plant).timing.valve_wait)
+  claim before demand.combine(demands) { Minder.demands returned demands }
+  claim last demand.combine returned chosen and @wanted == chosen
+
+  demands = @demands()
+  @needs = demands.map(each => each.need)
+  @wanted = demand.combine(demands)
+}
+
+// The boiler is only lit for those who'd still be chosen. If this round's calls have shown a valve
+// to be stuck, the small needs that were to share its firing mustn't get one of their own.
+fn Minder.drop_lapsed_choices(edit self) {
+  claim identical(self, Minder { ..old self, wanted: @wanted })
+  claim before demand.combine(demands) { Minder.demands returned demands }
+  claim if @wanted != old @wanted {
+    last demand.combine returned chosen
+      and chosen.size == @wanted.size
+      and every index, is_wanted in @wanted {
+        is_wanted == ((old @wanted)[index] and chosen[index])
       }
-    }
+  }
+
+  if @plant.burner.phase is not :resting(_) or not @wanted.has(true) { return }
+  chosen = demand.combine(@demands())
+  @wanted = List.filled_by(@wanted.size, index => @wanted[index] and chosen[index])
+}
+
+fn Minder.demands(self) -> List<Demand> {
+  claim result.size == @apartments.size
+
+  // A valve counts as stuck just if it didn't confirm when it was asked after its time was up.
+  claim every index, valve in @plant.valves {
+    result[index].is_valve_stuck
+      == (valve.opening_since is some(told) and valve.asked_at - told >= @plant.timing.valve_wait)
   }
 
   // Each apartment's own need is the one that's weighed.
-  claim before demand.combine(demands) {
-    every index, each in old @apartments {
-      index < demands.size
-        and any Apartment.need(asked, _, _, _, _) returned need {
-          asked.settings.name == each.settings.name and demands[index].need == need
-        }
+  claim every index, each in @apartments {
+    any Apartment.need(asked, _, _, _, _) returned need {
+      asked.settings.name == each.settings.name and result[index].need == need
     }
   }
 
@@ -189,42 +210,38 @@ fn Minder.choose_apartments(edit self) {
     Clock.now returned date and apartment.average_heat(_, _, date) returned neighbors_heat
   }
 
-  claim last demand.combine returned chosen and @wanted == chosen
-
   now = Clock.monotonic()
   date = Clock.now()
   neighbors_heat = apartment.average_heat(@apartments, @local, date)
   var demands = List<Demand>()
   for index, each in @apartments {
     need = each.need(Readings.sensor(index, now), neighbors_heat, @local, date)
-    is_valve_stuck = @plant.valves[index].is_stuck(@plant.timing.valve_wait, now)
-    subject = "{each.settings.name}'s heating"
-    if is_valve_stuck { faults.note(subject, "the valve hasn't opened") }
-    if @plant.valves[index].confirmed_at is not none { faults.note(subject, none) }
+    is_valve_stuck = @plant.valves[index].is_stuck(@plant.timing.valve_wait)
     demands.push(Demand { need, is_valve_stuck })
   }
 
-  @needs = demands.map(each => each.need)
-  @wanted = demand.combine(demands)
+  demands
 }
 
-// `began` is from before the apartments were chosen, so any valve that's stuck has been logged.
 fn Minder.begin_or_drop_exercise(edit self, began: MonotonicTime) {
   // An exercise has no say in who's heated or charged, or in the boiler's rest.
   claim identical(self, Minder { ..old self, schedule: @schedule, exercise: @exercise })
 
   if @schedule.take_turn(@local, Clock.now(), began) { @exercise = Exercise.new(began) }
-  under_way = @exercise else return
-  if @wanted.has(true) or @is_running_away or under_way.is_hopeless(@plant, began) {
+  if @exercise is not none and (@wanted.has(true) or @is_running_away) {
     @exercise = none
     Log.line("exercise dropped")
   }
 }
 
-fn Minder.finish_exercise(edit self) {
+fn Minder.finish_or_drop_exercise(edit self, began: MonotonicTime) {
   claim identical(self, Minder { ..old self, exercise: @exercise })
 
-  if @exercise is some(under_way) and under_way.is_done(@plant) {
+  under_way = @exercise else return
+  if under_way.is_hopeless(@plant, began) {
+    @exercise = none
+    Log.line("exercise dropped")
+  } else if under_way.is_done(@plant) {
     @exercise = none
     Log.line("exercise done")
   }
@@ -280,6 +297,7 @@ fn Minder.call_devices(edit self) {
   call = Call { began, ended: Clock.monotonic() }
   for index, order in orders { @plant.record_valve(index, order, answers[index], call) }
   for index, answer in answers {
+    @log_opening(index)
     if answer is some(position) { @log_closing(index, position, call) }
   }
 
@@ -289,6 +307,15 @@ fn Minder.call_devices(edit self) {
     @plant.observe_boiler(heard, call)
     @charge(heard)
     @choose_payers()
+  }
+}
+
+fn Minder.log_opening(self, index: Size) {
+  subject = "{@apartments[index].settings.name}'s heating"
+  if @plant.valves[index].confirmed_at is not none {
+    faults.note(subject, none)
+  } else if @plant.valves[index].is_stuck(@plant.timing.valve_wait) {
+    faults.note(subject, "the valve hasn't opened")
   }
 }
 

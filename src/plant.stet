@@ -140,7 +140,7 @@ pub fn Plant.boiler_order(edit self, wanted: [Bool], now: MonotonicTime) -> burn
     (result == :fire) == every index, each in @valves {
       not wanted[index]
         or is_fresh(each.confirmed_at, now)
-        or (each.opening_since is some(asked) and now - asked >= @timing.valve_wait)
+        or (each.opening_since is some(told) and each.asked_at - told >= @timing.valve_wait)
     }
   }
 
@@ -156,13 +156,13 @@ pub fn Plant.boiler_order(edit self, wanted: [Bool], now: MonotonicTime) -> burn
   for index, each in @valves {
     invariant is_any_open == any i in 0..index { wanted[i] and @valves[i].is_open(now) }
     invariant is_any_opening == any i in 0..index {
-      wanted[i] and not @valves[i].is_open(now) and not @valves[i].is_stuck(@timing.valve_wait, now)
+      wanted[i] and not @valves[i].is_open(now) and not @valves[i].is_stuck(@timing.valve_wait)
     }
 
     if not wanted[index] { continue }
     if each.is_open(now) {
       is_any_open = true
-    } else if not each.is_stuck(@timing.valve_wait, now) {
+    } else if not each.is_stuck(@timing.valve_wait) {
       is_any_opening = true
     }
   }

@@ -20,8 +20,10 @@ pub type Valve {
   pub readonly last_closing: MonotonicTime,
   // The start of the latest call, if that confirmed it open.
   pub readonly confirmed_at: MonotonicTime? = none,
-  // How long it has been told to open without confirming.
+  // The end of the first call that told it to open, if it hasn't confirmed since.
   pub readonly opening_since: MonotonicTime? = none,
+  // The start of the latest round's calls. Its answer is no older than that.
+  pub readonly asked_at: MonotonicTime,
   // The first order to close since it was last told to open, or said that it was closed.
   pub readonly closing_since: MonotonicTime? = none,
 }
@@ -32,7 +34,7 @@ pub type Valve {
 pub fn Valve.new(started: MonotonicTime) -> Valve {
   claim result.confirmed_at is none and result.last_closing == started
 
-  Valve { last_closing: started }
+  Valve { last_closing: started, asked_at: started }
 }
 
 // Notes how an order went. `answer` is none if the valve didn't answer.
@@ -45,11 +47,12 @@ pub fn Valve.record(edit self, order: Order, answer: Position?, call: Call) {
     }
 
   claim @last_closing == if order is :close { call.ended } else { old @last_closing }
+  claim @asked_at == call.began
 
   // Asking again doesn't give a valve more time to open.
   claim @opening_since
     == if order is :open and @confirmed_at is none {
-      some(old @opening_since else call.began)
+      some(old @opening_since else call.ended)
     } else {
       none
     }
@@ -65,13 +68,14 @@ pub fn Valve.record(edit self, order: Order, answer: Position?, call: Call) {
   if order is :close { @closing_since = @closing_since else call.began }
   if order is :open or answer == :closed { @closing_since = none }
 
+  @asked_at = call.began
   @confirmed_at = none
   match order {
     :open if answer == :open and call.began - @last_closing >= order_lifetime => {
       @confirmed_at = call.began
       @opening_since = none
     }
-    :open => @opening_since = @opening_since else call.began
+    :open => @opening_since = @opening_since else call.ended
     :close => {
       @last_closing = call.ended
       @opening_since = none
@@ -84,9 +88,10 @@ pub fn Valve.is_open(self, now: MonotonicTime) -> Bool {
   @confirmed_at is some(at) and now - at <= confirmation_lifetime
 }
 
-// Whether it has had all of `patience` to open, and hasn't.
-pub fn Valve.is_stuck(self, patience: Duration, now: MonotonicTime) -> Bool {
-  @opening_since is some(since) and now - since >= patience
+// Whether it was asked after it had had all of `patience` to open, and still didn't confirm. The
+// time alone can't say, since it may have opened since it was last asked.
+pub fn Valve.is_stuck(self, patience: Duration) -> Bool {
+  @opening_since is some(since) and @asked_at - since >= patience
 }
 
 // Whether it has had all of `patience` to close, and hasn't said that it has.

@@ -27,14 +27,18 @@ test "a valve isn't believed while an order to close may be on its way" {
   expect valve.is_open(start + 92s)
 }
 
-test "a valve is stuck from when its time is up until it opens" {
+test "a valve is stuck from when it's asked after its time is up, until it opens" {
   start = Clock.monotonic()
   var valve = Valve.new(start)
   for minute in 0..=5 { valve.record(:open, :moving, call_at(start + 1m * minute)) }
-  expect not valve.is_stuck(5m, start + 299s) and valve.is_stuck(5m, start + 5m)
+  expect not valve.is_stuck(5m)
+
+  // The first order may have arrived as late as the end of its call.
+  valve.record(:open, each<Position?>(none, :moving, :closed), call_at(start + 301s))
+  expect valve.is_stuck(5m)
 
   valve.record(:open, :open, call_at(start + 6m))
-  expect not valve.is_stuck(5m, start + 6m)
+  expect not valve.is_stuck(5m)
 }
 
 test "a valve's time to close runs from the first order, through pauses and lost answers" {
