@@ -531,6 +531,22 @@ test "the hours in which a valve was stuck don't become a pattern of no heat" {
   })
 }
 
+test "a neighbor's valve that's stuck open doesn't chill a silent apartment" {
+  set_time_limit(300s)
+  with_building(from: "07:00", to: "22:00", count: 3, () => {
+    set_times()
+    for edit flat in Peers.flats {
+      flat = Flat { minutes_per_degree: 30.0, lead_lost_per_hour: 0.05 }
+    }
+
+    Peers.flats[0].is_silent = true
+    Peers.flats[1].jammed_at = "open"
+    _ = start_minder()
+    pass_minutes((13 + 3 * 24) * 60)
+    expect Peers.flats[0].celsius > 19.0
+  })
+}
+
 type Breakdown = valve_jams | valve_hangs | boiler_hangs | boiler_refuses | boiler_goes_out
 type MinuteOfHour = Int where 0 <= it < 60
 
