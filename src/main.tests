@@ -547,6 +547,30 @@ test "a neighbor's valve that's stuck open doesn't chill a silent apartment" {
   })
 }
 
+data JamSpell { is_jammed: Bool, is_cold: Bool, minutes: FewMinutes }
+
+// The spells end with the hour. A valve is still logged after it's told to open for heating again.
+test "an hour is recorded just if its apartment's valve isn't logged as not closed at its end" (
+  spells: [JamSpell; 4],
+) {
+  set_time_limit(120s)
+  with_building(count: 2, () => {
+    Peers.flats[1].valve_travel = 0s
+    minder = start_minder()
+    pass_minutes(59 - spells.sum(spell => spell.minutes))
+    wait(50s)
+    for spell in spells {
+      Peers.flats[1].jammed_at = if spell.is_jammed { "open" } else { none }
+      Peers.flats[1].celsius = if spell.is_cold { 19.0 } else { 21.0 }
+      pass_minutes(spell.minutes)
+    }
+
+    is_logged = minder.stderr().count("Bo's shutoff: ") % 2 == 1
+    wait(1m)
+    expect recorded_hours("Bo").has(9) != is_logged and recorded_hours("Ada") == [9]
+  })
+}
+
 type Breakdown = valve_jams | valve_hangs | boiler_hangs | boiler_refuses | boiler_goes_out
 type MinuteOfHour = Int where 0 <= it < 60
 
