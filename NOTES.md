@@ -109,6 +109,8 @@ Faults
 - A valve is logged once if it still answers "open" or "moving" to an order to close,
   `valve_wait_minutes` or more after the first one, answered or not, since it was last told to open
   or said "closed". It's logged again when it next says "closed". A restart begins this afresh.
+- An hour isn't recorded if, at its end, the apartment's valve is logged as not having closed. That
+  lasts until it says "closed", even if it's told to open meanwhile.
 - A firing ends when no valve that wants heat is confirmed open, when the boiler goes out by itself,
   or after two rounds in a row in which it couldn't be renewed.
 - A boiler that's found firing without an order is logged, stopped and rested.

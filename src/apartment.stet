@@ -31,6 +31,7 @@ pub data Observation {
   date: Moment,
   hour: Hour,
   sensor: Sensor,
+  is_stuck_open: Bool = false,  // whether its valve is logged as not having closed
   last_need: Need,
   was_heated: Bool,
   was_firing: Bool,  // whether the boiler was, for any apartment
@@ -286,7 +287,8 @@ fn Apartment.follow_hour(
   }
 
   if tally.hour != latest.hour {
-    @habits.pattern.record(tally)
+    // A valve that's stuck open takes heat from its neighbors' firings, so it calls for too little.
+    if not latest.is_stuck_open { @habits.pattern.record(tally) }
     tally = Tally { hour: latest.hour }
   }
 

@@ -144,11 +144,18 @@ fn Minder.learn(edit self) {
   was_firing = @plant.burner.phase is :firing(_)
   for index, edit each in @apartments {
     was_heated = was_firing and @wanted[index] and @plant.valves[index].confirmed_at is not none
-    sensor = Readings.sensor(index, now)
-    each.observe(
-      Observation { at: now, date, hour, sensor, last_need: @needs[index], was_heated, was_firing },
-      @local,
-    )
+    latest = Observation {
+      at: now,
+      date,
+      hour,
+      sensor: Readings.sensor(index, now),
+      is_stuck_open: Faults.is_failing(shutoff_of(each)),
+      last_need: @needs[index],
+      was_heated,
+      was_firing,
+    }
+
+    each.observe(latest, @local)
   }
 }
 
@@ -320,13 +327,15 @@ fn Minder.log_opening(self, index: Size) {
 }
 
 fn Minder.log_closing(self, index: Size, position: Position, call: Call) {
-  subject = "{@apartments[index].settings.name}'s shutoff"
+  subject = shutoff_of(@apartments[index])
   if position is :closed {
     faults.note(subject, none)
   } else if @plant.valves[index].is_late_closing(@plant.timing.valve_wait, call.began) {
     faults.note(subject, "the valve hasn't closed")
   }
 }
+
+fn shutoff_of(home: Apartment) -> Text { "{home.settings.name}'s shutoff" }
 
 // The plant mustn't have seen this report yet, since its count has to be from before the order.
 fn Minder.log_ignition(edit self, report: Report) {
