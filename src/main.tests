@@ -1087,6 +1087,18 @@ test "a boiler that runs away all day is shared by everyone" {
   })
 }
 
+test "a silent tenant pays for a runaway only until it has had what it's owed" {
+  with_building(from: "10:00", to: "11:00", count: 3, () => {
+    Peers.flats[0].is_silent = true
+    _ = start_minder()
+    pass_minutes(55)
+    Peers.ignores_orders = true
+    Peers.burner_until = Peers.advance() + 90m
+    pass_minutes(92)
+    expect statement.divide(recorded(3)).minutes == [47, 22, 21]
+  })
+}
+
 type Interruption = nothing | restart | power_cut | boiler_unreachable
 type FewMinutes = Int where 1 <= it <= 8
 data Runaway { is_for_second: Bool, interruptions: [(Interruption, FewMinutes); 3] }
