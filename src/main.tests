@@ -1099,6 +1099,47 @@ test "a silent tenant pays for a runaway only until it has had what it's owed" {
   })
 }
 
+type Onset = Int where -5 <= it <= 25
+type RunawayMinutes = Int where 1 <= it <= 40
+
+// Ada is owed 20 minutes at 10:00. The relay accepts or refuses its orders while it runs away, and
+// may then be out of reach, so that its last word is that it's firing.
+test "whenever a runaway comes, a silent apartment has its heat, and pays for little more" (
+  onset: Onset,
+  lasts: RunawayMinutes,
+  is_refusing: Bool,
+  outage: FewMinutes?,
+) {
+  set_time_limit(120s)
+  with_building(from: "10:00", to: "11:00", count: 2, () => {
+    Peers.flats[0].is_silent = true
+    move_clock(50m)
+    _ = start_minder()
+    pass_minutes(10 + onset)
+    wait(10s)
+    Peers.ignores_orders = true
+    Peers.burner_until = Peers.advance() + 1m * lasts
+    for _ in 0..lasts * 2 {
+      if is_refusing { Peers.order_to_refuse = 0 }
+      wait(30s)
+    }
+
+    Peers.ignores_orders = false
+    if outage is some(minutes) {
+      set_peer_behavior("building", Behavior { response: :stall, path: "/boiler" })
+      pass_minutes(minutes)
+      set_peer("building", :ok)
+    }
+
+    pass_minutes(30)
+    seconds = recorded(3).ticks.values().map(ticks => ticks / 60)
+    expect seconds[0] - seconds[1] <= 26 * 60
+
+    // A rest of under five minutes isn't worth a firing, and a round may be counted whole.
+    expect Peers.flats[0].heated >= 14m + 30s
+  })
+}
+
 type Interruption = nothing | restart | power_cut | boiler_unreachable
 type FewMinutes = Int where 1 <= it <= 8
 data Runaway { is_for_second: Bool, interruptions: [(Interruption, FewMinutes); 3] }
