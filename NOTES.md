@@ -97,6 +97,9 @@ Faults
 - A silent apartment's heat comes at the start of each hour. Its 20 minutes end early if the period
   does. Under five minutes is only given in a neighbor's firing. A restart may repeat that hour's
   heat.
+- Unordered firing counts toward what a silent apartment is owed, for each round in which the
+  apartment is chosen for heating, its valve is confirmed open and the boiler reports that it's
+  firing. It isn't learned from or recorded.
 - A record's eight days run from the end of its hour, or from when it's first loaded if it was saved
   with no date. One that's dated in the future isn't used. Setting the date forward ages the
   records, and setting it back while the minder runs doesn't undo that.

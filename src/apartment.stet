@@ -24,7 +24,7 @@ data Calling { from: Sensor, lasted: Duration = 0s, waited: Duration = 0s }
 // An unbroken spell of heating that's under way. `step` is the smallest change in its readings.
 data Climb { since: MonotonicTime, from: Celsius, step: Degrees? = none }
 
-// How things stand at the start of a round. The last three fields are about the time since the last
+// How things stand at the start of a round. The last four fields are about the time since the last
 // one.
 pub data Observation {
   at: MonotonicTime,
@@ -34,7 +34,8 @@ pub data Observation {
   is_stuck_open: Bool = false,  // whether its valve is logged as not having closed
   last_need: Need,
   was_heated: Bool,
-  was_firing: Bool,  // whether the boiler was, for any apartment
+  was_firing: Bool,                  // whether the boiler was, for any apartment
+  had_unordered_heat: Bool = false,  // whether firing with no order reached it while it was chosen
 }
 
 pub type Apartment {
@@ -276,8 +277,11 @@ fn Apartment.follow_hour(
 ) {
   var tally = @tally else Tally { hour: previous.hour }
   elapsed = latest.at - previous.at
-  if latest.was_heated { tally.heated += elapsed }
-  if latest.was_heated and previous.sensor is :silent { tally.guessed += elapsed }
+
+  // Unordered heat counts toward what a silent apartment is owed, and never toward a record.
+  is_guessed = previous.sensor is :silent and (latest.was_heated or latest.had_unordered_heat)
+  if latest.was_heated or is_guessed { tally.heated += elapsed }
+  if is_guessed { tally.guessed += elapsed }
   if not latest.was_heated and @has_waited_too_long() { tally.went_without = true }
   if previous.sensor is :reads(_) { tally.heard += elapsed }
 

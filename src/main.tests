@@ -1095,7 +1095,10 @@ test "a silent tenant pays for a runaway only until it has had what it's owed" {
     Peers.ignores_orders = true
     Peers.burner_until = Peers.advance() + 90m
     pass_minutes(92)
-    expect statement.divide(recorded(3)).minutes == [47, 22, 21]
+
+    // Its five minutes more run from the start of the last round of its 20.
+    expect recorded(3).ticks.values().map(ticks => ticks / 60) == [1470 + 1310, 1310, 1310]
+    expect statement.divide(recorded(3)).minutes == [46, 22, 22]
   })
 }
 

@@ -143,7 +143,10 @@ fn Minder.learn(edit self) {
   hour = pattern.hour_at(@local, date)
   was_firing = @plant.burner.phase is :firing(_)
   for index, edit each in @apartments {
-    was_heated = was_firing and @wanted[index] and @plant.valves[index].confirmed_at is not none
+    opened = if @wanted[index] { @plant.valves[index].confirmed_at } else { none }
+
+    // Only a report from the same round will do, since a boiler that's out of reach may be out.
+    was_seen_alight = @was_alight and opened is not none and opened == @plant.burner.seen_at
     latest = Observation {
       at: now,
       date,
@@ -151,8 +154,9 @@ fn Minder.learn(edit self) {
       sensor: Readings.sensor(index, now),
       is_stuck_open: Faults.is_failing(shutoff_of(each)),
       last_need: @needs[index],
-      was_heated,
+      was_heated: was_firing and opened is not none,
       was_firing,
+      had_unordered_heat: was_seen_alight and not was_firing,
     }
 
     each.observe(latest, @local)
