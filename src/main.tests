@@ -292,6 +292,16 @@ test "outside its timetable, an apartment is kept at its setback" {
   })
 }
 
+test "the boiler isn't lit for the last 90 seconds of a period" {
+  with_building(to: "09:12", count: 1, () => {
+    set_times()
+    Peers.flats[0].celsius = 18.0
+    _ = start_minder()
+    pass_minutes(20)
+    expect Peers.firings == 0 and are_valves_closed()
+  })
+}
+
 // ## Learning
 
 fn nine_on(nth_day: Int) -> Moment {
