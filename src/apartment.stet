@@ -109,14 +109,18 @@ pub fn Apartment.need(
   }
 
   // One that's 0.3 degrees above all of its targets needs none. A period isn't one of them if its
-  // tenant is away for all that's left of it.
+  // tenant is away for all that's left of it, and nothing is if it's too late to fire for.
   claim if sensor is :reads(temperature) and temperature - @settings.setback_celsius >= 0.3 {
     is_above_periods = every span in timetable.upcoming(@settings.timetable, local, now) {
-      temperature - span.target >= 0.3 or any each in @bookings { is_away_for(each, span, now) }
+      temperature - span.target >= 0.3
+        or @is_too_late(span.end, now)
+        or any each in @bookings { is_away_for(each, span, now) }
     }
 
     is_above_bookings = every each in @bookings {
-      if warmth_of(each, now) is some(target) { temperature - target >= 0.3 }
+      if warmth_of(each, now) is some(target) {
+        temperature - target >= 0.3 or @is_too_late(each.request.end, now)
+      }
     }
 
     if is_above_periods and is_above_bookings { result is :satisfied }
@@ -154,6 +158,11 @@ pub fn Apartment.need(
     }
     :awaited => :satisfied
   }
+}
+
+// Whether no firing is under way, and what ends then has under five minutes left.
+spec fn Apartment.is_too_late(self, end: Moment, now: Moment) -> Bool {
+  end - now < 5m and not (@previous is some(seen) and (seen.was_firing or seen.had_unordered_heat))
 }
 
 fn Apartment.need_for(self, spans: [Span], temperature: Celsius, now: Moment) -> Need {

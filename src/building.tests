@@ -40,6 +40,7 @@ pub shared data Building {
   fired: Duration = 0s,
   pumped: Duration = 0s,
   firings: Int = 0,
+  lit_at: Moment? = none,  // when the latest one began
   valve_calls: List<ValveCall> = [],
   ignores_orders: Bool = false,  // as a relay does that has been switched to manual
   order_to_refuse: Int? = none,  // the boiler refuses the next order with these `burner_seconds`
@@ -111,6 +112,7 @@ fn Building.set_timers(edit self, burner: Duration, pump: Duration, now: Monoton
     if now >= @burner_until {
       expect now - @burner_until >= min_rest
       @firings += 1
+      @lit_at = Clock.now()
     }
   }
 

@@ -302,6 +302,47 @@ test "the boiler isn't lit for the last 90 seconds of a period" {
   })
 }
 
+type EndMinute = Int where 5 <= it <= 20
+type TravelSeconds = Int where 0 <= it <= 400
+
+// Ada is at 18 degrees, and her period or her warmth ends while she waits for the rest or her
+// valve. A setback of 18 is no reason to fire, and a valve that hangs makes each round's calls
+// slow.
+test "however long an apartment has waited, the boiler is only lit for it with five minutes left" (
+  is_booked: Bool,
+  is_silent: Bool,
+  is_at_setback: Bool,
+  is_neighbor_hung: Bool,
+  end_minute: EndMinute,
+  start_second: RoundSecond,
+  travel: TravelSeconds,
+) {
+  set_time_limit(120s)
+  end = nine_on(0) + 1m * end_minute
+  to = "09:{end_minute.zero_pad(2)}"
+  with_building(to: if is_booked { "08:00" } else { to }, count: 2, () => {
+    text = read_file("building.json") else panic("the scene has a config")
+    if is_at_setback {
+      write_file("building.json", text.replace(`"timetable"`, `"setback_celsius": 18, "timetable"`))
+    }
+
+    if is_neighbor_hung {
+      set_peer_behavior("building", Behavior { response: :stall, path: "/valve/Bo" })
+    }
+
+    Peers.flats[0] = Flat { celsius: 18.0, is_silent, valve_travel: 1s * travel }
+    wait(1s * start_second)
+    _ = start_bookable()
+    if is_booked { book_ok("warm Ada 20 --until 2027-03-01T{to}") }
+    pass_minutes(22)
+    if end_minute >= 19 { expect Peers.firings == 1 }
+    if Peers.lit_at is some(lit) {
+      // The order takes some milliseconds to arrive, and the firing then lasts to the end.
+      expect end - lit >= 5m - 100ms and lit + Peers.fired >= end
+    }
+  })
+}
+
 // ## Learning
 
 fn nine_on(nth_day: Int) -> Moment {
