@@ -31,8 +31,10 @@ The config
 
 Heating
 - Thermostats are polled every minute, and the valves and the boiler every 30 seconds.
-- An apartment starts a firing at 0.5° below its target, and is heated to 0.3° above it. It doesn't
-  start one in the last five minutes of a period.
+- An apartment starts a firing at 0.5° below its target, and is heated to 0.3° above it.
+- The boiler isn't lit for a period or a `warm` with under five minutes left, even for a silent
+  apartment, or one that has been waiting. That one then needs heat only if another of its targets
+  would start a firing. A firing that's under way goes on.
 - It joins a neighbor's firing if it's at all below its target, or due to start within 20 minutes.
   If that firing ends before its valve is open, it goes without.
 - Warming starts early by the learned time for each degree, plus `valve_wait_minutes`. That time
@@ -95,8 +97,8 @@ The exercise
 Faults
 - A thermostat is silent after five minutes with no reading between -40° and 60°.
 - A silent apartment's heat comes at the start of each hour. Its 20 minutes end early if the period
-  does. Under five minutes is only given in a neighbor's firing. A restart may repeat that hour's
-  heat.
+  does. Under five minutes is only given in a firing that's under way, or in a neighbor's. A restart
+  may repeat that hour's heat.
 - Unordered firing counts toward what a silent apartment is owed, for each round in which the
   apartment is chosen for heating, its valve is confirmed open and the boiler reports that it's
   firing. It isn't learned from or recorded.

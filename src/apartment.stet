@@ -127,8 +127,8 @@ pub fn Apartment.need(
   }
 
   // A silent one needs heat until it has had its own recent record for this hour, or failing that
-  // its neighbors', or 20 minutes in a timetabled hour. A small rest doesn't start a firing.
-  // A `warm` that touches the hour raises that to 20 minutes, and `away` makes no difference.
+  // its neighbors', or 20 minutes in a timetabled hour. A `warm` that touches the hour raises that
+  // to 20 minutes, and `away` makes no difference.
   claim if sensor is :silent {
     hour = pattern.hour_at(local, now)
     is_timetabled =
@@ -141,7 +141,26 @@ pub fn Apartment.need(
 
     usual = if is_booked { max(guess, 20m) } else { guess }
     had = if @tally is some(tally) and tally.hour == hour { tally.heated } else { 0s }
-    (result is :satisfied) == (had >= usual) and (usual - had < 5m or result is :pressing)
+    (result is :satisfied) == (had >= usual)
+  }
+
+  // It starts a firing just if five minutes are owed, for its record or for a period or a `warm`
+  // that has five minutes left. Less than that only keeps one going.
+  claim if sensor is :silent {
+    hour = pattern.hour_at(local, now)
+    is_timetabled = timetable.upcoming(@settings.timetable, local, now)
+      .any(span => span.start < hour.start + 1h and span.end - now >= 5m)
+    recent = @habits.pattern.usual_heat(hour, now) else neighbors_heat
+    guess = recent else if is_timetabled { 20m } else { 0s }
+    is_booked = any each in @bookings {
+      warmth_of(each, now) is not none
+        and each.request.start < hour.start + 1h
+        and each.request.end - now >= 5m
+    }
+
+    usual = if is_booked { max(guess, 20m) } else { guess }
+    had = if @tally is some(tally) and tally.hour == hour { tally.heated } else { 0s }
+    if usual - had >= 5m { result is :pressing } else { result is not :pressing or @is_under_way() }
   }
 
   spans = timetable.upcoming(@settings.timetable, local, now)
@@ -154,21 +173,31 @@ pub fn Apartment.need(
     :silent => {
       hour = pattern.hour_at(local, now)
       recent = @habits.pattern.usual_heat(hour, now) else neighbors_heat
-      pattern.need(@heat_owed(hour, recent, spans, now), @calling is not none)
+      owed = @heat_owed(hour, recent, spans, now, 0s)
+      lasting = @heat_owed(hour, recent, spans, now, demand.shortest_firing)
+      pattern.need(owed, lasting, @calling is not none and @is_firing())
     }
     :awaited => :satisfied
   }
 }
 
-// Whether no firing is under way, and what ends then has under five minutes left.
 spec fn Apartment.is_too_late(self, end: Moment, now: Moment) -> Bool {
-  end - now < 5m and not (@previous is some(seen) and (seen.was_firing or seen.had_unordered_heat))
+  end - now < 5m and not @is_under_way()
+}
+
+// Whether it's calling for heat from a boiler that's already alight.
+spec fn Apartment.is_under_way(self) -> Bool {
+  @calling is not none and @previous is some(seen) and (seen.was_firing or seen.had_unordered_heat)
 }
 
 fn Apartment.need_for(self, spans: [Span], temperature: Celsius, now: Moment) -> Need {
-  demand.need(Room { temperature, is_calling: @calling is not none }, spans, now, target => {
-    @timing.valve_wait + @time_to_reach(temperature, target)
-  })
+  room = Room { temperature, is_calling: @calling is not none, is_firing: @is_firing() }
+  demand.need(room, spans, now, target => @timing.valve_wait + @time_to_reach(temperature, target))
+}
+
+// Whether a firing is under way, so that a call for heat wouldn't have to light the boiler.
+fn Apartment.is_firing(self) -> Bool {
+  @previous is some(seen) and (seen.was_firing or seen.had_unordered_heat)
 }
 
 // A warm-up keeps the time that it was allowed when it began. Otherwise one that got ahead would be
@@ -181,24 +210,29 @@ fn Apartment.time_to_reach(self, temperature: Celsius, target: Celsius) -> Durat
   max(from_here, warm_up.time_to_reach(@habits.pace, first, target) - lasted)
 }
 
-// Time away is ignored, since this guess is all that stands against frost.
+// Time away is ignored, since this guess is all that stands against frost. Periods and bookings
+// only count if they have `time_left`.
 fn Apartment.heat_owed(
   self,
   hour: Hour,
   recent: Duration?,
   spans: [Span],
   now: Moment,
+  time_left: Duration,
 ) -> Duration {
-  is_timetabled = spans.any(span => span.start < hour.start + 1h)
+  is_timetabled = spans.any(span => span.start < hour.start + 1h and span.end - now >= time_left)
   guess = recent else if is_timetabled { heat_without_pattern } else { 0s }
-  usual = if @has_warmth_in(hour, now) { max(guess, heat_when_booked) } else { guess }
+  usual = if @has_warmth_in(hour, now, time_left) { max(guess, heat_when_booked) } else { guess }
   if @tally is some(tally) and tally.hour == hour { usual - tally.heated } else { usual }
 }
 
 // Whether a `warm` that hasn't ended touches this hour.
-fn Apartment.has_warmth_in(self, hour: Hour, now: Moment) -> Bool {
+fn Apartment.has_warmth_in(self, hour: Hour, now: Moment, time_left: Duration) -> Bool {
   @bookings.any(each => {
-    each.request.kind is :warm(_) and each.stands(now) and each.request.start < hour.start + 1h
+    each.request.kind is :warm(_)
+      and each.stands(now)
+      and each.request.start < hour.start + 1h
+      and each.request.end - now >= time_left
   })
 }
 

@@ -250,8 +250,19 @@ fn need_without_pattern(hour: Int, minute: Int) -> Need {
 test need_without_pattern {
   5, 59 => :satisfied
   6, 0  => :pressing
-  8, 9  => :pressing
+  8, 5  => :pressing
+  8, 6  => :small
+  8, 9  => :small
   8, 10 => :satisfied
+}
+
+test "a silent apartment's last few minutes keep a firing going, but don't relight one" {
+  var rig = Rig.new()
+  rig.pass(7 * 60, :silent)
+  rig.pass(17, :silent, was_heated: true, last_need: :pressing)
+  expect rig.need(:silent) == :pressing
+  rig.pass(1, :silent, last_need: :pressing)
+  expect rig.need(:silent) == :small
 }
 
 test "the neighbors' average leaves out those with no recent record, and counts a zero" {
@@ -396,7 +407,9 @@ fn silent_need_with_warmth(hour: Int, minute: Int) -> Need {
 test silent_need_with_warmth {
   9, 59  => :satisfied
   10, 0  => :pressing
-  12, 9  => :pressing
+  12, 5  => :pressing
+  12, 6  => :small
+  12, 9  => :small
   12, 10 => :satisfied
 }
 

@@ -18,24 +18,31 @@ pub const shortest_firing = 5m
 pub data Room {
   temperature: Celsius,
   is_calling: Bool,  // whether its need was pressing in the last round, or it was being heated
+  is_firing: Bool = false,  // whether a firing is under way
 }
 
 // `warm_up` says how long the room would take to reach a target.
 pub fn need(room: Room, spans: [Span], now: Moment, warm_up: fn(Celsius) -> Duration) -> Need {
-  var found = Need.satisfied
+  var afresh = Need.satisfied, is_still_calling = false, has_run_out = false
   for span in spans {
     shortfall = span.target - room.temperature
     slack = span.start - warm_up(span.target) - now
-    if room.is_calling {
-      // A room that's being heated anyway looks further ahead, which may save it a firing.
-      if shortfall > -overshoot and slack <= sharing_window * 2 { return :pressing }
-    } else if span.end - max(now, span.start) >= shortest_firing {
+    is_worth_firing = span.end - max(now, span.start) >= shortest_firing
+    if is_worth_firing {
       if shortfall >= pressing_shortfall and slack <= 0s { return :pressing }
-      if shortfall > 0 and slack <= sharing_window { found = :small }
+      if shortfall > 0 and slack <= sharing_window { afresh = :small }
+    }
+
+    // A room that's being heated anyway looks further ahead, which may save it a firing.
+    if room.is_calling and shortfall > -overshoot and slack <= sharing_window * 2 {
+      is_still_calling = true
+      if not is_worth_firing { has_run_out = true }
     }
   }
 
-  found
+  // A call that's still waiting lapses with any of its spans. Otherwise it could pass to a cooler
+  // one, which would never have started a firing.
+  if is_still_calling and (room.is_firing or not has_run_out) { :pressing } else { afresh }
 }
 
 pub data Demand { need: Need, is_valve_stuck: Bool }

@@ -1,7 +1,12 @@
 // The need of a room that takes an hour to warm up, for a span from minute 120 to minute 240.
 fn need_at(minute: Int, temperature: Celsius, is_calling: Bool) -> Need {
   span = Span { start: Moment.epoch() + 2h, end: Moment.epoch() + 4h, target: 20 }
-  need(Room { temperature, is_calling }, [span], Moment.epoch() + 1m * minute, _ => 1h)
+  need(
+    Room { temperature, is_calling, is_firing: is_calling },
+    [span],
+    Moment.epoch() + 1m * minute,
+    _ => 1h,
+  )
 }
 
 test need_at {
@@ -22,6 +27,17 @@ test need_at {
   235, 16, false   => :pressing
   236, 16, false   => :satisfied
   239, 16, true    => :pressing
+}
+
+test "a call that's still waiting lapses in a span's last five minutes, unless another makes it" {
+  now = Moment.epoch()
+  waiting = Room { temperature: 18, is_calling: true }
+  ending = Span { start: now - 1h, end: now + 299s, target: 20 }
+  expect need(waiting, [Span { ..ending, end: now + 5m }], now, _ => 0s) == :pressing
+  (target, expected) = each<(Celsius, Need)>((18, :satisfied), (18.4, :small), (18.5, :pressing))
+  cooler = Span { start: now, end: now + 1h, target }
+  expect need(waiting, [cooler], now, _ => 0s) == :pressing
+  expect need(waiting, [cooler, ending], now, _ => 0s) == expected
 }
 
 test "the warmest of two spans counts, in either order" {

@@ -182,8 +182,8 @@ fn Minder.choose_apartments(edit self) {
   @wanted = demand.combine(demands)
 }
 
-// The boiler is only lit for those who'd still be chosen. If this round's calls have shown a valve
-// to be stuck, the small needs that were to share its firing mustn't get one of their own.
+// The boiler is only lit for those who'd still be chosen. The calls and the save may have run into
+// a period's last five minutes, or found the valve stuck that small needs were waiting for.
 fn Minder.drop_lapsed_choices(edit self) {
   claim identical(self, Minder { ..old self, wanted: @wanted })
   claim before demand.combine(demands) { Minder.demands returned demands }

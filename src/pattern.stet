@@ -93,8 +93,9 @@ fn Pattern.recent_heat(self, of_week: HourOfWeek, now: Moment) -> Duration? {
 }
 
 // The need of a silent apartment that's still owed this much heat in the current hour. Each hour's
-// heat comes at its start, so silent apartments share their firings.
-pub fn need(owed: Duration, is_calling: Bool) -> Need {
+// heat comes at its start, so silent apartments share their firings. `lasting` is what it's owed
+// without the periods and bookings that are nearly over.
+pub fn need(owed: Duration, lasting: Duration, is_under_way: Bool) -> Need {
   if owed <= 0s { return :satisfied }
-  if is_calling or owed >= demand.shortest_firing { :pressing } else { :small }
+  if is_under_way or lasting >= demand.shortest_firing { :pressing } else { :small }
 }

@@ -45,8 +45,10 @@ test "an hour in which the thermostat was silent isn't kept" {
 }
 
 test need {
-  0s, true  => :satisfied
-  1m, true  => :pressing
-  4m, false => :small
-  5m, false => :pressing
+  0s, 0s, true   => :satisfied
+  1m, 1m, true   => :pressing
+  4m, 4m, false  => :small
+  5m, 5m, false  => :pressing
+  20m, 0s, true  => :pressing
+  20m, 0s, false => :small
 }

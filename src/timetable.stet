@@ -25,6 +25,8 @@ pub data Span { start: Moment, end: Moment, target: Celsius }
 
 // Returns the spans that are under way, or that start later today or tomorrow.
 pub fn upcoming(periods: [Period], local: zone.Zone, now: Moment) -> List<Span> {
+  claim every span in result { now < span.end }
+
   today = local.to_local(now).date
   var spans = List<Span>()
   for date in add_days(today, -1).through(add_days(today, 1)) {
