@@ -104,6 +104,11 @@ fn Minder.run_rounds(edit self) {
     after Minder.call_devices returned _ { saver.save called }
   }
 
+  // The boiler isn't lit on a choice from before the calls and the save.
+  claim before Minder.order_boiler(_) {
+    after saver.save returned _ { Minder.drop_lapsed_choices called }
+  }
+
   // Heating comes first, so an exercise has neither the valves nor the pump while it's wanted.
   claim before Minder.call_devices(minder) {
     minder.exercise is none or not minder.wanted.has(true)
@@ -187,12 +192,14 @@ fn Minder.choose_apartments(edit self) {
 fn Minder.drop_lapsed_choices(edit self) {
   claim identical(self, Minder { ..old self, wanted: @wanted })
   claim before demand.combine(demands) { Minder.demands returned demands }
-  claim if @wanted != old @wanted {
+  claim if @plant.burner.phase is :resting(_) and (old @wanted).has(true) {
     last demand.combine returned chosen
       and chosen.size == @wanted.size
       and every index, is_wanted in @wanted {
         is_wanted == ((old @wanted)[index] and chosen[index])
       }
+  } else {
+    @wanted == old @wanted
   }
 
   if @plant.burner.phase is not :resting(_) or not @wanted.has(true) { return }
