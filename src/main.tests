@@ -2024,6 +2024,71 @@ test "the boiler's rules hold whenever bookings begin, end or are canceled" (
   })
 }
 
+// ## Folders and configs from earlier releases
+
+const runaway_ledger = """
+  \{"months": \{"2027-01": \{"fired_seconds": 5400,
+    "ticks": \{"Flat 1": 168000, "Flat 2": 78000, "Flat 3": 78000}}},
+   "last_reading": \{"fired_seconds": 5400, "at": "2027-01-04T11:25:00Z"},
+   "payers": ["Flat 1"], "paid_seconds": 300}
+  """
+
+test "an earlier folder keeps its charges and its bookings" {
+  with_ledger(() => {
+    set_times(overrun: 10, valve_wait: 1)
+    write_file("data/ledger.json", runaway_ledger)
+    write_file(
+      "data/bookings.json",
+      """
+        \{"bookings": [\{"number": 1, "request": \{"name": "Flat 1", "kind": "away",
+          "start": "2099-01-10T08:00:00.000Z", "end": "2099-01-24T18:00:00.000Z"}}]}
+        """,
+    )
+    expect statement_for("2027-01") == printed([
+      "Boiler minutes for 2027-01",
+      "Flat 1       47",
+      "Flat 2       22",
+      "Flat 3       21",
+      "Total fired  90",
+    ])
+
+    // It's too short to be fired for, but can still be booked.
+    expect try_booking("warm 'Flat 2' 20 --from 2099-02-01T09:08 --until 2099-02-01T09:12")
+      == printed(["2 Flat 2: warm to 20.0 from 2099-02-01T09:08 until 2099-02-01T09:12"])
+    expect try_canceling(1) == printed(["Canceled 1"])
+  })
+}
+
+test "a month in which the boiler never lit has a statement of zeros" {
+  with_ledger(() => {
+    write_file(
+      "data/ledger.json",
+      """
+        \{"months": \{"2027-01": \{"fired_seconds": 0, "ticks": \{"Flat 1": 0, "Flat 2": 0}}},
+         "last_reading": \{"fired_seconds": 86400, "at": "2027-01-04T21:00:00Z"}}
+        """,
+    )
+    expect statement_for("2027-01") == printed([
+      "Boiler minutes for 2027-01",
+      "Flat 1       0",
+      "Flat 2       0",
+      "Total fired  0",
+    ])
+  })
+}
+
+test "an overrun of zero is still refused, and so is learning that's cut short" {
+  (overrun, exit_code, message) = each((0, 2, "building.json"), (3, 1, "damaged"))
+  with_ledger(() => {
+    set_times(overrun: overrun)
+    write_file("data/ledger.json", runaway_ledger)
+    write_file("data/learned.json", `{"apartments": {"Flat 1": {"pace": 18`)
+    refused = run_command(run_arguments)
+    expect refused.exit_code == exit_code and refused.stdout == ""
+    expect refused.stderr.contains(message)
+  })
+}
+
 // ## The exercise
 
 fn set_exercise(field: Str) {
