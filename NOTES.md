@@ -1,17 +1,17 @@
 # Notes
 
 ## Open questions about the spec
-- What should an exercise do if no valve opens at all? The ticket says that a stuck valve isn't
-  waited for, but the pump would then push against shut valves. So it isn't run, and the log says
-  `exercise dropped`.
+- Should a silent apartment's record light the boiler in the last five minutes of its hour, as after
+  a restart? A record isn't a period or a `warm`, so it still does, and that firing is short if the
+  next hour's record is of no heat.
 
 ## Rules that must always hold
 1. The boiler is never asked to fire without a valve confirmed open.
 2. The boiler gets its minimum rest between firings, even across a restart.
 3. The whole minutes charged to the apartments add up exactly to the minutes fired.
 4. Nobody is charged a whole minute more or less than their share.
-5. The last open valve isn't closed while the boiler may be firing or the pump running, even across a
-   restart with an edited config.
+5. The last open valve isn't closed while the boiler may be firing or the pump running, even across
+   a restart with an edited config.
 6. An apartment isn't left cold because a neighbor's valve is stuck, or because its thermostat is
    silent, as far as the README's guess can tell.
 7. A silent apartment is never heated by a record that's over eight days old.
@@ -32,11 +32,11 @@ The config
 Heating
 - Thermostats are polled every minute, and the valves and the boiler every 30 seconds.
 - An apartment starts a firing at 0.5° below its target, and is heated to 0.3° above it.
-- The boiler isn't lit for a period or a `warm` with under five minutes left, even for a silent
-  apartment, or one that has been waiting. That one then needs heat only if another of its targets
-  would start a firing. A firing that's under way goes on.
 - It joins a neighbor's firing if it's at all below its target, or due to start within 20 minutes.
   If that firing ends before its valve is open, it goes without.
+- The boiler isn't lit for a period or a `warm` with under five minutes left, even for a silent
+  apartment. One that has been waiting is then judged by its other targets as if it hadn't been. A
+  firing that's under way goes on.
 - Warming starts early by the learned time for each degree, plus `valve_wait_minutes`. That time
   begins at 20 minutes, and moves halfway to each unbroken warm-up of a degree or more, or of 0.8°
   if that came twice as fast as expected. A warm-up that gets ahead of time is still finished.
@@ -109,8 +109,8 @@ Faults
   given while it was silent.
 - An hour isn't recorded if the apartment was kept waiting in it for longer than `min_rest_minutes`
   plus `valve_wait_minutes`, counted over one call for heat.
-- A valve is stuck if it doesn't say "open" in the first round that begins `valve_wait_minutes` after
-  it was told to open, which is up to 30 seconds more. It's logged, and the others go ahead.
+- A valve is stuck if it doesn't say "open" in the first round that begins `valve_wait_minutes`
+  after it was told to open, which is up to 30 seconds more. It's logged, and the others go ahead.
 - A valve is logged once if it still answers "open" or "moving" to an order to close,
   `valve_wait_minutes` or more after the first one, answered or not, since it was last told to open
   or said "closed". It's logged again when it next says "closed". A restart begins this afresh.
@@ -122,7 +122,7 @@ Faults
 - `ignition: the boiler didn't light` is logged once if the first report after an accepted order to
   light shows no firing and no gain on the counter. The minder tries again after each rest.
   `ignition: working again` takes a report of `firing` that follows an order, and not a gain alone.
-  A restart begins this afresh, and a signal before that first report stops the boiler a second late.
+  A restart begins this afresh. A signal before that first report stops the boiler a second late.
 - A disk that can't be written, or takes over five seconds to save, is logged, and the heating goes
   on. A damaged ledger.json or learned.json stops the minder from starting, until it's mended or
   moved away.
