@@ -1189,8 +1189,10 @@ test "whenever a runaway comes, a silent apartment has its heat, and pays for li
     seconds = recorded(3).ticks.values().map(ticks => ticks / 60)
     expect seconds[0] - seconds[1] <= 26 * 60
 
-    // A rest of under five minutes isn't worth a firing, and a round may be counted whole.
-    expect Peers.flats[0].heated >= 14m + 30s
+    // The last five minutes aren't worth a firing, and a round may be counted whole. An ordered
+    // firing counts for two more, if the boiler goes out just as it goes out of reach.
+    is_end_unseen = outage is not none and onset >= 1 and onset + lasts <= 20
+    expect Peers.flats[0].heated >= 15m - if is_end_unseen { 90s } else { 30s }
   })
 }
 
