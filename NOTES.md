@@ -1,11 +1,9 @@
 # Notes
 
-## Open questions about the spec
-- Should a silent apartment's record light the boiler in the last five minutes of its hour, as after
-  a restart? A record isn't a period or a `warm`, so it still does, and that firing is short if the
-  next hour's record is of no heat.
-
 ## Rules that must always hold
+They hold whenever a booking begins, ends or is canceled, and through an exercise, even one that's
+dropped or cut off by a restart.
+
 1. The boiler is never asked to fire without a valve confirmed open.
 2. The boiler gets its minimum rest between firings, even across a restart.
 3. The whole minutes charged to the apartments add up exactly to the minutes fired.
@@ -19,11 +17,9 @@
 9. No booking lowers an apartment's target below its setback, or changes another apartment's target.
 10. A booking or cancellation that was confirmed is never lost, through restarts, power cuts or
     commands that run at the same moment, and no number is used twice in a data folder.
-11. Rules 1, 2 and 5 hold whenever bookings begin, end or are canceled.
-12. An exercise never fires the boiler, and never adds to anyone's charge.
-13. An exercise never counts as heat in what's learned or recorded.
-14. Rules 1, 2 and 5 hold through an exercise, even one that's dropped or cut off by a restart.
-15. A boiler that's seen not to have lit is logged.
+11. An exercise never fires the boiler, adds to anyone's charge, or counts as heat in what's learned
+    or recorded.
+12. A boiler that's seen not to have lit is logged.
 
 ## Other rules
 The config
@@ -48,6 +44,9 @@ Heating
 - Nor can they say how long the pump was last told to run. So once the boiler has been out for this
   run's `pump_overrun_minutes`, a minder that has given it no other order tells the pump to stop,
   unless a valve is confirmed open. The last valve isn't closed until the boiler accepts an order.
+- A firing ends when no valve that wants heat is confirmed open, even if one is still opening. It
+  also ends when the boiler goes out by itself, or after two rounds in a row in which it couldn't be
+  renewed.
 - A time that the clocks repeat means its first turn, and one that they skip comes an hour later.
 
 Bookings
@@ -59,19 +58,8 @@ Bookings
 - `away` drops the parts of the timetable that fall within it, and each part that's left is a period
   of its own. `warm` adds a period, and like the timetable's it isn't warmed for before the previous
   day.
-- A silent apartment ignores `away`. A `warm` that hasn't ended raises its heat to 20 minutes in
-  each hour that it touches, whatever its temperature. Like any guess, that comes at the hour's
-  start.
-- An hour isn't recorded if one of the apartment's bookings was in force in it, even one that has
-  since been canceled, or if it had heat while a `warm` that was still to come called for some. A
-  `--from` in the past doesn't undo the records that have already been made.
-- Nor is an hour recorded if an `away` kept the apartment from an early start in it: at some moment
-  it wasn't to be heated, but would have been for a period still to come, in a firing of its own or
-  in a neighbor's that was under way.
-- The minder takes up each booking and cancellation within a minute, and logs it once. When it
-  starts, it logs the bookings that haven't ended or been canceled.
-- A firing that a booking or cancellation leaves with no open valve that wants heat ends as any
-  other does, even if a neighbor's valve is still opening.
+- The minder logs each booking and cancellation once. When it starts, it logs the bookings that
+  haven't ended or been canceled.
 - Bookings that can't be read, or take over 20 seconds to, are logged once, and the minder heats by
   the last that it read in this run. A missing bookings.json means that there are none, so moving a
   damaged one away also begins the numbers again.
@@ -94,30 +82,38 @@ The exercise
 - Setting the date over a minute past its time skips the week, and setting it back doesn't repeat
   the latest exercise unless the minder is restarted.
 
-Faults
+Silent thermostats
 - A thermostat is silent after five minutes with no reading between -40° and 60°.
-- A silent apartment's heat comes at the start of each hour. Its 20 minutes end early if the period
-  does. Under five minutes is only given in a firing that's under way, or in a neighbor's. A restart
-  may repeat that hour's heat.
+- A silent apartment's heat comes at the start of each hour, and a restart may repeat it. Its 20
+  minutes end early if the period or the `warm` does, and don't depend on the temperature.
+- If it's owed under five minutes, it only gets them in a firing that's under way, or in a
+  neighbor's. If a record owes it more, that lights the boiler even in the hour's last five minutes.
 - Unordered firing counts toward what a silent apartment is owed, for each round in which the
   apartment is chosen for heating, its valve is confirmed open and the boiler reports that it's
   firing. It isn't learned from or recorded.
 - A record's eight days run from the end of its hour, or from when it's first loaded if it was saved
   with no date. One that's dated in the future isn't used. Setting the date forward ages the
   records, and setting it back while the minder runs doesn't undo that.
-- An hour is recorded if its thermostat worked for 55 minutes of it, and without any heat that was
-  given while it was silent.
-- An hour isn't recorded if the apartment was kept waiting in it for longer than `min_rest_minutes`
-  plus `valve_wait_minutes`, counted over one call for heat.
+- An hour's record leaves out any heat that was given while the thermostat was silent. The hour is
+  recorded unless:
+  - The thermostat worked for under 55 minutes of it.
+  - The apartment was kept waiting in it for longer than `min_rest_minutes` plus
+    `valve_wait_minutes`, counted over one call for heat.
+  - At its end, the valve is logged as not having closed. That lasts until the valve says "closed",
+    even if it's told to open meanwhile.
+  - One of the apartment's bookings was in force in it, even one that has since been canceled. A
+    `--from` in the past doesn't undo the records that have already been made.
+  - The apartment had heat in it while a `warm` that was still to come called for some.
+  - An `away` kept the apartment from an early start in it: at some moment it wasn't to be heated,
+    but would have been for a period still to come, in a firing of its own or in a neighbor's that
+    was under way.
+
+Faults
 - A valve is stuck if it doesn't say "open" in the first round that begins `valve_wait_minutes`
   after it was told to open, which is up to 30 seconds more. It's logged, and the others go ahead.
 - A valve is logged once if it still answers "open" or "moving" to an order to close,
   `valve_wait_minutes` or more after the first one, answered or not, since it was last told to open
   or said "closed". It's logged again when it next says "closed". A restart begins this afresh.
-- An hour isn't recorded if, at its end, the apartment's valve is logged as not having closed. That
-  lasts until it says "closed", even if it's told to open meanwhile.
-- A firing ends when no valve that wants heat is confirmed open, when the boiler goes out by itself,
-  or after two rounds in a row in which it couldn't be renewed.
 - A boiler that's found firing without an order is logged, stopped and rested.
 - `ignition: the boiler didn't light` is logged once if the first report after an accepted order to
   light shows no firing and no gain on the counter. The minder tries again after each rest.
