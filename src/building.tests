@@ -2,6 +2,7 @@
 // from what its own boiler and valves are really doing.
 import json
 import server/scenarios { FakeResponse, PeerRequest, Peers }
+import ./config_file { ConfigFile }
 
 pub const min_rest = 4m
 pub const pump_overrun = 2m
@@ -33,6 +34,7 @@ fn Flat.reading(self) -> F64 {
 pub data ValveCall { flat: Int, at: MonotonicTime, to_open: Bool, answer: Text }
 
 pub shared data Building {
+  config: ConfigFile? = none,  // as the scene last wrote it
   flats: List<Flat> = List.filled(6, Flat {}),
   now: MonotonicTime? = none,
   burner_until: MonotonicTime = MonotonicTime.distant_past(),
@@ -127,17 +129,4 @@ fn Building.drive_valve(edit self, index: Int, to_open: Bool, now: MonotonicTime
   if was_open and now < @pump_until { expect @flats.any(flat => flat.is_open(now)) }
   if @flats[index].jammed_at is some(position) { return position }
   if @flats[index].is_open(now) { "open" } else if to_open { "moving" } else { "closed" }
-}
-
-// Every apartment has the same timetable. Scenes begin on a Monday, at 09:00.
-pub fn config_text(site: Str, from: Str, to: Str, count: Int) -> Text {
-  days = `["mon", "tue", "wed", "thu", "fri", "sat", "sun"]`
-  apartments = names[..count].map(name => """
-    \{"name": "{name}", "thermostat": "{site}/thermostat/{name}", "valve": "{site}/valve/{name}",
-     "timetable": [\{"days": {days}, "from": "{from}", "to": "{to}", "celsius": 20}]}
-    """)
-  """
-    \{"boiler": "{site}/boiler", "min_rest_minutes": {min_rest / 1m},
-     "pump_overrun_minutes": {pump_overrun / 1m}, "apartments": [{apartments.join(", ")}]}
-    """
 }

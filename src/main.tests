@@ -3,7 +3,8 @@ import json
 import tasks
 import time
 import ./apartment { Habits }
-import ./building { Building, Flat, ValveCall, config_text }
+import ./building { Building, Flat, ValveCall }
+import ./config_file { ConfigFile, Entry }
 import ./ledger { Ledger }
 import ./pattern { Pattern }
 import ./store { Learned }
@@ -23,29 +24,43 @@ fn with_building(
   time_zone: Str = "UTC",
   scene: fn(),
 ) {
-  text = config_text(peer_address("building"), from, to, count)
+  file = ConfigFile {
+    site: peer_address("building"),
+    apartments: building.names[..count].map(name => Entry { name, devices: name }),
+    from,
+    to,
+    rest: building.min_rest / 1m,
+    overrun: building.pump_overrun / 1m,
+  }
+
+  Peers.config = file
   scenarios.run(
     main,
     autostart: false,
     settings: ["TZ={time_zone}"],
-    files: [("building.json", text)],
+    files: [("building.json", file.text())],
     scene,
   )
 }
 
-// The building's own are a rest of 4 minutes and an overrun of 2.
+fn current_config() -> ConfigFile { Peers.config else panic("the scene has a config") }
+
+fn edit_config(change: fn(edit ConfigFile)) {
+  var file = current_config()
+  change(edit file)
+  write_file("building.json", file.text())
+  Peers.config = file
+}
+
+// The defaults are the program's. A scene begins with a rest of 4 minutes and an overrun of 2.
 fn set_times(rest: Int = 10, overrun: Int = 3, valve_wait: Int = 5) {
-  text = read_file("building.json") else panic("the scene has a config")
-  (boiler, _) = text.cut(',')
-  next_field = if text.contains(`"exercise"`) { `"exercise"` } else { `"apartments"` }
-  (_, some(others)) = text.cut_text(next_field) else panic("it has apartments")
-  write_file(
-    "building.json",
-    """
-      {boiler}, "min_rest_minutes": {rest}, "pump_overrun_minutes": {overrun},
-       "valve_wait_minutes": {valve_wait}, {next_field}{others}
-      """,
-  )
+  edit_config((edit file) => file = ConfigFile { ..file, rest, overrun, valve_wait })
+}
+
+fn set_exercise(field: Str) { edit_config((edit file) => file.exercise = field) }
+
+fn mistype_config(right: Str, wrong: Str) {
+  write_file("building.json", current_config().text().replace(right, wrong))
 }
 
 const run_arguments = "run --config building.json --data data"
@@ -321,11 +336,7 @@ test "however long an apartment has waited, the boiler is only lit for it with f
   end = nine_on(0) + 1m * end_minute
   to = "09:{end_minute.zero_pad(2)}"
   with_building(to: if is_booked { "08:00" } else { to }, count: 2, () => {
-    text = read_file("building.json") else panic("the scene has a config")
-    if is_at_setback {
-      write_file("building.json", text.replace(`"timetable"`, `"setback_celsius": 18, "timetable"`))
-    }
-
+    if is_at_setback { edit_config((edit file) => file.setback = 18) }
     if is_neighbor_hung {
       set_peer_behavior("building", Behavior { response: :stall, path: "/valve/Bo" })
     }
@@ -1001,8 +1012,7 @@ test "a pattern outlasts a power cut, and follows its apartment's name in the co
     pass_minutes(1)
     power_loss()
 
-    text = read_file("building.json") else panic("the scene has a config")
-    write_file("building.json", text.replace("Ada", "#").replace("Bo", "Ada").replace("#", "Bo"))
+    edit_config((edit file) => file.apartments.reverse())
     for edit flat in Peers.flats { flat.is_silent = true }
     move_clock(23h - 1m)
     _ = start_minder()
@@ -1494,8 +1504,7 @@ test "a mistake in the config is named, and nothing is called" {
     (`"valve": "http`, `"valve": "ftp`, "isn't an http or https URL"),
   )
   with_building(() => {
-    text = read_file("building.json") else panic("the scene has a config")
-    write_file("building.json", text.replace(right, wrong))
+    mistype_config(right, wrong)
     refused = run_command(run_arguments)
     expect refused.exit_code == 2 and refused.stderr.contains(message)
     expect Peers.now is none
@@ -1559,9 +1568,7 @@ test "URLs that differ in their path's case, their port or their query are diffe
 test "a URL with a password is refused for that, and its password isn't printed" {
   device = each("/boiler", "/thermostat/Bo", "/valve/Bo")
   with_building(() => {
-    text = read_file("building.json") else panic("the scene has a config")
-    url = "http://admin:hunter2@127.0.0.1:9{device}"
-    write_file("building.json", text.replace(peer_address("building") + device, url))
+    mistype_config(peer_address("building") + device, "http://admin:hunter2@127.0.0.1:9{device}")
     refused = run_command(run_arguments)
     expect refused.exit_code == 2 and refused.stdout == "" and Peers.now is none
     expect refused.stderr.contains("a URL can't have a name or password")
@@ -1588,8 +1595,10 @@ test "an unknown time zone is refused" {
 // The first two apartments are "Flat 1" and "Flat 2", and the minder has run here before.
 fn with_ledger(time_zone: Str = "UTC", scene: fn()) {
   with_building(count: 2, time_zone: time_zone, () => {
-    text = read_file("building.json") else panic("the scene has a config")
-    write_file("building.json", text.replace(`"Ada"`, `"Flat 1"`).replace(`"Bo"`, `"Flat 2"`))
+    edit_config((edit file) => {
+      for index, edit each in file.apartments { each.name = "Flat {index + 1}" }
+    })
+
     write_file("data/ledger.json", january_ledger)
     scene()
   })
@@ -1680,8 +1689,7 @@ test "a booking is refused for any config that the minder would refuse" {
     (`"valve": "http://`, `"valve": "http://admin:hunter2@`),
   )
   with_ledger(() => {
-    text = read_file("building.json") else panic("the scene has a config")
-    write_file("building.json", text.replace(right, wrong))
+    mistype_config(right, wrong)
     refused = try_booking(holiday)
     expect refused.exit_code == 2 and refused == run_command(run_arguments)
     expect listing() == printed(["No bookings"])
@@ -1859,8 +1867,7 @@ test "bookings outlast a power cut, and one whose name has left the config does 
     expect try_canceling(2).exit_code == 0
     book_ok("warm Cy 30 --until 2027-03-02T09:00")
 
-    text = read_file("building.json") else panic("the scene has a config")
-    write_file("building.json", text.replace(`"Cy"`, `"Di"`))
+    edit_config((edit file) => file.apartments[2].name = "Di")
     for index in [0, 1] { Peers.flats[index].celsius = 19.0 }
     minder = start_minder()
     pass_minutes(10)
@@ -2093,11 +2100,6 @@ test "an overrun of zero is still refused, and so is learning that's cut short" 
 
 // ## The exercise
 
-fn set_exercise(field: Str) {
-  text = read_file("building.json") else panic("the scene has a config")
-  write_file("building.json", text.replace(`"apartments"`, "\"exercise\": {field}, \"apartments\""))
-}
-
 test "a config with an exercise takes bookings" {
   field = each(`{"day": "wed", "at": "11:00"}`, `{"day": "sun", "at": "00:00"}`)
   with_ledger(() => {
@@ -2146,8 +2148,7 @@ fn has_pumped(time: Duration) -> Bool { time <= Peers.pumped + 100ms and Peers.p
 test "an exercise opens every valve, whatever is booked, then runs the pump, then closes them" {
   overrun = each(2, 5, 8)
   with_exercise(count: 6, () => {
-    text = read_file("building.json") else panic("the scene has a config")
-    write_file("building.json", text.replace(`overrun_minutes": 2`, "overrun_minutes\": {overrun}"))
+    edit_config((edit file) => file.overrun = overrun)
     Peers.flats[4].valve_travel = 3m
     minder = start_bookable()
     book_ok("away Bo --until 2027-03-02T09:00")
