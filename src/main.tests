@@ -74,6 +74,23 @@ fn pass_minutes(minutes: Int) {
 
 fn is_firing() -> Bool { Clock.monotonic() < Peers.burner_until }
 
+fn log_lines(minder: HostProcess, containing: Str) -> List<Text> {
+  minder.stderr().lines().filter(line => line.contains(containing)).map(line => copy line)
+}
+
+// Calls to the devices under this path get no answer, until `mend_network`.
+fn hang(path: Str) {
+  set_peer_behavior("building", Behavior { response: :stall, path })
+}
+
+fn mend_network() { set_peer("building", :ok) }
+
+// The boiler fires for this long, and its relay accepts orders without carrying them out.
+fn run_away_for(time: Duration) {
+  Peers.ignores_orders = true
+  Peers.burner_until = Peers.advance() + time
+}
+
 test "a cold apartment is warmed to its target, and the others are left alone" {
   with_building(() => {
     Peers.flats[2].celsius = 19.0
@@ -193,18 +210,18 @@ test "a valve that's stuck open is reported once, and its tenant pays for no nei
   })
 }
 
-// What the log should say of a valve's closing, after these calls to it.
+// What the log should say of the closing of Bo's valve, after these calls to it.
 fn closing_news(calls: [ValveCall]) -> List<Text> {
   var news = List<Text>()
   for index, call in calls {
     is_reported = news.size % 2 == 1
-    if is_reported and call.answer == "closed" { news.push("working again") }
+    if is_reported and call.answer == "closed" { news.push("Bo's shutoff: working again") }
     if is_reported or call.to_open or not ["open", "moving"].has(call.answer) { continue }
     cleared = calls[..index].find_last_where(each => each.to_open or each.answer == "closed")
 
     // One call may take a few milliseconds longer than another to arrive.
     if call.at - calls[(cleared else -1) + 1].at >= 5m - 100ms {
-      news.push("the valve hasn't closed")
+      news.push("Bo's shutoff: the valve hasn't closed")
     }
   }
 
@@ -234,9 +251,8 @@ test "whatever a valve answers, the log says just when it's late to close, and w
       Peers.flats[0].celsius = if spell.is_neighbor_cold { 19.0 } else { 21.0 }
       for _ in 0..spell.rounds {
         wait(30s)
-        logged = minder.stderr().lines().filter_map(line => line.cut_text("Bo's shutoff: ").1)
-        expect logged.join("\n")
-          == closing_news(Peers.valve_calls.filter(call => call.flat == 1)).join("\n")
+        calls = Peers.valve_calls.filter(call => call.flat == 1)
+        expect log_lines(minder, "Bo's shutoff") == closing_news(calls)
       }
     }
 
@@ -287,7 +303,7 @@ test "whatever a neighbor does, the boiler is never lit for a small need alone" 
 test "a valve or a thermostat whose calls hang doesn't keep a neighbor cold" {
   path = each("/valve/Ada", "/thermostat/Ada")
   with_building(count: 2, () => {
-    set_peer_behavior("building", Behavior { response: :stall, path })
+    hang(path)
     for index in [0, 1] { Peers.flats[index].celsius = 19.0 }
     minder = start_minder()
     pass_minutes(22)
@@ -337,10 +353,7 @@ test "however long an apartment has waited, the boiler is only lit for it with f
   to = "09:{end_minute.zero_pad(2)}"
   with_building(to: if is_booked { "08:00" } else { to }, count: 2, () => {
     if is_at_setback { edit_config((edit file) => file.setback = 18) }
-    if is_neighbor_hung {
-      set_peer_behavior("building", Behavior { response: :stall, path: "/valve/Bo" })
-    }
-
+    if is_neighbor_hung { hang("/valve/Bo") }
     Peers.flats[0] = Flat { celsius: 18.0, is_silent, valve_travel: 1s * travel }
     wait(1s * start_second)
     _ = start_bookable()
@@ -657,9 +670,8 @@ test "no breakdown leaves a silent apartment short of heat a week later" (
     for _ in onset..121 {
       match breakdown {
         :valve_jams => Peers.flats[0].valve_travel = forever
-        :valve_hangs => set_peer_behavior("building", Behavior { response: :stall, path: "/valve" })
-        :boiler_hangs =>
-          set_peer_behavior("building", Behavior { response: :stall, path: "/boiler" })
+        :valve_hangs => hang("/valve")
+        :boiler_hangs => hang("/boiler")
         :boiler_refuses => Peers.order_to_refuse = 120
         :boiler_goes_out => Peers.burner_until = min(Peers.advance(), Peers.burner_until)
       }
@@ -750,8 +762,7 @@ test "a firing by hand between two rounds is followed by a rest, and shared by e
 test "a boiler that fires on after it's told to stop is reported, and isn't said to have stopped" {
   with_building(count: 2, () => {
     minder = start_firing()
-    Peers.ignores_orders = true
-    Peers.burner_until = Peers.advance() + 1h
+    run_away_for(1h)
     Peers.flats[0].celsius = 25.0
     pass_minutes(10)
     expect minder.stderr().count("the boiler has stopped") == 0
@@ -780,10 +791,6 @@ test "the log says that the boiler has stopped only when it's out, and then alwa
   })
 }
 
-fn ignition_news(minder: HostProcess) -> List<Text> {
-  minder.stderr().lines().filter_map(line => line.strip_prefix("ignition: ").map(news => copy news))
-}
-
 test "a boiler that doesn't light is reported once, and is tried after each rest until it does" {
   with_building(count: 1, () => {
     Peers.ignores_orders = true
@@ -791,12 +798,13 @@ test "a boiler that doesn't light is reported once, and is tried after each rest
     minder = start_minder()
     pass_minutes(20)
     expect minder.stderr().count("firing for Ada") == 4
-    expect ignition_news(minder) == ["the boiler didn't light"]
+    expect log_lines(minder, "ignition") == ["ignition: the boiler didn't light"]
 
     Peers.ignores_orders = false
     expect becomes_true(6m, is_firing)
     pass_minutes(5)
-    expect ignition_news(minder) == ["the boiler didn't light", "working again"]
+    expect log_lines(minder, "ignition")
+      == ["ignition: the boiler didn't light", "ignition: working again"]
   })
 }
 
@@ -823,17 +831,17 @@ test "however each lighting goes, the log says just when one has failed, and whe
       await_lighting(minder)
       wait(5s)
       if attempt.lighting is :goes_out { Peers.burner_until = Peers.advance() }
-      if attempt.is_report_lost {
-        set_peer_behavior("building", Behavior { response: :stall, path: "/boiler" })
-      }
-
+      if attempt.is_report_lost { hang("/boiler") }
       wait(40s)
-      set_peer("building", :ok)
+      mend_network()
       wait(20s)
       is_reported = news.size % 2 == 1
-      if attempt.lighting is :stays_out and not is_reported { news.push("the boiler didn't light") }
-      if attempt.lighting is :lights and is_reported { news.push("working again") }
-      expect ignition_news(minder) == news
+      if attempt.lighting is :stays_out and not is_reported {
+        news.push("ignition: the boiler didn't light")
+      }
+
+      if attempt.lighting is :lights and is_reported { news.push("ignition: working again") }
+      expect log_lines(minder, "ignition") == news
 
       Peers.flats[0].celsius = 25.0
       pass_minutes(3)
@@ -843,7 +851,7 @@ test "however each lighting goes, the log says just when one has failed, and whe
       }
 
       wait(1m)
-      expect ignition_news(minder) == news
+      expect log_lines(minder, "ignition") == news
     }
   })
 }
@@ -857,7 +865,8 @@ test "however soon the minder is stopped, it reports just a boiler that didn't l
     wait(delay)
     minder.signal(:term)
     expect minder.wait_for_exit(5s) == 0 and not is_firing()
-    expect ignition_news(minder).join("") == if is_dead { "the boiler didn't light" } else { "" }
+    expect log_lines(minder, "ignition").join("")
+      == if is_dead { "ignition: the boiler didn't light" } else { "" }
   })
 }
 
@@ -952,7 +961,7 @@ test "a firing ends in an outage, and starts again after a rest" {
     minder = start_firing()
     set_peer("building", :stall)
     wait(outage)
-    set_peer("building", :ok)
+    mend_network()
     expect becomes_true(8m, () => Peers.firings == 2)
     expect minder.stderr().contains("the boiler: working again")
   })
@@ -963,7 +972,7 @@ test "an order to the boiler is given up within ten seconds" {
   with_building(count: 1, () => {
     minder = start_firing()
     wait(1s)
-    set_peer_behavior("building", Behavior { response: :stall, path: "/boiler" })
+    hang("/boiler")
     minder.signal(:term)
     wait(10s)
     expect minder.stderr().contains("orders to the boiler: ")
@@ -981,7 +990,7 @@ test "the safety rules hold on a bad network" (chilled: [Bool; 8], loss: Percent
       pass_minutes(4)
     }
 
-    set_peer("building", :ok)
+    mend_network()
     Peers.flats[0].celsius = 10.0
     pass_minutes(10)
     expect is_firing()
@@ -1139,8 +1148,7 @@ test "a boiler that runs away all day is shared by everyone" {
     Peers.flats[0] = Flat { celsius: 15.0, minutes_per_degree: 40.0 }
     _ = start_minder()
     expect becomes_true(10m, is_firing)
-    Peers.ignores_orders = true
-    Peers.burner_until = Peers.advance() + (nine_on(0) + 8h + 50m - Clock.now())
+    run_away_for(nine_on(0) + 8h + 50m - Clock.now())
     pass_minutes(9 * 60)
 
     minutes = statement.divide(recorded(3)).minutes
@@ -1153,8 +1161,7 @@ test "a silent tenant pays for a runaway only until it has had what it's owed" {
     Peers.flats[0].is_silent = true
     _ = start_minder()
     pass_minutes(55)
-    Peers.ignores_orders = true
-    Peers.burner_until = Peers.advance() + 90m
+    run_away_for(90m)
     pass_minutes(92)
 
     // Its five minutes more run from the start of the last round of its 20.
@@ -1181,8 +1188,7 @@ test "whenever a runaway comes, a silent apartment has its heat, and pays for li
     _ = start_minder()
     pass_minutes(10 + onset)
     wait(10s)
-    Peers.ignores_orders = true
-    Peers.burner_until = Peers.advance() + 1m * lasts
+    run_away_for(1m * lasts)
     for _ in 0..lasts * 2 {
       if is_refusing { Peers.order_to_refuse = 0 }
       wait(30s)
@@ -1190,9 +1196,9 @@ test "whenever a runaway comes, a silent apartment has its heat, and pays for li
 
     Peers.ignores_orders = false
     if outage is some(minutes) {
-      set_peer_behavior("building", Behavior { response: :stall, path: "/boiler" })
+      hang("/boiler")
       pass_minutes(minutes)
-      set_peer("building", :ok)
+      mend_network()
     }
 
     pass_minutes(30)
@@ -1221,8 +1227,7 @@ test "whatever interrupts a runaway, nobody pays over five minutes for heat that
   set_time_limit(120s)
   with_building(count: 3, () => {
     _ = start_firing()
-    Peers.ignores_orders = true
-    Peers.burner_until = Peers.advance() + 24h
+    run_away_for(24h)
     for spell in spells {
       // While an apartment wants the heat, it pays for all of it.
       (payer, other) = if spell.is_for_second { (1, 0) } else { (0, 1) }
@@ -1245,14 +1250,13 @@ test "whatever interrupts a runaway, nobody pays over five minutes for heat that
         match interruption {
           :nothing => {}
           :restart | :power_cut => power_loss()
-          :boiler_unreachable =>
-            set_peer_behavior("building", Behavior { response: :stall, path: "/boiler" })
+          :boiler_unreachable => hang("/boiler")
         }
 
         if interruption is :restart { _ = start_minder() }
         pass_minutes(minutes)
         if interruption is :power_cut { _ = start_minder() }
-        set_peer("building", :ok)
+        mend_network()
         wait(40s)
       }
 
@@ -1780,9 +1784,8 @@ fn start_bookable() -> HostProcess {
   minder
 }
 
-fn booking_news(minder: HostProcess) -> List<Text> {
-  minder.stderr().lines().filter(line => line.contains("ed: ")).map(line => copy line)
-}
+// Of the log's lines, only those that begin "booked: " or "canceled: " have this.
+const booked_or_canceled = "ed: "
 
 test "a tenant who's away isn't heated, and comes home to a warm apartment" {
   with_building(count: 2, () => {
@@ -1838,7 +1841,7 @@ test "each booking and cancellation is taken up within a minute, with no rest, a
 
     pass_minutes(2)
     line = "1 Ada: warm to 25.0 from 2027-03-01T09:05 until 2027-03-01T12:00"
-    expect booking_news(minder) == ["booked: {line}", "canceled: {line}"]
+    expect log_lines(minder, booked_or_canceled) == ["booked: {line}", "canceled: {line}"]
   })
 }
 
@@ -1855,7 +1858,7 @@ test "a firing that a neighbor still wants goes on through bookings and cancella
     for number in [2, 1] { expect try_canceling(number).exit_code == 0 }
     pass_minutes(3)
     expect Peers.flats[1].is_open(Clock.monotonic()) and is_firing() and Peers.firings == 1
-    expect booking_news(minder).size == 4
+    expect log_lines(minder, booked_or_canceled).size == 4
   })
 }
 
@@ -1872,7 +1875,7 @@ test "bookings outlast a power cut, and one whose name has left the config does 
     minder = start_minder()
     pass_minutes(10)
     expect Peers.flats.map(flat => flat.heated > 0s)[..3] == [false, true, false]
-    expect booking_news(minder).size == 2
+    expect log_lines(minder, booked_or_canceled).size == 2
   })
 }
 
@@ -2137,10 +2140,6 @@ fn with_exercise(count: Int = 2, time_zone: Str = "UTC", scene: fn()) {
   })
 }
 
-fn exercise_news(minder: HostProcess) -> List<Text> {
-  minder.stderr().lines().filter_map(line => line.strip_prefix("exercise ").map(news => copy news))
-}
-
 fn is_pumping() -> Bool { Clock.monotonic() < Peers.pump_until }
 fn are_valves_closed() -> Bool { Peers.flats.all(flat => flat.opened_at is none) }
 fn has_pumped(time: Duration) -> Bool { time <= Peers.pumped + 100ms and Peers.pumped <= time + 2s }
@@ -2161,14 +2160,16 @@ test "an exercise opens every valve, whatever is booked, then runs the pump, the
     expect becomes_true(4m, is_pumping)
     while is_pumping() {
       expect Peers.flats.all(flat => flat.is_open(Clock.monotonic()))
-      expect exercise_news(minder).is_empty()
+      expect log_lines(minder, "exercise").is_empty()
       wait(10s)
     }
 
     wait(31s)
-    expect are_valves_closed() and exercise_news(minder) == ["done"]
+    expect are_valves_closed() and log_lines(minder, "exercise") == ["exercise done"]
     pass_minutes(45)
-    expect has_pumped(5m) and Peers.fired == 0s and exercise_news(minder) == ["done"]
+    expect has_pumped(5m)
+      and Peers.fired == 0s
+      and log_lines(minder, "exercise") == ["exercise done"]
     expect recorded(3).fired_seconds == 0 and habits_of("Ada").pattern.seconds[9] == 0
   })
 }
@@ -2177,7 +2178,7 @@ test "without the field there's no exercise" {
   with_building(count: 2, () => {
     minder = start_minder()
     pass_minutes(20)
-    expect Peers.pumped == 0s and exercise_news(minder).is_empty()
+    expect Peers.pumped == 0s and log_lines(minder, "exercise").is_empty()
     expect Peers.valve_calls.all(call => not call.to_open)
   })
 }
@@ -2189,18 +2190,19 @@ test "it comes each week, on its day and by local time, and only once if the dat
     for (day, hours, count) in [(0, 0, 0), (0, 1, 1), (0, 1, 1), (1, 1, 1), (7, 1, 2)] {
       move_clock(nine_on(day) + 1h * hours + 9m - Clock.now())
       pass_minutes(10)
-      expect exercise_news(minder) == List.filled<Text>(count, "done") and has_pumped(5m * count)
+      expect log_lines(minder, "exercise") == List.filled<Text>(count, "exercise done")
+        and has_pumped(5m * count)
     }
   })
 }
 
 test "a minder that starts after the time skips the week" {
-  (start, news) = each<(Duration, List<Text>)>((599s, ["done"]), (601s, []))
+  (start, news) = each<(Duration, List<Text>)>((599s, ["exercise done"]), (601s, []))
   with_exercise(() => {
     move_clock(start)
     minder = start_minder()
     pass_minutes(12)
-    expect exercise_news(minder) == news and has_pumped(5m * news.size)
+    expect log_lines(minder, "exercise") == news and has_pumped(5m * news.size)
   })
 }
 
@@ -2208,7 +2210,9 @@ test "an exercise is dropped if an apartment is to be heated at its time" {
   with_exercise(() => {
     minder = start_firing()
     pass_minutes(15)
-    expect exercise_news(minder) == ["dropped"] and is_firing() and Peers.firings == 1
+    expect log_lines(minder, "exercise") == ["exercise dropped"]
+      and is_firing()
+      and Peers.firings == 1
     expect Peers.valve_calls.all(call => call.flat == 0 or not call.to_open)
   })
 }
@@ -2225,12 +2229,14 @@ test "heating takes over from an exercise with no rest, and only its own tenant 
     pass_minutes(10)
     for _ in 0..second / 30 { wait(30s) }
     wait(1s * (second % 30))
-    expect exercise_news(minder).is_empty()
+    expect log_lines(minder, "exercise").is_empty()
 
     Peers.flats[1].celsius = 19.0
     expect becomes_true(125s, is_firing)
     pass_minutes(20)
-    expect exercise_news(minder) == ["dropped"] and Peers.firings == 1 and are_valves_closed()
+    expect log_lines(minder, "exercise") == ["exercise dropped"]
+      and Peers.firings == 1
+      and are_valves_closed()
     expect Peers.flats[0].heated == 0s
     expect recorded(3).ticks.values() == [0, Peers.fired.seconds() * 60]
   })
@@ -2244,7 +2250,7 @@ test "an exercise that's due as a firing ends goes ahead, and is neither charged
     pass_minutes(19)
     expect is_firing()
     pass_minutes(42)
-    expect exercise_news(minder) == ["done"] and Peers.flats[1].heated == 0s
+    expect log_lines(minder, "exercise") == ["exercise done"] and Peers.flats[1].heated == 0s
     expect recorded(3).ticks.values() == [Peers.fired.seconds() * 60, 0]
     expect habits_of("Ada").pattern.seconds[9] is some(had)
       and (had - Peers.fired.seconds()).abs() <= 1
@@ -2253,19 +2259,20 @@ test "an exercise that's due as a firing ends goes ahead, and is neither charged
 }
 
 test "a stuck valve is logged and isn't waited for, but with none open the pump isn't run" {
-  (count, news, pumped) = each<(Int, Text, Duration)>((2, "done", 5m), (1, "dropped", 0s))
+  (count, news, pumped) =
+    each<(Int, Text, Duration)>((2, "exercise done", 5m), (1, "exercise dropped", 0s))
   with_exercise(count: count, () => {
     Peers.flats[0].valve_travel = forever
     minder = start_minder()
     pass_minutes(14)
     wait(59s)
-    expect Peers.pumped == 0s and exercise_news(minder).is_empty()
+    expect Peers.pumped == 0s and log_lines(minder, "exercise").is_empty()
     wait(62s)
     expect is_pumping() == (count == 2)
     expect minder.stderr().count("Ada's heating: the valve hasn't opened") == 1
 
     pass_minutes(6)
-    expect exercise_news(minder) == [news] and has_pumped(pumped) and are_valves_closed()
+    expect log_lines(minder, "exercise") == [news] and has_pumped(pumped) and are_valves_closed()
   })
 }
 
@@ -2275,7 +2282,7 @@ test "valves that open in 280 seconds aren't called stuck, and have their exerci
     minder = start_minder()
     pass_minutes(22)
     expect not minder.stderr().contains("hasn't opened")
-    expect exercise_news(minder) == ["done"] and has_pumped(5m)
+    expect log_lines(minder, "exercise") == ["exercise done"] and has_pumped(5m)
   })
 }
 
@@ -2293,10 +2300,7 @@ test "a valve that opens within its wait never counts as stuck" (
   with_exercise(count: 3, () => {
     set_times(rest: 4, valve_wait: valve_wait)
     Peers.flats[0].valve_travel = 1m * valve_wait - 1s * spare
-    if is_neighbor_hung {
-      set_peer_behavior("building", Behavior { response: :stall, path: "/valve/Cy" })
-    }
-
+    if is_neighbor_hung { hang("/valve/Cy") }
     minder = start_minder()
     pass_minutes(6)
     if errand is :heating {
@@ -2308,7 +2312,7 @@ test "a valve that opens within its wait never counts as stuck" (
       and Peers.flats[..2].all(flat => flat.is_open(Clock.monotonic()))
     pass_minutes(7)
     expect not minder.stderr().contains("Ada's")
-    if errand is :exercise { expect exercise_news(minder) == ["done"] }
+    if errand is :exercise { expect log_lines(minder, "exercise") == ["exercise done"] }
   })
 }
 
@@ -2342,21 +2346,23 @@ test "a valve that won't close doesn't keep an exercise from being done" {
     Peers.flats[0].jammed_at = "open"
     minder = start_minder()
     pass_minutes(18)
-    expect exercise_news(minder) == ["done"] and minder.stderr().count("hasn't closed") == 1
+    expect log_lines(minder, "exercise") == ["exercise done"]
+      and minder.stderr().count("hasn't closed") == 1
   })
 }
 
 test "the pump has its five minutes after an outage, and a long one drops the exercise" {
-  (outage, news, pumped) = each<(Int, Text, Duration)>((4, "done", 5m), (20, "dropped", 2m))
+  (outage, news, pumped) =
+    each<(Int, Text, Duration)>((4, "exercise done", 5m), (20, "exercise dropped", 2m))
   with_exercise(() => {
     minder = start_minder()
     pass_minutes(10)
     expect becomes_true(3m, is_pumping)
-    set_peer_behavior("building", Behavior { response: :stall, path: "/boiler" })
+    hang("/boiler")
     pass_minutes(outage)
-    set_peer("building", :ok)
+    mend_network()
     pass_minutes(6)
-    expect exercise_news(minder) == [news] and has_pumped(pumped) and are_valves_closed()
+    expect log_lines(minder, "exercise") == [news] and has_pumped(pumped) and are_valves_closed()
   })
 }
 
@@ -2379,7 +2385,7 @@ test "wherever a stop or a restart falls, the pump is left an open valve, and no
     (calls, pumped) = (Peers.valve_calls.size, Peers.pumped + pump_left)
     minder = start_minder()
     pass_minutes(8)
-    expect exercise_news(minder).is_empty() and Peers.pumped == pumped and not is_pumping()
+    expect log_lines(minder, "exercise").is_empty() and Peers.pumped == pumped and not is_pumping()
     expect are_valves_closed() and Peers.valve_calls[calls..].all(call => not call.to_open)
   })
 }
@@ -2388,15 +2394,14 @@ test "a boiler that's running away isn't given every valve" {
   with_exercise(() => {
     minder = start_minder()
     pass_minutes(8)
-    Peers.ignores_orders = true
-    Peers.burner_until = Peers.advance() + 1h
+    run_away_for(1h)
     pass_minutes(4)
-    expect exercise_news(minder) == ["dropped"] and are_valves_closed()
+    expect log_lines(minder, "exercise") == ["exercise dropped"] and are_valves_closed()
   })
 }
 
 test "a firing by hand is shared by everyone, and not just by those whose valves were exercised" {
-  (lasts, news) = each<(Duration, Text)>((10s, "done"), (40s, "dropped"))
+  (lasts, news) = each<(Duration, Text)>((10s, "exercise done"), (40s, "exercise dropped"))
   with_exercise(() => {
     Peers.flats[0].valve_travel = forever
     minder = start_minder()
@@ -2406,7 +2411,7 @@ test "a firing by hand is shared by everyone, and not just by those whose valves
     pass_minutes(50)
     share = Peers.fired.seconds() * 30
     expect share > 0 and recorded(3).ticks.values() == [share, share]
-    expect exercise_news(minder) == [news] and habits_of("Bo").pattern.seconds[9] == 0
+    expect log_lines(minder, "exercise") == [news] and habits_of("Bo").pattern.seconds[9] == 0
   })
 }
 
@@ -2427,8 +2432,8 @@ test "on a bad network, an exercise ends, breaks no safety rule, and fires nothi
       wait(1m)
     }
 
-    expect exercise_news(minder).size == 1
-    set_peer("building", :ok)
+    expect log_lines(minder, "exercise").size == 1
+    mend_network()
     pass_minutes(8)
     expect is_firing() == (chilled_after is not none) and Peers.flats[1].opened_at is none
     expect recorded(3).ticks.values()[1] == 0
