@@ -1,94 +1,37 @@
-// These tests run the real main against the building in building.tests, on simulated time.
+// These tests run the real main against the building in scenes/building.tests, on simulated time.
 import json
 import tasks
 import time
-import ./apartment { Habits }
-import ./building { Building, Flat, ValveCall }
-import ./config_file { ConfigFile, Entry }
-import ./ledger { Ledger }
-import ./pattern { Pattern }
-import ./store { Learned }
-import ./usage { Usage }
 import server/scenarios {
   Behavior, CommandResult, DiskFault, HostProcess, Peers, becomes_true, check_all_or_nothing,
   check_concurrent, move_clock, peer_address, power_loss, read_file, run_command, set_disk_fault,
   set_peer, set_peer_behavior, start_command, wait, write_file,
 }
+import ./apartment { Habits }
+import ./pattern { Pattern }
+import ./store { Learned }
+import ./usage { Usage }
+import ./scenes/building { Building, Flat, ValveCall }
+import ./scenes/helpers {
+  FewMinutes, Percent, RoundSecond, are_valves_closed, book_ok, booking_command, edit_config,
+  habits_of, hang, hourly_heat, is_firing, is_pumping, january_ledger, listing, log_lines,
+  mend_network, mistype_config, nine_on, pass_minutes, printed, recorded, recorded_hours,
+  run_arguments, run_away_for, saved_ledger, set_exercise, set_times, skip_to_day, start_bookable,
+  start_firing, start_minder, statement_for, try_booking, try_canceling, with_building,
+  with_exercise, with_ledger,
+}
 
 with scenarios, Peers = Building {}
 
-fn with_building(
-  from: Str = "06:00",
-  to: Str = "23:00",
-  count: Int = 6,
-  time_zone: Str = "UTC",
-  scene: fn(),
-) {
-  file = ConfigFile {
-    site: peer_address("building"),
-    apartments: building.names[..count].map(name => Entry { name, devices: name }),
-    from,
-    to,
-    rest: building.min_rest / 1m,
-    overrun: building.pump_overrun / 1m,
-  }
-
-  Peers.config = file
+// This is here because no other test module can name `main`.
+pub fn on_machine(time_zone: Str, config_text: Str, scene: fn()) {
   scenarios.run(
     main,
     autostart: false,
     settings: ["TZ={time_zone}"],
-    files: [("building.json", file.text())],
+    files: [("building.json", config_text)],
     scene,
   )
-}
-
-fn current_config() -> ConfigFile { Peers.config else panic("the scene has a config") }
-
-fn edit_config(change: fn(edit ConfigFile)) {
-  var file = current_config()
-  change(edit file)
-  write_file("building.json", file.text())
-  Peers.config = file
-}
-
-// The defaults are the program's. A scene begins with a rest of 4 minutes and an overrun of 2.
-fn set_times(rest: Int = 10, overrun: Int = 3, valve_wait: Int = 5) {
-  edit_config((edit file) => file = ConfigFile { ..file, rest, overrun, valve_wait })
-}
-
-fn set_exercise(field: Str) { edit_config((edit file) => file.exercise = field) }
-
-fn mistype_config(right: Str, wrong: Str) {
-  write_file("building.json", current_config().text().replace(right, wrong))
-}
-
-const run_arguments = "run --config building.json --data data"
-
-fn start_minder() -> HostProcess { start_command(run_arguments) }
-
-// A long `wait` would skip some of the minder's rounds.
-fn pass_minutes(minutes: Int) {
-  for _ in 0..minutes { wait(1m) }
-}
-
-fn is_firing() -> Bool { Clock.monotonic() < Peers.burner_until }
-
-fn log_lines(minder: HostProcess, containing: Str) -> List<Text> {
-  minder.stderr().lines().filter(line => line.contains(containing)).map(line => copy line)
-}
-
-// Calls to the devices under this path get no answer, until `mend_network`.
-fn hang(path: Str) {
-  set_peer_behavior("building", Behavior { response: :stall, path })
-}
-
-fn mend_network() { set_peer("building", :ok) }
-
-// The boiler fires for this long, and its relay accepts orders without carrying them out.
-fn run_away_for(time: Duration) {
-  Peers.ignores_orders = true
-  Peers.burner_until = Peers.advance() + time
 }
 
 test "a cold apartment is warmed to its target, and the others are left alone" {
@@ -369,10 +312,6 @@ test "however long an apartment has waited, the boiler is only lit for it with f
 
 // ## Learning
 
-fn nine_on(nth_day: Int) -> Moment {
-  (time.parse("2027-03-01T09:00:00Z") else panic("that's a time")) + 24h * nth_day
-}
-
 // Lets the first apartment start from 17 degrees at 09:00 on the scene's nth day. Returns how many
 // minutes before noon it reached 20.
 fn minutes_early(nth_day: Int) -> Int {
@@ -407,11 +346,6 @@ test "by the fifth morning, an apartment is within a step of its target, by any 
     pass_minutes((22 + 4 * 24) * 60)
     expect (Peers.flats[0].celsius - 20.0).abs() <= margin
   })
-}
-
-fn habits_of(name: Str) -> Habits {
-  saved = read_file("data/learned.json") else panic("it has been saved")
-  json.decode_saved<Learned>(saved).apartments[name]
 }
 
 test "an apartment that has become quicker is warmed in one firing, and is learned anew" {
@@ -457,16 +391,6 @@ test "an apartment learns nothing from a firing that doesn't reach it" {
 
 // ## Silent thermostats
 
-// The minutes of heat that the first apartment gets in each of the next few hours. The calls that
-// begin and end a firing may differ by some milliseconds.
-fn hourly_heat(hours: Int) -> List<Int> {
-  List.filled_by(hours, _ => {
-    before = Peers.flats[0].heated
-    pass_minutes(60)
-    (Peers.flats[0].heated - before + 100ms) / 1m
-  })
-}
-
 test "a silent apartment repeats its recent pattern, until its thermostat is back" {
   set_time_limit(120s)
   with_building(from: "10:00", to: "12:00", count: 1, () => {
@@ -487,12 +411,6 @@ test "a silent apartment repeats its recent pattern, until its thermostat is bac
     move_clock(21h)
     expect hourly_heat(1) == [0]
   })
-}
-
-// Sets the date to ten minutes before 09:00 on the scene's nth day, and waits until that hour.
-fn skip_to_day(nth_day: Int) {
-  move_clock(nine_on(nth_day) - 10m - Clock.now())
-  pass_minutes(10)
 }
 
 test "thermostats that die in warm weather don't leave their apartments cold 18 days later" {
@@ -708,14 +626,6 @@ test "a thermostat that has never answered gets a third of each timetabled hour"
 }
 
 // ## Stopping and starting
-
-// Starts the minder with one apartment far too cold, and returns once the boiler is firing.
-fn start_firing() -> HostProcess {
-  Peers.flats[0].celsius = 10.0
-  minder = start_minder()
-  expect becomes_true(10m, is_firing)
-  minder
-}
 
 test "a signal stops the boiler, and leaves the pump running and the valve open" {
   with_building(count: 2, () => {
@@ -997,8 +907,6 @@ test "the safety rules hold on a bad network" (chilled: [Bool; 8], loss: Percent
   })
 }
 
-type Percent = Int where 5 <= it <= 40
-
 // ## Saved data
 
 test "what was learned outlasts a power cut" {
@@ -1052,8 +960,6 @@ test "records that were saved without dates last eight days from when they're fi
   })
 }
 
-fn statement_for(month: Str) -> CommandResult { run_command("statement {month} --data data") }
-
 test "the statement divides a shared firing, and leaves out nobody" {
   with_building(count: 3, () => {
     for index in [0, 1] { Peers.flats[index].celsius = 10.0 }
@@ -1080,11 +986,6 @@ test "the statement divides a shared firing, and leaves out nobody" {
     expect statement_for("March").exit_code == 2
   })
 }
-
-const january_ledger = """
-  \{"months": \{"2027-01": \{"fired_seconds": 600,
-    "ticks": \{"Flat 1": 13000, "Flat 2": 13000, "Flat 3": 10000}}}}
-  """
 
 test "a statement from a mistyped folder says that there's no ledger in it" {
   with_building(() => {
@@ -1121,14 +1022,6 @@ test "whatever is in the folder, only a ledger that was read can say that nothin
       or refused.stderr.contains("no ledger in data")
       or refused.stderr.contains("data/ledger.json")
   })
-}
-
-fn saved_ledger() -> Ledger {
-  json.decode_saved<Ledger>(read_file("data/ledger.json") else panic("it has been saved"))
-}
-
-fn recorded(month: time.Month) -> Usage {
-  saved_ledger().months.get(time.YearMonth { year: 2027, month }) else panic("that month has begun")
 }
 
 test "a tenant whose valve is stuck shut pays nothing for a neighbor's heat" {
@@ -1213,7 +1106,6 @@ test "whenever a runaway comes, a silent apartment has its heat, and pays for li
 }
 
 type Interruption = nothing | restart | power_cut | boiler_unreachable
-type FewMinutes = Int where 1 <= it <= 8
 data Runaway { is_for_second: Bool, interruptions: [(Interruption, FewMinutes); 3] }
 
 fn seconds_charged_since(before: Usage) -> List<Int> {
@@ -1596,23 +1488,6 @@ test "an unknown time zone is refused" {
 
 // ## Making bookings
 
-// The first two apartments are "Flat 1" and "Flat 2", and the minder has run here before.
-fn with_ledger(time_zone: Str = "UTC", scene: fn()) {
-  with_building(count: 2, time_zone: time_zone, () => {
-    edit_config((edit file) => {
-      for index, edit each in file.apartments { each.name = "Flat {index + 1}" }
-    })
-
-    write_file("data/ledger.json", january_ledger)
-    scene()
-  })
-}
-
-fn booking_command(words: Str) -> Text { "{words} --config building.json --data data" }
-fn try_booking(words: Str) -> CommandResult { run_command(booking_command(words)) }
-fn listing() -> CommandResult { run_command("bookings --data data") }
-fn printed(lines: [Str]) -> CommandResult { CommandResult { stdout: lines.join("\n") + "\n" } }
-
 const holiday = "away 'Flat 2' --from 2099-01-10T08:00 --until 2099-01-24T18:00"
 const holiday_line = "1 Flat 2: away from 2099-01-10T08:00 until 2099-01-24T18:00"
 const guest = "warm 'Flat 2' 19 --from 2099-01-15T09:00 --until 2099-01-15T12:00"
@@ -1632,8 +1507,6 @@ test "bookings are numbered, printed in local time, and listed until they end" {
     expect try_booking(guest).stdout.starts_with("4 ")
   })
 }
-
-fn try_canceling(number: Int) -> CommandResult { run_command("cancel {number} --data data") }
 
 test "canceling a booking leaves the others as they are, and doesn't free its number" {
   with_ledger(() => {
@@ -1775,15 +1648,6 @@ test "wherever a save fails, it changes nothing and uses no number" {
 
 // ## Heating by bookings
 
-fn book_ok(words: Str) { expect try_booking(words).exit_code == 0 }
-
-// Returns once it has saved a ledger, so that it can take bookings.
-fn start_bookable() -> HostProcess {
-  minder = start_minder()
-  wait(5s)
-  minder
-}
-
 // Of the log's lines, only those that begin "booked: " or "canceled: " have this.
 const booked_or_canceled = "ed: "
 
@@ -1821,8 +1685,6 @@ test "extra warmth is ready on time, shares its firing, and is charged as usual"
     }
   })
 }
-
-type RoundSecond = Int where 0 <= it < 30
 
 test "each booking and cancellation is taken up within a minute, with no rest, and logged once" (
   second: RoundSecond,
@@ -1925,11 +1787,6 @@ test "a silent apartment is heated though its tenant is away, and for warmth unt
     expect try_canceling(2).exit_code == 0
     expect hourly_heat(1) == [0]
   })
-}
-
-fn recorded_hours(name: Str) -> List<Int> {
-  seconds = habits_of(name).pattern.seconds
-  List.filled_by(24, hour => hour).filter(hour => seconds[hour] is not none)
 }
 
 test "neither a holiday nor early warmth becomes a pattern, and a neighbor's is still recorded" {
@@ -2128,20 +1985,12 @@ test "a mistake in the exercise is refused as in any bad config" {
     refused = run_command(run_arguments)
     expect refused.exit_code == 2 and refused.stdout == "" and Peers.now is none
     expect refused.stderr.contains("building.json") and refused.stderr.contains(message)
-    expect try_booking(guest) == refused and listing() == printed(["No bookings"])
+    expect try_booking("warm 'Flat 2' 19 --from 2099-01-15T09:00 --until 2099-01-15T12:00")
+      == refused
+    expect listing() == printed(["No bookings"])
   })
 }
 
-// The scene's exercise is at 09:10, ten minutes after it begins.
-fn with_exercise(count: Int = 2, time_zone: Str = "UTC", scene: fn()) {
-  with_building(count: count, time_zone: time_zone, () => {
-    set_exercise(`{"day": "mon", "at": "09:10"}`)
-    scene()
-  })
-}
-
-fn is_pumping() -> Bool { Clock.monotonic() < Peers.pump_until }
-fn are_valves_closed() -> Bool { Peers.flats.all(flat => flat.opened_at is none) }
 fn has_pumped(time: Duration) -> Bool { time <= Peers.pumped + 100ms and Peers.pumped <= time + 2s }
 
 test "an exercise opens every valve, whatever is booked, then runs the pump, then closes them" {
