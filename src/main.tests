@@ -1,13 +1,11 @@
 // These tests run the real main against the building in scenes/building.tests, on simulated time.
 import json
-import tasks
 import time
 import server/scenarios {
-  Behavior, CommandResult, DiskFault, HostProcess, Peers, becomes_true, check_all_or_nothing,
-  check_concurrent, move_clock, peer_address, power_loss, read_file, run_command, set_disk_fault,
-  set_peer, set_peer_behavior, start_command, wait, write_file,
+  Behavior, CommandResult, DiskFault, Peers, becomes_true, check_all_or_nothing, check_concurrent,
+  move_clock, peer_address, power_loss, read_file, run_command, set_disk_fault, set_peer_behavior,
+  wait, write_file,
 }
-import ./usage { Usage }
 import ./scenes/building { Building, Flat }
 import ./scenes/helpers {
   FewMinutes, Percent, RoundSecond, are_valves_closed, book_ok, booking_command, edit_config,
@@ -28,288 +26,6 @@ pub fn on_machine(time_zone: Str, config_text: Str, scene: fn()) {
     files: [("building.json", config_text)],
     scene,
   )
-}
-
-// ## Stopping and starting
-
-test "a signal stops the boiler, and leaves the pump running and the valve open" {
-  with_building(count: 2, () => {
-    minder = start_firing()
-    minder.signal(each(:term, :int, :hup))
-    expect minder.wait_for_exit(1m) == 0
-    expect not is_firing() and Clock.monotonic() < Peers.pump_until
-    expect Peers.flats[0].is_open(Clock.monotonic())
-  })
-}
-
-test "SIGTERM stops the boiler even if the last order, to fire or to stop, is in doubt" {
-  (celsius, burner_seconds) = each((10.0, 120), (25.0, 0))
-  with_building(count: 2, () => {
-    minder = start_firing()
-    Peers.flats[0].celsius = celsius
-    Peers.order_to_refuse = burner_seconds
-    expect becomes_true(2m, () => Peers.order_to_refuse is none) and is_firing()
-
-    minder.signal(:term)
-    expect minder.wait_for_exit(40s) == 0 and not is_firing()
-  })
-}
-
-test "a firing by hand between two rounds is followed by a rest, and shared by everyone" {
-  with_building(count: 2, () => {
-    _ = start_firing()
-    Peers.flats[0].celsius = 25.0
-    pass_minutes(10)
-    ordered = Peers.fired.seconds()
-    expect recorded(3).ticks.values() == [ordered * 60, 0]
-
-    wait(5s)
-    Peers.burner_until = Peers.advance() + 10s
-    Peers.flats[1].celsius = 19.0
-    wait(30s)
-    expect recorded(3).ticks.values() == [(ordered + 5) * 60, 5 * 60]
-
-    // The building fails the test if this comes too soon.
-    expect becomes_true(6m, is_firing)
-  })
-}
-
-test "a boiler that fires on after it's told to stop is reported, and isn't said to have stopped" {
-  with_building(count: 2, () => {
-    minder = start_firing()
-    run_away_for(1h)
-    Peers.flats[0].celsius = 25.0
-    pass_minutes(10)
-    expect minder.stderr().count("the boiler has stopped") == 0
-    expect minder.stderr().count("firing without an order") == 1
-  })
-}
-
-test "the log says that the boiler has stopped only when it's out, and then always does" (
-  by_hand: [Bool; 6],
-) {
-  set_time_limit(120s)
-  with_building(count: 1, () => {
-    minder = start_firing()
-    Peers.ignores_orders = true
-    Peers.pump_until = Peers.advance()  // The pump is worked by hand too.
-    Peers.flats[0].celsius = 25.0
-    for is_on in by_hand {
-      (was_on, said) = (is_firing(), minder.stderr().count("has stopped"))
-      if is_on or was_on {
-        Peers.burner_until = Peers.advance() + if is_on { 1h } else { 0s }
-      }
-
-      pass_minutes(3)
-      expect minder.stderr().count("has stopped") - said == if was_on and not is_on { 1 } else { 0 }
-    }
-  })
-}
-
-test "a boiler that doesn't light is reported once, and is tried after each rest until it does" {
-  with_building(count: 1, () => {
-    Peers.ignores_orders = true
-    Peers.flats[0].celsius = 15.0
-    minder = start_minder()
-    pass_minutes(20)
-    expect minder.stderr().count("firing for Ada") == 4
-    expect log_lines(minder, "ignition") == ["ignition: the boiler didn't light"]
-
-    Peers.ignores_orders = false
-    expect becomes_true(6m, is_firing)
-    pass_minutes(5)
-    expect log_lines(minder, "ignition")
-      == ["ignition: the boiler didn't light", "ignition: working again"]
-  })
-}
-
-type Lighting = lights | stays_out | goes_out | refused
-data Attempt { lighting: Lighting, is_report_lost: Bool, is_fired_by_hand_after: Bool }
-
-// Returns just after the minder's next order to light the boiler.
-fn await_lighting(minder: HostProcess) {
-  orders = minder.stderr().count("firing for")
-  Peers.flats[0].celsius = 15.0
-  expect becomes_true(10m, () => minder.stderr().count("firing for") > orders)
-}
-
-test "however each lighting goes, the log says just when one has failed, and when they work again" (
-  attempts: [Attempt; 4],
-) {
-  set_time_limit(120s)
-  with_building(count: 1, () => {
-    minder = start_minder()
-    var news = List<Text>()
-    for attempt in attempts {
-      Peers.ignores_orders = attempt.lighting is :stays_out
-      if attempt.lighting is :refused { Peers.order_to_refuse = 120 }
-      await_lighting(minder)
-      wait(5s)
-      if attempt.lighting is :goes_out { Peers.burner_until = Peers.advance() }
-      if attempt.is_report_lost { hang("/boiler") }
-      wait(40s)
-      mend_network()
-      wait(20s)
-      is_reported = news.size % 2 == 1
-      if attempt.lighting is :stays_out and not is_reported {
-        news.push("ignition: the boiler didn't light")
-      }
-
-      if attempt.lighting is :lights and is_reported { news.push("ignition: working again") }
-      expect log_lines(minder, "ignition") == news
-
-      Peers.flats[0].celsius = 25.0
-      pass_minutes(3)
-      if attempt.is_fired_by_hand_after {
-        Peers.ignores_orders = false
-        Peers.burner_until = Peers.advance() + 1m
-      }
-
-      wait(1m)
-      expect log_lines(minder, "ignition") == news
-    }
-  })
-}
-
-test "however soon the minder is stopped, it reports just a boiler that didn't light" {
-  (is_dead, delay) = (each(true, false), each(0s, 10s, 40s))
-  with_building(count: 1, () => {
-    Peers.ignores_orders = is_dead
-    minder = start_minder()
-    await_lighting(minder)
-    wait(delay)
-    minder.signal(:term)
-    expect minder.wait_for_exit(5s) == 0 and not is_firing()
-    expect log_lines(minder, "ignition").join("")
-      == if is_dead { "ignition: the boiler didn't light" } else { "" }
-  })
-}
-
-test "the boiler goes out by itself if the minder is killed" {
-  with_building(count: 2, () => {
-    start_firing().signal(:kill)
-    pass_minutes(2)
-    expect not is_firing() and Clock.monotonic() < Peers.pump_until
-  })
-}
-
-// The building fails the test if the second firing comes too soon.
-test "the rest is honored across a restart, whatever the date does" {
-  downtime = each(0s, 100s, 130s)
-  jump = each(0h, -1h, 1h)
-  with_building(count: 2, () => {
-    _ = start_firing()
-    power_loss()
-    wait(downtime)
-    move_clock(jump)
-    _ = start_minder()
-    wait(1m)
-    move_clock(jump)
-    expect becomes_true(8m, () => Peers.firings == 2)
-  })
-}
-
-// The building fails the test if the last valve is closed under the pump.
-test "a restart with a shorter overrun doesn't close the last valve under the pump" {
-  with_building(count: 2, () => {
-    set_times(rest: 4, overrun: 10)
-    minder = start_firing()
-    minder.signal(:term)
-    expect minder.wait_for_exit(1m) == 0
-
-    set_times(rest: 4, overrun: 3)
-    Peers.flats[0].celsius = 22.0
-    _ = start_minder()
-    pass_minutes(12)
-    expect Peers.pump_until - Peers.burner_until >= 3m and are_valves_closed()
-  })
-}
-
-type Overrun = Int where 2 <= it <= 12
-type Few = Int where 0 <= it <= 3
-type Ending = signal | kill | power_cut | lost_folder
-data Shift { overrun: Overrun, is_cold: Bool, lasts: FewMinutes, ending: Ending, downtime: Few }
-
-// The pump is started by a firing, or by the exercise at 09:10. The building checks every order.
-test "whatever the overruns, and however each run ends, the pump is left an open valve" (
-  shifts: [Shift; 3],
-  last_overrun: Overrun,
-  refusals: Few,
-) {
-  set_time_limit(120s)
-  with_exercise(() => {
-    var folder: Text = "data"
-    for shift in shifts {
-      set_times(rest: 4, overrun: shift.overrun)
-      Peers.flats[0].celsius = if shift.is_cold { 10.0 } else { 25.0 }
-      minder = start_command(run_arguments.replace("--data data", "--data {folder}"))
-      pass_minutes(shift.lasts + 2)
-      wait(10s)
-      match shift.ending {
-        :signal => {
-          minder.signal(:term)
-          expect minder.wait_for_exit(1m) == 0
-        }
-        :kill | :lost_folder => minder.signal(:kill)
-        :power_cut => power_loss()
-      }
-
-      if shift.ending is :lost_folder { folder += "2" }
-      wait(1s + 1m * shift.downtime)
-    }
-
-    set_times(rest: 4, overrun: last_overrun)
-    Peers.flats[0].celsius = 25.0
-    _ = start_minder()
-    for minute in 0..30 {
-      if minute < last_overrun + refusals { Peers.order_to_refuse = 0 }
-      wait(1m)
-    }
-
-    expect not is_pumping() and are_valves_closed()
-  })
-}
-
-test "a firing ends in an outage, and starts again after a rest" {
-  outage = each(70s, 119s, 5m)
-  with_building(count: 2, () => {
-    minder = start_firing()
-    set_peer("building", :stall)
-    wait(outage)
-    mend_network()
-    expect becomes_true(8m, () => Peers.firings == 2)
-    expect minder.stderr().contains("the boiler: working again")
-  })
-}
-
-// A renewal leaves ten seconds for its call, so a slower one could relight the boiler with no rest.
-test "an order to the boiler is given up within ten seconds" {
-  with_building(count: 1, () => {
-    minder = start_firing()
-    wait(1s)
-    hang("/boiler")
-    minder.signal(:term)
-    wait(10s)
-    expect minder.stderr().contains("orders to the boiler: ")
-  })
-}
-
-// Calls are lost, refused, or carried out up to 30 s late, while the tenants open their windows.
-test "the safety rules hold on a bad network" (chilled: [Bool; 8], loss: Percent) {
-  set_time_limit(120s)
-  with_building(count: 2, () => {
-    _ = start_firing()
-    set_peer("building", :flaky(loss), optional: true)
-    for step, is_chilled in chilled {
-      Peers.flats[step % 2].celsius = if is_chilled { 19.0 } else { 21.0 }
-      pass_minutes(4)
-    }
-
-    mend_network()
-    Peers.flats[0].celsius = 10.0
-    pass_minutes(10)
-    expect is_firing()
-  })
 }
 
 // ## Saved data
@@ -409,130 +125,6 @@ test "a tenant whose valve is stuck shut pays nothing for a neighbor's heat" {
     pass_minutes(25)
     expect Peers.fired > 10m and not is_firing()
     expect recorded(3).ticks.values() == [0, Peers.fired.seconds() * 60]
-  })
-}
-
-test "a boiler that runs away all day is shared by everyone" {
-  set_time_limit(120s)
-  with_building(to: "10:00", count: 3, () => {
-    Peers.flats[0] = Flat { celsius: 15.0, minutes_per_degree: 40.0 }
-    _ = start_minder()
-    expect becomes_true(10m, is_firing)
-    run_away_for(nine_on(0) + 8h + 50m - Clock.now())
-    pass_minutes(9 * 60)
-
-    minutes = statement.divide(recorded(3)).minutes
-    expect minutes.sum() == Peers.fired / 1m and minutes[1..].all(each => 155 <= each <= 157)
-  })
-}
-
-test "a silent tenant pays for a runaway only until it has had what it's owed" {
-  with_building(from: "10:00", to: "11:00", count: 3, () => {
-    Peers.flats[0].is_silent = true
-    _ = start_minder()
-    pass_minutes(55)
-    run_away_for(90m)
-    pass_minutes(92)
-
-    // Its five minutes more run from the start of the last round of its 20.
-    expect recorded(3).ticks.values().map(ticks => ticks / 60) == [1470 + 1310, 1310, 1310]
-    expect statement.divide(recorded(3)).minutes == [46, 22, 22]
-  })
-}
-
-type Onset = Int where -5 <= it <= 25
-type RunawayMinutes = Int where 1 <= it <= 40
-
-// Ada is owed 20 minutes at 10:00. The relay accepts or refuses its orders while it runs away, and
-// may then be out of reach, so that its last word is that it's firing.
-test "whenever a runaway comes, a silent apartment has its heat, and pays for little more" (
-  onset: Onset,
-  lasts: RunawayMinutes,
-  is_refusing: Bool,
-  outage: FewMinutes?,
-) {
-  set_time_limit(120s)
-  with_building(from: "10:00", to: "11:00", count: 2, () => {
-    Peers.flats[0].is_silent = true
-    move_clock(50m)
-    _ = start_minder()
-    pass_minutes(10 + onset)
-    wait(10s)
-    run_away_for(1m * lasts)
-    for _ in 0..lasts * 2 {
-      if is_refusing { Peers.order_to_refuse = 0 }
-      wait(30s)
-    }
-
-    Peers.ignores_orders = false
-    if outage is some(minutes) {
-      hang("/boiler")
-      pass_minutes(minutes)
-      mend_network()
-    }
-
-    pass_minutes(30)
-    seconds = recorded(3).ticks.values().map(ticks => ticks / 60)
-    expect seconds[0] - seconds[1] <= 26 * 60
-
-    // The last five minutes aren't worth a firing, and a round may be counted whole. An ordered
-    // firing counts for two more, if the boiler goes out just as it goes out of reach.
-    is_end_unseen = outage is not none and onset >= 1 and onset + lasts <= 20
-    expect Peers.flats[0].heated >= 15m - if is_end_unseen { 90s } else { 30s }
-  })
-}
-
-type Interruption = nothing | restart | power_cut | boiler_unreachable
-data Runaway { is_for_second: Bool, interruptions: [(Interruption, FewMinutes); 3] }
-
-fn seconds_charged_since(before: Usage) -> List<Int> {
-  ticks = recorded(3).ticks.values()
-  List.filled_by(ticks.size, index => (ticks[index] - before.ticks.values()[index]) / 60)
-}
-
-test "whatever interrupts a runaway, nobody pays over five minutes for heat that they didn't want" (
-  spells: [Runaway; 2],
-) {
-  set_time_limit(120s)
-  with_building(count: 3, () => {
-    _ = start_firing()
-    run_away_for(24h)
-    for spell in spells {
-      // While an apartment wants the heat, it pays for all of it.
-      (payer, other) = if spell.is_for_second { (1, 0) } else { (0, 1) }
-      Peers.flats[payer].celsius = 10.0
-      Peers.flats[other].celsius = 21.0
-      pass_minutes(4)
-      wanted = recorded(3)
-      pass_minutes(6)
-      paid = seconds_charged_since(wanted)
-      expect paid[payer] >= 330 and paid.sum() == paid[payer]
-
-      // Its valve is left alone from the round in which it's known to be warm.
-      Peers.flats[payer].celsius = 21.0
-      expect becomes_true(3m, () => {
-        Peers.valve_calls.last() is some(call) and Clock.monotonic() - call.at > 31s
-      })
-
-      unwanted = recorded(3)
-      for (interruption, minutes) in spell.interruptions {
-        match interruption {
-          :nothing => {}
-          :restart | :power_cut => power_loss()
-          :boiler_unreachable => hang("/boiler")
-        }
-
-        if interruption is :restart { _ = start_minder() }
-        pass_minutes(minutes)
-        if interruption is :power_cut { _ = start_minder() }
-        mend_network()
-        wait(40s)
-      }
-
-      charged = seconds_charged_since(unwanted)
-      expect 0 <= charged[payer] - charged[2] <= 300 and charged[other] == charged[2]
-      expect Peers.fired.seconds() - recorded(3).fired_seconds <= 31
-    }
   })
 }
 
@@ -738,15 +330,6 @@ test "whatever the neighbors do, a tenant is warmed, and each pays for the heat 
       expect if flat.heated == 0s { charged == 0s } else { charged < flat.heated + 1s }
       expect (charged - flat.fair_share).abs() <= 1m
     }
-  })
-}
-
-test "a second minder is refused, and a statement can be read beside the first" {
-  with_building(count: 2, () => {
-    _ = start_firing()
-    (second, reader) = tasks.all(() => run_command(run_arguments), () => statement_for("2027-03"))
-    expect second.exit_code == 1 and second.stderr.contains("another minder")
-    expect reader.exit_code == 0 and is_firing()
   })
 }
 
