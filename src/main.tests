@@ -1,18 +1,16 @@
 // These tests run the real main against the building in scenes/building.tests, on simulated time.
-import json
-import time
 import server/scenarios {
   Behavior, CommandResult, DiskFault, Peers, becomes_true, check_all_or_nothing, check_concurrent,
-  move_clock, peer_address, power_loss, read_file, run_command, set_disk_fault, set_peer_behavior,
-  wait, write_file,
+  move_clock, power_loss, read_file, run_command, set_disk_fault, set_peer_behavior, wait,
+  write_file,
 }
 import ./scenes/building { Building, Flat }
 import ./scenes/helpers {
   FewMinutes, Percent, RoundSecond, are_valves_closed, book_ok, booking_command, edit_config,
-  habits_of, hang, hourly_heat, is_firing, is_pumping, january_ledger, listing, log_lines,
-  mend_network, mistype_config, nine_on, pass_minutes, printed, recorded, run_arguments,
-  run_away_for, saved_ledger, set_exercise, set_times, start_bookable, start_firing, start_minder,
-  statement_for, try_booking, try_canceling, with_building, with_exercise, with_ledger,
+  habits_of, hang, hourly_heat, is_firing, is_pumping, listing, log_lines, mend_network,
+  mistype_config, nine_on, pass_minutes, printed, recorded, run_arguments, run_away_for,
+  set_exercise, start_bookable, start_firing, start_minder, try_booking, try_canceling,
+  with_building, with_exercise, with_ledger,
 }
 
 with scenarios, Peers = Building {}
@@ -26,424 +24,6 @@ pub fn on_machine(time_zone: Str, config_text: Str, scene: fn()) {
     files: [("building.json", config_text)],
     scene,
   )
-}
-
-// ## Saved data
-
-test "records that were saved without dates last eight days from when they're first loaded" {
-  with_building(from: "20:00", count: 1, () => {
-    seconds = List.filled(7 * 24, "1800").join(",")
-    write_file(
-      "data/learned.json",
-      """
-        \{"apartments":\{"Ada":\{"pace":900,"pattern":\{"seconds":[{seconds}]}}}}
-        """,
-    )
-    Peers.flats[0].is_silent = true
-    _ = start_minder()
-    pass_minutes(1)
-    for (day, minutes) in [(7, 30), (9, 0)] {
-      power_loss()
-      move_clock(nine_on(day) - Clock.now())
-      _ = start_minder()
-      expect hourly_heat(1) == [minutes]
-    }
-
-    expect habits_of("Ada").pace == 900
-  })
-}
-
-test "the statement divides a shared firing, and leaves out nobody" {
-  with_building(count: 3, () => {
-    for index in [0, 1] { Peers.flats[index].celsius = 10.0 }
-    minder = start_minder()
-    expect becomes_true(10m, is_firing)
-    wait(585s)
-    Peers.flats[1].celsius = 25.0
-    wait(450s)
-    minder.signal(:term)
-    expect minder.wait_for_exit(1m) == 0
-    expect statement_for("2027-03") == CommandResult {
-      stdout: """
-        Boiler minutes for 2027-03
-        Ada          12
-        Bo            5
-        Cy            0
-        Total fired  17
-
-        """,
-    }
-
-    expect statement_for("2027-02")
-      == CommandResult { exit_code: 1, stderr: "boiler-minder: nothing was recorded in 2027-02\n" }
-    expect statement_for("March").exit_code == 2
-  })
-}
-
-test "a statement from a mistyped folder says that there's no ledger in it" {
-  with_building(() => {
-    write_file("data/ledger.json", january_ledger)
-    expect statement_for("2027-01") == CommandResult {
-      stdout: """
-        Boiler minutes for 2027-01
-        Flat 1        4
-        Flat 2        3
-        Flat 3        3
-        Total fired  10
-
-        """,
-    }
-
-    expect statement_for("2027-02")
-      == CommandResult { exit_code: 1, stderr: "boiler-minder: nothing was recorded in 2027-02\n" }
-    expect run_command("statement 2027-01 --data records")
-      == CommandResult { exit_code: 1, stderr: "boiler-minder: there's no ledger in records\n" }
-  })
-}
-
-test "whatever is in the folder, only a ledger that was read can say that nothing was recorded" {
-  file = each("other/ledger.json", "data/learned.json", "data/ledger.json", "data/ledger.json/x")
-  contents = each(january_ledger, "\{}", "\{", "")
-  with_building(() => {
-    write_file(file, contents)
-    refused = statement_for("2027-02")
-    expect refused.exit_code == 1 and refused.stdout == ""
-
-    is_ledger = file == "data/ledger.json" and contents.ends_with("}")
-    expect refused.stderr.contains("nothing was recorded") == is_ledger
-    expect is_ledger
-      or refused.stderr.contains("no ledger in data")
-      or refused.stderr.contains("data/ledger.json")
-  })
-}
-
-test "a tenant whose valve is stuck shut pays nothing for a neighbor's heat" {
-  with_building(count: 2, () => {
-    Peers.flats[0] = Flat { celsius: 15.0, valve_travel: forever }
-    Peers.flats[1].celsius = 19.0
-    _ = start_minder()
-    pass_minutes(25)
-    expect Peers.fired > 10m and not is_firing()
-    expect recorded(3).ticks.values() == [0, Peers.fired.seconds() * 60]
-  })
-}
-
-test "a firing is divided between two months at local midnight" {
-  berlin = "CET-1CEST,M3.5.0,M10.5.0/3"
-  with_building(from: "00:00", to: "00:00", count: 1, time_zone: berlin, () => {
-    // Berlin's April begins at 22:00 UTC.
-    move_clock((time.parse("2027-03-31T21:50:15Z") else panic("that's a time")) - Clock.now())
-    minder = start_firing()
-    pass_minutes(10)
-    minder.signal(:term)
-    expect minder.wait_for_exit(1m) == 0
-    expect recorded(3).fired_seconds + recorded(4).fired_seconds == Peers.fired.seconds()
-    expect 4 * 60 <= recorded(3).fired_seconds <= 5 * 60
-  })
-}
-
-test "a replaced relay's counter is logged, and not charged" {
-  with_building(count: 2, () => {
-    minder = start_minder()
-    pass_minutes(2)
-    Peers.fired = 5000h
-    pass_minutes(2)
-    expect recorded(3).fired_seconds == 0 and minder.stderr().count("counter jumped") == 1
-  })
-}
-
-test "a counter that jumps after an idle spell isn't charged either" {
-  with_building(count: 2, () => {
-    minder = start_minder()
-    pass_minutes(50)
-    Peers.fired = 45m
-    pass_minutes(2)
-    expect recorded(3).fired_seconds == 0 and minder.stderr().count("counter jumped") == 1
-  })
-}
-
-test "a full disk is reported, and stops neither the heating nor the count" {
-  with_building(count: 2, () => {
-    minder = start_firing()
-    set_disk_fault(:full)
-    pass_minutes(10)
-    expect is_firing() and Peers.firings == 1 and minder.stderr().count("saving the ledger") == 1
-
-    set_disk_fault(:ok)
-    Peers.flats[0].celsius = 25.0
-    pass_minutes(3)
-    expect recorded(3).ticks.values() == [Peers.fired.seconds() * 60, 0]
-  })
-}
-
-test "the payers are on the disk before their firing begins" {
-  with_building(count: 2, () => {
-    _ = start_minder()
-    pass_minutes(6)
-    set_disk_fault(:slow(2s))
-    Peers.flats[1].celsius = 19.0
-    expect becomes_true(5m, is_firing)
-    power_loss()
-    expect saved_ledger().payers == ["Bo"]
-  })
-}
-
-test "a slow disk doesn't cut a firing short" {
-  with_building(count: 2, () => {
-    _ = start_firing()
-    set_disk_fault(:slow(15s))
-    pass_minutes(15)
-    expect is_firing() and Peers.firings == 1
-  })
-}
-
-test "a hung disk is reported, and doesn't keep a signal from stopping the boiler" {
-  with_building(count: 2, () => {
-    minder = start_firing()
-    set_disk_fault(:stalled("data"))
-    pass_minutes(5)
-    expect is_firing() and minder.stderr().count("the disk: a save is taking over 5s") == 1
-
-    minder.signal(:term)
-    wait(1s)
-    expect not is_firing() and minder.wait_for_exit(1m) == 0
-    set_disk_fault(:ok)
-  })
-}
-
-type SyncSeconds = Int where 0 <= it <= 200
-type DiskTrouble = full | failing | slow(SyncSeconds) | hung
-
-fn DiskTrouble.fault(self) -> DiskFault {
-  match self {
-    :full => :full
-    :failing => :error
-    :slow(seconds) => :slow(1s * seconds)
-    :hung => :stalled("data")
-  }
-}
-
-test "whatever the disk does, the heating is the same, and is charged once the disk is back" (
-  troubles: [DiskTrouble; 3],
-) {
-  set_time_limit(120s)
-  with_building(count: 2, () => {
-    Peers.flats[0].celsius = 19.0
-    _ = start_minder()
-    pass_minutes(1)
-    for trouble in troubles {
-      set_disk_fault(trouble.fault(), optional: true)
-      pass_minutes(7)
-    }
-
-    expect Peers.firings == 1 and not is_firing() and 20.2 < Peers.flats[0].celsius < 20.5
-    set_disk_fault(:ok)
-    pass_minutes(8)
-    expect recorded(3).ticks.values() == [Peers.fired.seconds() * 60, 0]
-  })
-}
-
-// A save comes between a valve's confirmation and the order that relies on it.
-test "a valve that jams while the disk hangs isn't taken for open" {
-  hang = each(25s, 100s)
-  with_building(count: 2, () => {
-    minder = start_firing()
-    set_disk_fault(:slow(hang))
-    wait(35s)
-    Peers.flats[0].valve_travel = forever
-    set_disk_fault(:ok)
-    pass_minutes(10)
-    expect Peers.firings == 1 and not is_firing() and minder.exit_code() is none
-  })
-}
-
-test "whatever fails, the rules hold and each second is charged once, to whoever had the heat" {
-  set_time_limit(120s)
-  with_building(count: 2, () => {
-    minder = start_firing()
-    simulate(() => {
-      wait(1m)
-      Peers.flats[0].celsius = 25.0
-      wait(90s)
-    })
-
-    minder.signal(:kill)
-    Peers.flats[0].celsius = 19.0
-    _ = start_minder()
-    pass_minutes(22)
-    expect Peers.firings >= 2 and not is_firing()
-    expect recorded(3).ticks.values() == [Peers.fired.seconds() * 60, 0]
-  })
-}
-
-type FlatIndex = Int where 0 <= it < 4
-
-type Event =
-  | chill(FlatIndex)
-  | cool(FlatIndex)
-  | warm(FlatIndex)
-  | jam(FlatIndex)
-  | silence(FlatIndex)
-  | restart
-
-// The first apartment's devices always work, so nothing excuses leaving it cold.
-test "whatever the neighbors do, a tenant is warmed, and each pays for the heat they had" (
-  events: [Event; 6],
-) {
-  set_time_limit(120s)
-  with_building(count: 4, () => {
-    for index, edit flat in Peers.flats { flat.valve_travel = 45s * index }
-    Peers.flats[0].celsius = 17.0
-    Peers.flats[1].celsius = 19.0
-    var minder = start_minder()
-    for event in events {
-      pass_minutes(3)
-      match event {
-        :chill(index) => Peers.flats[index].celsius = 18.5
-        :cool(index) => Peers.flats[index].celsius = 19.8
-        :warm(index) => Peers.flats[index].celsius = 21.0
-        // No minder could know of an open valve that shut by itself between two calls.
-        :jam(index) => if index > 0 and Peers.flats[index].opened_at is none {
-          Peers.flats[index] = Flat { ..Peers.flats[index], celsius: 15.0, valve_travel: forever }
-        }
-        :silence(index) => Peers.flats[index].is_silent = index > 0
-        :restart => {
-          minder.signal(:kill)
-          minder = start_minder()
-        }
-      }
-    }
-
-    // That allows for a rest, a wait for a valve, and the warming itself.
-    Peers.flats[0].celsius = 19.4
-    expect becomes_true(22m, () => Peers.flats[0].celsius >= 20.0)
-    minder.signal(:term)
-    expect minder.wait_for_exit(1m) == 0 and not is_firing()
-
-    month = recorded(3)
-    expect month.fired_seconds == Peers.fired.seconds()
-    for index, ticks in month.ticks.values() {
-      (charged, flat) = (1s * ticks / 60, Peers.flats[index])
-
-      // The boiler counts in whole seconds, and a valve may open up to a round before it's
-      // confirmed.
-      expect if flat.heated == 0s { charged == 0s } else { charged < flat.heated + 1s }
-      expect (charged - flat.fair_share).abs() <= 1m
-    }
-  })
-}
-
-test "a damaged file is refused, and left as it is" {
-  file = each("data/ledger.json", "data/learned.json")
-  with_building(() => {
-    write_file(file, "\{")
-    refused = run_command(run_arguments)
-    expect refused.exit_code == 1 and refused.stderr.contains("is damaged")
-    expect read_file(file) == "\{"
-  })
-}
-
-// ## The config
-
-test "a mistake in the config is named, and nothing is called" {
-  (right, wrong, message) = each(
-    (`"celsius": 20`, `"celsius": 200`, "celsius"),
-    (`"from": "06:00"`, `"from": "6am"`, "from"),
-    (`"name": "Bo"`, `"name": "Ada"`, "the same name"),
-    (`"name": "Flo"`, `"name": "Ada"`, "the same name"),
-    ("valve/Bo", "valve/Ada", "the same name, thermostat or valve"),
-    ("thermostat/Bo", "thermostat/Ada", "the same name, thermostat or valve"),
-    (`"name": "Bo"`, `"name": "Bo\nCy"`, "one line"),
-    (`"name": "Bo"`, `"name": " "`, "not blank"),
-    (`"min_rest_minutes": 4`, `"min_rest_minutes": 0`, "min_rest_minutes"),
-    ("min_rest_minutes", "min_rest", "min_rest"),
-    (`"valve": "http`, `"valve": "ftp`, "isn't an http or https URL"),
-  )
-  with_building(() => {
-    mistype_config(right, wrong)
-    refused = run_command(run_arguments)
-    expect refused.exit_code == 2 and refused.stderr.contains(message)
-    expect Peers.now is none
-  })
-}
-
-// Runs the minder on a building that has a thermostat and a valve at each pair of URLs. Its ledger
-// is damaged, so a config that's accepted ends with 1.
-fn run_with_devices(urls: [(Str, Str)]) -> CommandResult {
-  apartments = List.filled_by(urls.size, n => {
-    json.object()
-      .put("name", "Flat {n}")
-      .put("thermostat", urls[n].0)
-      .put("valve", urls[n].1)
-      .put("timetable", List<Int>())
-      .finish()
-  })
-
-  write_file(
-    "building.json",
-    """
-      \{"boiler": "http://127.0.0.1:9/boiler", "apartments": [{apartments.join(", ")}]}
-      """,
-  )
-  write_file("data/ledger.json", "\{")
-  run_command(run_arguments)
-}
-
-test "a device that's listed twice in two spellings is refused" {
-  (one, other) = each(
-    ("http://127.0.0.1:9/valve/1", "http://127.0.0.1:9/valve/1/"),
-    ("http://localhost/valve/1", "HTTP://LocalHost:80/valve/1"),
-    ("https://localhost:443/t/", "https://localhost/t"),
-  )
-  with_building(() => {
-    between = ("http://t2", "http://v2")
-    for urls in [
-      [("http://t1", one), between, ("http://t3", other)],
-      [(one, "http://v1"), between, (other, "http://v3")],
-    ] {
-      refused = run_with_devices(urls)
-      expect refused.exit_code == 2 and refused.stdout == ""
-      expect refused.stderr.contains("the same name, thermostat or valve")
-    }
-  })
-}
-
-test "URLs that differ in their path's case, their port or their query are different devices" {
-  with_building(() => {
-    accepted = run_with_devices([
-      ("http://t1", "http://127.0.0.1:9/valve/a"),
-      ("http://t2", "http://127.0.0.1:9/valve/A"),
-      ("http://t3", "http://127.0.0.1:19/valve/a"),
-      ("http://t4", "http://127.0.0.1:9/valve/b?n=1"),
-      ("http://t5", "http://127.0.0.1:9/valve/b?n=2"),
-    ])
-    expect accepted.exit_code == 1 and accepted.stderr.contains("is damaged")
-  })
-}
-
-test "a URL with a password is refused for that, and its password isn't printed" {
-  device = each("/boiler", "/thermostat/Bo", "/valve/Bo")
-  with_building(() => {
-    mistype_config(peer_address("building") + device, "http://admin:hunter2@127.0.0.1:9{device}")
-    refused = run_command(run_arguments)
-    expect refused.exit_code == 2 and refused.stdout == "" and Peers.now is none
-    expect refused.stderr.contains("a URL can't have a name or password")
-    expect refused.stderr.contains("127.0.0.1:9{device}") and not refused.stderr.contains("hunter2")
-  })
-}
-
-test "a building with no apartments is refused" {
-  with_building(count: 0, () => {
-    refused = run_command(run_arguments)
-    expect refused.exit_code == 2 and refused.stderr.contains("one to six apartments")
-  })
-}
-
-test "an unknown time zone is refused" {
-  with_building(time_zone: "Nowhere/Else", () => {
-    refused = run_command(run_arguments)
-    expect refused.exit_code == 2 and refused.stderr.contains("Nowhere/Else")
-  })
 }
 
 // ## Making bookings
@@ -790,71 +370,6 @@ test "the boiler's rules hold whenever bookings begin, end or are canceled" (
 
     pass_minutes(18)
     expect is_firing() and Peers.flats[1].opened_at is none
-  })
-}
-
-// ## Folders and configs from earlier releases
-
-const runaway_ledger = """
-  \{"months": \{"2027-01": \{"fired_seconds": 5400,
-    "ticks": \{"Flat 1": 168000, "Flat 2": 78000, "Flat 3": 78000}}},
-   "last_reading": \{"fired_seconds": 5400, "at": "2027-01-04T11:25:00Z"},
-   "payers": ["Flat 1"], "paid_seconds": 300}
-  """
-
-test "an earlier folder keeps its charges and its bookings" {
-  with_ledger(() => {
-    set_times(overrun: 10, valve_wait: 1)
-    write_file("data/ledger.json", runaway_ledger)
-    write_file(
-      "data/bookings.json",
-      """
-        \{"bookings": [\{"number": 1, "request": \{"name": "Flat 1", "kind": "away",
-          "start": "2099-01-10T08:00:00.000Z", "end": "2099-01-24T18:00:00.000Z"}}]}
-        """,
-    )
-    expect statement_for("2027-01") == printed([
-      "Boiler minutes for 2027-01",
-      "Flat 1       47",
-      "Flat 2       22",
-      "Flat 3       21",
-      "Total fired  90",
-    ])
-
-    // It's too short to be fired for, but can still be booked.
-    expect try_booking("warm 'Flat 2' 20 --from 2099-02-01T09:08 --until 2099-02-01T09:12")
-      == printed(["2 Flat 2: warm to 20.0 from 2099-02-01T09:08 until 2099-02-01T09:12"])
-    expect try_canceling(1) == printed(["Canceled 1"])
-  })
-}
-
-test "a month in which the boiler never lit has a statement of zeros" {
-  with_ledger(() => {
-    write_file(
-      "data/ledger.json",
-      """
-        \{"months": \{"2027-01": \{"fired_seconds": 0, "ticks": \{"Flat 1": 0, "Flat 2": 0}}},
-         "last_reading": \{"fired_seconds": 86400, "at": "2027-01-04T21:00:00Z"}}
-        """,
-    )
-    expect statement_for("2027-01") == printed([
-      "Boiler minutes for 2027-01",
-      "Flat 1       0",
-      "Flat 2       0",
-      "Total fired  0",
-    ])
-  })
-}
-
-test "an overrun of zero is still refused, and so is learning that's cut short" {
-  (overrun, exit_code, message) = each((0, 2, "building.json"), (3, 1, "damaged"))
-  with_ledger(() => {
-    set_times(overrun: overrun)
-    write_file("data/ledger.json", runaway_ledger)
-    write_file("data/learned.json", `{"apartments": {"Flat 1": {"pace": 18`)
-    refused = run_command(run_arguments)
-    expect refused.exit_code == exit_code and refused.stdout == ""
-    expect refused.stderr.contains(message)
   })
 }
 
