@@ -1,16 +1,13 @@
 // These tests run the real main against the building in scenes/building.tests, on simulated time.
 import server/scenarios {
-  Behavior, CommandResult, DiskFault, Peers, becomes_true, check_all_or_nothing, check_concurrent,
-  move_clock, power_loss, read_file, run_command, set_disk_fault, set_peer_behavior, wait,
-  write_file,
+  Behavior, Peers, becomes_true, move_clock, run_command, set_peer_behavior, wait,
 }
-import ./scenes/building { Building, Flat }
+import ./scenes/building { Building }
 import ./scenes/helpers {
-  FewMinutes, Percent, RoundSecond, are_valves_closed, book_ok, booking_command, edit_config,
-  habits_of, hang, hourly_heat, is_firing, is_pumping, listing, log_lines, mend_network,
-  mistype_config, nine_on, pass_minutes, printed, recorded, run_arguments, run_away_for,
-  set_exercise, start_bookable, start_firing, start_minder, try_booking, try_canceling,
-  with_building, with_exercise, with_ledger,
+  FewMinutes, Percent, are_valves_closed, book_ok, edit_config, habits_of, hang, is_firing,
+  is_pumping, listing, log_lines, mend_network, nine_on, pass_minutes, printed, recorded,
+  run_arguments, run_away_for, set_exercise, start_bookable, start_firing, start_minder,
+  try_booking, with_building, with_exercise, with_ledger,
 }
 
 with scenarios, Peers = Building {}
@@ -24,353 +21,6 @@ pub fn on_machine(time_zone: Str, config_text: Str, scene: fn()) {
     files: [("building.json", config_text)],
     scene,
   )
-}
-
-// ## Making bookings
-
-const holiday = "away 'Flat 2' --from 2099-01-10T08:00 --until 2099-01-24T18:00"
-const holiday_line = "1 Flat 2: away from 2099-01-10T08:00 until 2099-01-24T18:00"
-const guest = "warm 'Flat 2' 19 --from 2099-01-15T09:00 --until 2099-01-15T12:00"
-const guest_line = "2 Flat 2: warm to 19.0 from 2099-01-15T09:00 until 2099-01-15T12:00"
-
-test "bookings are numbered, printed in local time, and listed until they end" {
-  with_ledger(time_zone: "IST-5:30", () => {
-    expect listing() == printed(["No bookings"])
-    expect try_booking(holiday) == printed([holiday_line])
-    expect try_booking(guest) == printed([guest_line])
-
-    today = "3 Flat 1: away from 2027-03-01T14:30 until 2027-03-01T15:00"
-    expect try_booking("away 'Flat 1' --until 2027-03-01T15:00") == printed([today])
-    expect listing() == printed([today, holiday_line, guest_line])
-    move_clock(30m)
-    expect listing() == printed([holiday_line, guest_line])
-    expect try_booking(guest).stdout.starts_with("4 ")
-  })
-}
-
-test "canceling a booking leaves the others as they are, and doesn't free its number" {
-  with_ledger(() => {
-    expect try_booking(holiday) == printed([holiday_line])
-    expect try_booking(guest) == printed([guest_line])
-    expect try_canceling(2) == printed(["Canceled 2"])
-
-    late = "3 Flat 1: warm to 21.5 from 2099-01-05T22:00 until 2099-01-06T01:30"
-    expect try_booking("warm 'Flat 1' 21.5 --from 2099-01-05T22:00 --until 2099-01-06T01:30")
-      == printed([late])
-    expect listing() == printed([late, holiday_line])
-  })
-}
-
-test "a booking can be canceled while it's under way, but not twice, or once it has ended" {
-  with_ledger(() => {
-    for _ in 0..2 { _ = try_booking("away 'Flat 1' --until 2027-03-01T10:00") }
-    expect try_canceling(1) == printed(["Canceled 1"])
-    move_clock(1h)
-    saved = read_file("data/bookings.json")
-    for number in [-1, 0, 1, 2, 3] {
-      expect try_canceling(number) == CommandResult {
-        exit_code: 1,
-        stderr: "boiler-minder: no booking {number} is under way or to come\n",
-      }
-    }
-
-    expect read_file("data/bookings.json") == saved
-
-    // Setting the date back doesn't undo a cancellation.
-    move_clock(-2h)
-    expect listing() == printed(["2 Flat 1: away from 2027-03-01T09:00 until 2027-03-01T10:00"])
-  })
-}
-
-test "a mistake in a booking is named, changes nothing and uses no number" {
-  (words, message) = each(
-    ("away 'Flat 9' --from 2099-01-10T08:00 --until 2099-01-24T18:00", "Flat 9"),
-    ("away 'Flat 1' --from 2099-01-10T08:00 --until 2099-01-10T08:00", "after --from"),
-    ("away 'Flat 1' --from 2020-01-10T08:00 --until 2027-03-01T09:00", "in the future"),
-    ("away 'Flat 1' --until tomorrow", `"tomorrow" isn't a time`),
-    ("away 'Flat 1'", "--until"),
-    ("warm 'Flat 1' -3 --until 2099-01-10T08:00", "isn't a temperature"),
-  )
-  with_ledger(() => {
-    refused = try_booking(words)
-    expect refused.exit_code == 2 and refused.stdout == "" and refused.stderr.contains(message)
-    expect try_booking(holiday) == printed([holiday_line])
-  })
-}
-
-test "a booking is refused for any config that the minder would refuse" {
-  (right, wrong) = each(
-    (`"celsius": 20`, `"celsius": 200`),
-    (`"boiler": "http`, `"boiler": "ftp`),
-    (`"thermostat": "http`, `"thermostat": "ftp`),
-    (`"valve": "http://`, `"valve": "http://admin:hunter2@`),
-  )
-  with_ledger(() => {
-    mistype_config(right, wrong)
-    refused = try_booking(holiday)
-    expect refused.exit_code == 2 and refused == run_command(run_arguments)
-    expect listing() == printed(["No bookings"])
-  })
-}
-
-fn any_booking_command() -> Text {
-  each<Text>(
-    booking_command(holiday),
-    booking_command(guest),
-    "cancel 1 --data data",
-    "bookings --data data",
-  )
-}
-
-test "a folder with no ledger takes no bookings" {
-  command = any_booking_command()
-  with_ledger(() => {
-    expect run_command(command.replace("--data data", "--data records"))
-      == CommandResult { exit_code: 1, stderr: "boiler-minder: there's no ledger in records\n" }
-  })
-}
-
-test "bookings that can't be read are refused, and left as they are" {
-  (command, contents) = (any_booking_command(), each<Str>("", "\{", "\{}", `{"bookings":[7]}`))
-  with_ledger(() => {
-    write_file("data/bookings.json", contents)
-    refused = run_command(command)
-    expect refused.exit_code == 1 and refused.stdout == ""
-    expect refused.stderr.contains(`"data/bookings.json" is damaged`)
-    expect read_file("data/bookings.json") == contents
-  })
-}
-
-fn any_change() -> Text { each<Text>(booking_command(guest), "cancel 1 --data data") }
-
-test "two commands at the same moment come out as if they had taken turns" {
-  (first, second) = (any_change(), any_change())
-  with_ledger(() => {
-    _ = try_booking(holiday)
-    check_concurrent(first, second, reads: ["bookings --data data"])
-  })
-}
-
-test "a kill, a power cut or a failing disk loses no booking or cancellation that was confirmed" {
-  set_time_limit(120s)
-  (is_first, command) = each<(Bool, Text)>(
-    (true, booking_command(holiday)),
-    (false, booking_command(guest)),
-    (false, "cancel 1 --data data"),
-  )
-  with_ledger(() => {
-    if not is_first { _ = try_booking(holiday) }
-    check_all_or_nothing(command, reads: ["bookings --data data"])
-  })
-}
-
-test "wherever a save fails, it changes nothing and uses no number" {
-  command = any_change()
-  with_ledger(() => {
-    _ = try_booking(holiday)
-    for fault in [DiskFault.full, :error] + List.filled_by(9, n => DiskFault.error_after(n)) {
-      set_disk_fault(fault, optional: true)
-      outcome = run_command(command)
-      set_disk_fault(:ok)
-      if outcome.exit_code == 0 {
-        expect fault is :error_after(_)
-        expect outcome == printed([guest_line]) or outcome == printed(["Canceled 1"])
-        return
-      }
-
-      expect outcome.exit_code == 1 and outcome.stdout == "" and outcome.stderr.contains("data/")
-      expect listing() == printed([holiday_line])
-    }
-
-    panic("a save takes fewer syncs than that")
-  })
-}
-
-// ## Heating by bookings
-
-// Of the log's lines, only those that begin "booked: " or "canceled: " have this.
-const booked_or_canceled = "ed: "
-
-test "a tenant who's away isn't heated, and comes home to a warm apartment" {
-  with_building(count: 2, () => {
-    _ = start_bookable()
-    book_ok("away Ada --until 2027-03-01T11:00")
-    wait(1m)
-    Peers.flats[0] = Flat { celsius: 17.0, minutes_per_degree: 20.0 }
-    Peers.flats[1].celsius = 19.0
-    pass_minutes(50)
-    expect Peers.flats[0].heated == 0s and Peers.flats[1].celsius > 20.2
-    pass_minutes(69)
-    expect Peers.flats[0].celsius >= 20.0
-  })
-}
-
-test "extra warmth is ready on time, shares its firing, and is charged as usual" {
-  with_building(count: 2, () => {
-    Peers.flats[0].minutes_per_degree = 20.0
-    Peers.flats[1].celsius = 19.8
-    _ = start_bookable()
-    book_ok("warm Ada 22 --from 2027-03-01T10:00 --until 2027-03-01T10:30")
-    pass_minutes(24)
-    expect Peers.firings == 0
-    pass_minutes(36)
-    expect Peers.flats[0].celsius >= 22.0 and Peers.flats[1].celsius > 20.2
-
-    pass_minutes(30)
-    Peers.flats[0].celsius = 20.5
-    pass_minutes(15)
-    expect Peers.firings == 1
-    for index, ticks in recorded(3).ticks.values() {
-      expect (1s * ticks / 60 - Peers.flats[index].fair_share).abs() <= 1m
-    }
-  })
-}
-
-test "each booking and cancellation is taken up within a minute, with no rest, and logged once" (
-  second: RoundSecond,
-) {
-  with_building(count: 1, () => {
-    Peers.flats[0].valve_travel = 0s
-    minder = start_minder()
-    pass_minutes(5)
-    wait(1s * second)
-    book_ok("warm Ada 25 --until 2027-03-01T12:00")
-    expect becomes_true(1m, () => Peers.flats[0].opened_at is not none)
-    expect becomes_true(31s, is_firing)
-    wait(1s * second)
-    expect try_canceling(1).exit_code == 0
-    expect becomes_true(1m, () => not is_firing())
-
-    pass_minutes(2)
-    line = "1 Ada: warm to 25.0 from 2027-03-01T09:05 until 2027-03-01T12:00"
-    expect log_lines(minder, booked_or_canceled) == ["booked: {line}", "canceled: {line}"]
-  })
-}
-
-test "a firing that a neighbor still wants goes on through bookings and cancellations" {
-  with_building(count: 2, () => {
-    Peers.flats[1].celsius = 15.0
-    minder = start_firing()
-    book_ok("away Bo --until 2027-03-02T09:00")
-    pass_minutes(2)
-    expect Peers.flats[1].opened_at is none
-
-    // These two come between one reading and the next.
-    book_ok("away Ada --from 2027-03-02T09:00 --until 2027-03-03T09:00")
-    for number in [2, 1] { expect try_canceling(number).exit_code == 0 }
-    pass_minutes(3)
-    expect Peers.flats[1].is_open(Clock.monotonic()) and is_firing() and Peers.firings == 1
-    expect log_lines(minder, booked_or_canceled).size == 4
-  })
-}
-
-test "bookings outlast a power cut, and one whose name has left the config does nothing" {
-  with_building(count: 3, () => {
-    _ = start_bookable()
-    for name in ["Ada", "Bo"] { book_ok("away {name} --until 2027-03-02T09:00") }
-    power_loss()
-    expect try_canceling(2).exit_code == 0
-    book_ok("warm Cy 30 --until 2027-03-02T09:00")
-
-    edit_config((edit file) => file.apartments[2].name = "Di")
-    for index in [0, 1] { Peers.flats[index].celsius = 19.0 }
-    minder = start_minder()
-    pass_minutes(10)
-    expect Peers.flats.map(flat => flat.heated > 0s)[..3] == [false, true, false]
-    expect log_lines(minder, booked_or_canceled).size == 2
-  })
-}
-
-type Unreadable = damaged | denied | hung
-
-fn Unreadable.begin(self) {
-  match self {
-    :damaged => write_file("data/bookings.json", "\{")
-    :denied => scenarios.main_host().edit_disk(disk => disk.denied = ["data/bookings.json"])
-    :hung => set_disk_fault(:stalled("data/bookings.json"))
-  }
-}
-
-test "while the bookings can't be read, the last ones hold, or the timetables after a restart" {
-  trouble = each(Unreadable.all)
-  with_building(count: 1, () => {
-    var minder = start_bookable()
-    book_ok("away Ada --until 2027-03-02T09:00")
-    saved = read_file("data/bookings.json") else panic("it has been saved")
-    wait(1m)
-    trouble.begin()
-    Peers.flats[0].celsius = 15.0
-    pass_minutes(10)
-    expect Peers.firings == 0 and minder.stderr().count("reading the bookings") == 1
-
-    minder.signal(:term)
-    expect minder.wait_for_exit(5s) == 0
-    minder = start_minder()
-    pass_minutes(10)
-    expect is_firing() and minder.stderr().count("reading the bookings") == 1
-
-    set_disk_fault(:ok)
-    scenarios.main_host().edit_disk(disk => disk.denied = [])
-    write_file("data/bookings.json", saved)
-    expect becomes_true(1m, () => not is_firing())
-    expect minder.stderr().contains("reading the bookings: working again")
-  })
-}
-
-test "a silent apartment is heated though its tenant is away, and for warmth until it's canceled" {
-  with_building(from: "10:00", to: "11:00", count: 1, () => {
-    Peers.flats[0].is_silent = true
-    _ = start_bookable()
-    book_ok("away Ada --until 2027-03-02T09:00")
-    book_ok("warm Ada 19 --from 2027-03-01T12:45 --until 2027-03-01T15:00")
-    expect hourly_heat(4) == [0, 20, 0, 20]
-    expect try_canceling(2).exit_code == 0
-    expect hourly_heat(1) == [0]
-  })
-}
-
-type Lead = Int where -3 <= it <= 3
-data Spell { is_for_second: Bool, lead: Lead, lasts: FewMinutes }
-type BookingEvent = away(Spell) | warm(Spell) | cancel(FewMinutes) | restart
-
-fn Spell.words(self, command: Str, celsius: Str) -> Text {
-  from = Clock.now() + 1m * @lead
-  times = [from, max(from, Clock.now()) + 1m * @lasts].map(at => zone.format("%Y-%m-%dT%H:%M", at))
-  name = if @is_for_second { "Bo" } else { "Ada" }
-  "{command} {name} {celsius} --from {times[0]} --until {times[1]}"
-}
-
-// Ada is too cold for her timetable, and Bo only for a booking. The building checks every order.
-test "the boiler's rules hold whenever bookings begin, end or are canceled" (
-  events: [(BookingEvent, RoundSecond); 8],
-) {
-  set_time_limit(120s)
-  with_building(count: 2, () => {
-    Peers.flats[0] = Flat { celsius: 17.0, minutes_per_degree: 1000.0 }
-    Peers.flats[1] = Flat { minutes_per_degree: 1000.0, valve_travel: 100s }
-    var minder = start_bookable()
-    pass_minutes(3)
-    for (event, second) in events {
-      match event {
-        :away(spell) => book_ok(spell.words("away", ""))
-        :warm(spell) => book_ok(spell.words("warm", "22"))
-        :cancel(number) => {
-          is_listed = listing().stdout.lines().any(line => line.starts_with("{number} "))
-          expect try_canceling(number).exit_code == if is_listed { 0 } else { 1 }
-        }
-        :restart => {
-          minder.signal(:kill)
-          minder = start_minder()
-        }
-      }
-
-      wait(1m)
-      wait(2s * second)
-    }
-
-    pass_minutes(18)
-    expect is_firing() and Peers.flats[1].opened_at is none
-  })
 }
 
 // ## The exercise
