@@ -65,6 +65,31 @@ test "a booking can be canceled while it's under way, but not twice, or once it 
   })
 }
 
+const spent_bookings = """
+  \{"bookings": [
+    \{"number": 1, "request": \{"name": "Flat 1", "kind": "away",
+      "start": "2020-01-10T08:00:00.000Z", "end": "2020-01-24T18:00:00.000Z"}},
+    \{"number": 2, "request": \{"name": "Flat 2", "kind": "away",
+      "start": "2099-01-10T08:00:00.000Z", "end": "2099-01-24T18:00:00.000Z"},
+     "canceled_at": "2026-12-01T09:00:00.000Z"}]}
+  """
+
+test "saved bookings that have ended or been canceled aren't listed, and keep their numbers" {
+  with_ledger(count: 3, () => {
+    write_file("data/bookings.json", spent_bookings)
+    expect listing() == printed(["No bookings"])
+    ended = try_canceling(1)
+    expect ended.exit_code == 1 and ended.stdout == "" and ended.stderr.contains("no booking 1")
+
+    times = "--from 2099-03-01T09:00 --until 2099-03-01T12:00"
+    too_warm = try_booking("warm 'Flat 3' 30.1 {times}")
+    expect too_warm.exit_code == 2 and too_warm.stdout == ""
+    expect too_warm.stderr.contains("isn't a temperature")
+    expect try_booking("warm 'Flat 3' 30 {times}")
+      == printed(["3 Flat 3: warm to 30.0 from 2099-03-01T09:00 until 2099-03-01T12:00"])
+  })
+}
+
 // ## Refusals
 
 test "a mistake in a booking is named, changes nothing and uses no number" {
@@ -116,7 +141,8 @@ test "a folder with no ledger takes no bookings" {
 }
 
 test "bookings that can't be read are refused, and left as they are" {
-  (command, contents) = (any_booking_command(), each<Str>("", "\{", "\{}", `{"bookings":[7]}`))
+  command = any_booking_command()
+  contents = each<Str>("", "\{", "\{}", `{"bookings": [`, `{"bookings":[7]}`)
   with_ledger(() => {
     write_file("data/bookings.json", contents)
     refused = run_command(command)

@@ -95,6 +95,32 @@ test "a month in which the boiler never lit has a statement of zeros" {
   })
 }
 
+const uneven_ledger = """
+  \{"months": \{"2027-01": \{"fired_seconds": 659,
+    "ticks": \{"Flat 1": 8800, "Flat 2": 14000, "Flat 3": 16740}}}}
+  """
+
+test "a month's last part of a minute is charged to nobody" {
+  with_building(() => {
+    write_file("data/ledger.json", uneven_ledger)
+    expect statement_for("2027-01") == printed([
+      "Boiler minutes for 2027-01",
+      "Flat 1        2",
+      "Flat 2        4",
+      "Flat 3        4",
+      "Total fired  10",
+    ])
+  })
+}
+
+test "a ledger whose shares are one tick short has no statement" {
+  with_building(() => {
+    write_file("data/ledger.json", uneven_ledger.replace("16740", "16739"))
+    refused = statement_for("2027-01")
+    expect refused.exit_code == 1 and refused.stdout == "" and refused.stderr.contains("damaged")
+  })
+}
+
 // ## Counting the firing
 
 test "a firing is divided between two months at local midnight" {

@@ -2,7 +2,8 @@
 import json
 import server/scenarios { CommandResult, Peers, peer_address, run_command, write_file }
 import ./building { Building }
-import ./helpers { mistype_config, run_arguments, with_building }
+import ./config_file { Entry }
+import ./helpers { edit_config, mistype_config, run_arguments, with_building }
 
 with scenarios, Peers = Building {}
 
@@ -32,6 +33,15 @@ test "a building with no apartments is refused" {
   with_building(count: 0, () => {
     refused = run_command(run_arguments)
     expect refused.exit_code == 2 and refused.stderr.contains("one to six apartments")
+  })
+}
+
+test "a building with seven apartments is refused" {
+  with_building(() => {
+    edit_config((edit file) => file.apartments.push(Entry { name: "Gus", devices: "Gus" }))
+    refused = run_command(run_arguments)
+    expect refused.exit_code == 2 and refused.stdout == ""
+    expect refused.stderr.contains("one to six apartments")
   })
 }
 

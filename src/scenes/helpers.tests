@@ -51,9 +51,9 @@ pub const january_ledger = """
     "ticks": \{"Flat 1": 13000, "Flat 2": 13000, "Flat 3": 10000}}}}
   """
 
-// The first two apartments are "Flat 1" and "Flat 2", and the minder has run here before.
-pub fn with_ledger(time_zone: Str = "UTC", scene: fn()) {
-  with_building(count: 2, time_zone: time_zone, () => {
+// The apartments are "Flat 1", "Flat 2" and so on, and the minder has run here before.
+pub fn with_ledger(count: Int = 2, time_zone: Str = "UTC", scene: fn()) {
+  with_building(count: count, time_zone: time_zone, () => {
     edit_config((edit file) => {
       for index, edit each in file.apartments { each.name = "Flat {index + 1}" }
     })
