@@ -1,7 +1,7 @@
 // What the minder knows about the boiler's burner, and when it may be lit.
 //
 // Every time here is from the monotonic clock, so setting the date can't shorten a rest.
-import ./valve { Call, confirmation_lifetime, order_lifetime }
+import ./calls { Call, confirmation_lifetime, order_lifetime }
 
 // An order to fire lasts this long, so the boiler goes out by itself if the minder dies.
 pub const lease = 2m

@@ -1,4 +1,4 @@
-import ./valve { Call }
+import ./calls { Call }
 
 const out = Report { is_firing: false, fired_seconds: 0 }
 const alight = Report { is_firing: true, fired_seconds: 0 }

@@ -6,6 +6,7 @@ import tasks
 import zone
 import ./apartment { Apartment, Habits, Observation }
 import ./burner { Report }
+import ./calls { Call, order_lifetime }
 import ./config { Config }
 import ./demand { Demand, Need }
 import ./devices
@@ -19,13 +20,13 @@ import ./saver { Outbox, Saves }
 import ./store { Learned, Store }
 import ./thermostats { Board, Readings }
 import ./usage { Payers }
-import ./valve { Call, Position }
+import ./valve { Position }
 import ./watcher { Diaries, Inbox }
 
 const round_interval = 30s
 
 // How long stopping may take: an order that's in doubt has to expire before the last calls.
-pub const shutdown_time = valve.order_lifetime + 20s
+pub const shutdown_time = order_lifetime + 20s
 
 type Minder {
   apartments: List<Apartment>,
@@ -519,7 +520,7 @@ fn Minder.names_where(self, test: fn(Int) -> Bool) -> List<Text> {
 fn Minder.shut_down(edit self, take store: Store) {
   if @plant.burner.phase is :firing(_) | :stopping {
     @wanted = List.filled(@wanted.size, false)
-    _ = tasks.sleep(@plant.burner.last_doubt + valve.order_lifetime - Clock.monotonic())
+    _ = tasks.sleep(@plant.burner.last_doubt + order_lifetime - Clock.monotonic())
 
     // A firing of under a second might not show on the counter, as if it had never lit.
     if @is_lighting { _ = tasks.sleep(1s) }

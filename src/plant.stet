@@ -1,7 +1,8 @@
 // The interlock between the valves and the boiler. The rest of the program says which apartments
 // it wants heated, and this decides what each device may be told.
 import ./burner { Burner, Report }
-import ./valve { Call, Position, Valve, confirmation_lifetime, order_lifetime }
+import ./calls { Call, confirmation_lifetime, order_lifetime }
+import ./valve { Position, Valve }
 
 pub data Timing {
   min_rest: Duration,

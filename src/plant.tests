@@ -1,5 +1,5 @@
 import ./burner { Report }
-import ./valve { Call }
+import ./calls { Call }
 
 const timing = Timing { min_rest: 10m, pump_overrun: 3m, valve_wait: 5m }
 

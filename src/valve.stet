@@ -1,19 +1,10 @@
 // What the minder knows about one apartment's valve.
-
-// A device carries out an order within this long of getting it, or not at all. So an order that got
-// no answer may still take effect, even after a later one.
-pub const order_lifetime = 30s
-
-// A valve's word that it's open is only good for the round in which it was given.
-pub const confirmation_lifetime = 20s
+import ./calls { Call, confirmation_lifetime, order_lifetime }
 
 // `leave` sends nothing, so the valve stays as it is.
 pub type Order = open | close | leave
 
 pub type Position = open | moving | closed
-
-// When a call to a device began and ended.
-pub data Call { began: MonotonicTime, ended: MonotonicTime }
 
 pub type Valve {
   // The end of the last call that could have closed it.
