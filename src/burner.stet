@@ -142,6 +142,6 @@ pub fn Burner.record(edit self, order: Order, is_confirmed: Bool, call: Call) {
 }
 
 // Whether it's known to have been out for this long.
-pub fn Burner.has_rested(self, time: Duration, now: MonotonicTime) -> Bool {
+pub fn Burner.has_been_out_for(self, time: Duration, now: MonotonicTime) -> Bool {
   @phase is :resting(since) and now - since >= time
 }

@@ -41,8 +41,7 @@ pub fn Exercise.pump_needed(self, plant: Plant, now: MonotonicTime) -> Duration?
   if @unordered <= 0s { return none }
 
   // The pump waits to start until the slower valves are open, but doesn't pause for them.
-  is_any_opening =
-    plant.valves.any(each => not each.is_open(now) and not each.is_stuck(plant.timing.valve_wait))
+  is_any_opening = plant.valves.any(each => each.is_still_opening(plant.timing.valve_wait, now))
   if @unordered == pump_time and is_any_opening { none } else { @time_left(now).round_up(1s) }
 }
 

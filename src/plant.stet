@@ -57,11 +57,11 @@ pub fn Plant.valve_order(self, index: Size, to_open: [Bool], now: MonotonicTime)
   }
 
   if to_open[index] { return :open }
-  has_rested = @burner.has_rested(@timing.pump_overrun, now)
-  if has_rested and not @may_be_pumping(now) { return :close }
+  is_overrun_over = @burner.has_been_out_for(@timing.pump_overrun, now)
+  if is_overrun_over and not @may_be_pumping(now) { return :close }
 
   // After a firing, the valves stay as they are, to take the heat that the pump carries off.
-  if not has_rested and @burner.phase is not :firing(_) { return :leave }
+  if not is_overrun_over and @burner.phase is not :firing(_) { return :leave }
   for other, each in @valves {
     if to_open[other] and each.confirmed_at is not none { return :close }
   }
@@ -157,15 +157,12 @@ pub fn Plant.boiler_order(edit self, wanted: [Bool], now: MonotonicTime) -> burn
   for index, each in @valves {
     invariant is_any_open == any i in 0..index { wanted[i] and @valves[i].is_open(now) }
     invariant is_any_opening == any i in 0..index {
-      wanted[i] and not @valves[i].is_open(now) and not @valves[i].is_stuck(@timing.valve_wait)
+      wanted[i] and @valves[i].is_still_opening(@timing.valve_wait, now)
     }
 
     if not wanted[index] { continue }
-    if each.is_open(now) {
-      is_any_open = true
-    } else if not each.is_stuck(@timing.valve_wait) {
-      is_any_opening = true
-    }
+    if each.is_open(now) { is_any_open = true }
+    if each.is_still_opening(@timing.valve_wait, now) { is_any_opening = true }
   }
 
   // A firing waits to start until the slower valves can share it, but doesn't pause for them.
@@ -214,7 +211,7 @@ pub fn Plant.pump_order(self, needed: Duration, now: MonotonicTime) -> Duration?
   time = min(needed, @timing.pump_overrun)
   is_out = @burner.seen_at is some(at)
     and now - at <= confirmation_lifetime
-    and @burner.has_rested(@timing.pump_overrun - time, now)
+    and @burner.has_been_out_for(@timing.pump_overrun - time, now)
   if is_out and (time == 0s or @valves.any(each => each.is_open(now))) { time } else { none }
 }
 

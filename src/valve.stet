@@ -85,6 +85,11 @@ pub fn Valve.is_stuck(self, patience: Duration) -> Bool {
   @opening_since is some(since) and @asked_at - since >= patience
 }
 
+// Whether one that has been told to open is still worth waiting for.
+pub fn Valve.is_still_opening(self, patience: Duration, now: MonotonicTime) -> Bool {
+  not @is_open(now) and not @is_stuck(patience)
+}
+
 // Whether it has had all of `patience` to close, and hasn't said that it has.
 pub fn Valve.is_late_closing(self, patience: Duration, now: MonotonicTime) -> Bool {
   @closing_since is some(since) and now - since >= patience
