@@ -5,6 +5,7 @@ import settings
 import system { Setting }
 import web
 import ./burner { Report }
+import ./pump
 import ./timetable { Celsius }
 import ./valve { Position }
 
@@ -85,14 +86,18 @@ pub fn Boiler.send(self, order: burner.Order) {
   @set_timers(burn, burn + @pump_overrun)
 }
 
-pub fn Boiler.run_pump(self, time: Duration) {
-  claim before Boiler.set_timers(_, burn, pump) { burn == 0s and pump == time }
+pub fn Boiler.send_to_pump(self, order: pump.Order) {
+  claim before Boiler.set_timers(_, burn, pumping) {
+    burn == 0s and pumping == if order is :run(time) { time } else { 0s }
+  }
 
-  @set_timers(0s, time)
+  @set_timers(0s, order.time())
 }
 
-fn Boiler.set_timers(self, burn: Duration, pump: Duration) {
-  body =
-    json.object().put("burner_seconds", burn.seconds()).put("pump_seconds", pump.seconds()).finish()
+fn Boiler.set_timers(self, burn: Duration, pumping: Duration) {
+  body = json.object()
+    .put("burner_seconds", burn.seconds())
+    .put("pump_seconds", pumping.seconds())
+    .finish()
   _ = @orders.request("/", web.Request { method: "PUT", body: :json(body), effect: :once })
 }

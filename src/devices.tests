@@ -48,7 +48,7 @@ test "the pump's timer outlasts the burner's, and an order is sent only once" {
 
 test "the pump can be run without the burner" {
   var http = web.FakeHttp { replies: [web.reply(204)] }
-  with Http = edit http { Boiler.new("http://boiler", 3m).run_pump(150s) }
+  with Http = edit http { Boiler.new("http://boiler", 3m).send_to_pump(:run(150s)) }
   expect http.sent.map(request => request.body.utf8_lossy())
     == [`{"burner_seconds":0,"pump_seconds":150}`]
 }

@@ -33,7 +33,7 @@ pub type Exercise {
 pub fn Exercise.new(now: MonotonicTime) -> Exercise { Exercise { began: now, ordered_until: now } }
 
 pub fn Exercise.holds_valves_open(self, plant: Plant, now: MonotonicTime) -> Bool {
-  @unordered > 0s or plant.may_be_pumping(now)
+  @unordered > 0s or plant.pump.may_be_running(now)
 }
 
 // How much longer the pump has to run, if it's due an order. The relay counts in whole seconds.

@@ -65,13 +65,13 @@ claim before devices.Boiler.send(_, order) {
   last plant.Plant.boiler_order returned chosen and chosen == order
 }
 
-claim before devices.Boiler.run_pump(_, time) {
-  last plant.Plant.pump_order returned chosen and chosen == time
+claim before devices.Boiler.send_to_pump(_, order) {
+  last plant.Plant.pump_order returned chosen and chosen == order
 }
 
 // Orders are only sent from these, whose claims say what the interlock is asked and told.
 claim never uses devices.Boiler.send except [minder.Minder.order_boiler]
-claim never uses devices.Boiler.run_pump except [minder.Minder.order_pump]
+claim never uses devices.Boiler.send_to_pump except [minder.Minder.order_pump]
 claim never uses devices.Valve.drive except [minder.Minder.call_devices]
 
 claim never uses network except [
@@ -79,7 +79,7 @@ claim never uses network except [
   devices.Valve.drive,
   devices.Boiler.read,
   devices.Boiler.send,
-  devices.Boiler.run_pump,
+  devices.Boiler.send_to_pump,
 ]
 
 const program: Literal = "boiler-minder"

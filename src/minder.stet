@@ -16,6 +16,7 @@ import ./faults { FaultList, Faults }
 import ./ledger { Ledger, Reading }
 import ./pattern
 import ./plant { Plant }
+import ./pump
 import ./saver { Outbox, Saves }
 import ./store { Learned, Store }
 import ./thermostats { Board, Readings }
@@ -478,33 +479,34 @@ fn Minder.order_pump(edit self) {
   claim @plant.burner == (old @plant).burner
 
   // Outside an exercise, it's only told to stop what an earlier run may have left running.
-  claim before devices.Boiler.run_pump(_, time) {
-    old @exercise is not none or (time == 0s and not (old @plant).has_set_pump)
+  claim before devices.Boiler.send_to_pump(_, order) {
+    old @exercise is not none or (order is :stop and not (old @plant).pump.has_been_set)
   }
 
   // The interlock is asked with the time as it is now, and is told how its order went.
   claim before Plant.pump_order(_, _, now) { Clock.monotonic returned now }
-  claim after devices.Boiler.run_pump(_, time) returned _ {
-    Plant.record_pump(_, time, true) called
+  claim after devices.Boiler.send_to_pump(_, order) returned _ {
+    Plant.record_pump(_, order, true) called
   }
 
-  claim after devices.Boiler.run_pump(_, time) failed _ {
-    Plant.record_pump(_, time, false) called
-      and any Clock.monotonic returned ended { @plant.pump_doubt == ended }
+  claim after devices.Boiler.send_to_pump(_, order) failed _ {
+    Plant.record_pump(_, order, false) called
+      and any Clock.monotonic returned ended { @plant.pump.last_doubt == ended }
   }
 
   began = Clock.monotonic()
   needed = @pump_needed(began) else return
-  time = @plant.pump_order(needed, began) else return
-  is_confirmed = faults.attempt("orders to the boiler", () => @boiler.run_pump(time)) is not none
-  @plant.record_pump(time, is_confirmed, Call { began, ended: Clock.monotonic() })
+  order = @plant.pump_order(needed, began) else return
+  is_confirmed =
+    faults.attempt("orders to the boiler", () => @boiler.send_to_pump(order)) is not none
+  @plant.record_pump(order, is_confirmed, Call { began, ended: Clock.monotonic() })
   edit under_way = @exercise else return
-  if is_confirmed { under_way.record_pump(time, began) }
+  if is_confirmed { under_way.record_pump(order.time(), began) }
 }
 
-fn Minder.pump_needed(self, now: MonotonicTime) -> Duration? {
-  if @exercise is some(under_way) { return under_way.pump_needed(@plant, now) }
-  if @plant.needs_pump_stopped(now) { 0s } else { none }
+fn Minder.pump_needed(self, now: MonotonicTime) -> pump.Order? {
+  if @exercise is some(under_way) { return :run(try under_way.pump_needed(@plant, now)) }
+  if @plant.needs_pump_stopped(now) { :stop } else { none }
 }
 
 fn Minder.names_where(self, test: fn(Int) -> Bool) -> List<Text> {

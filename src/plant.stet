@@ -1,7 +1,8 @@
-// The interlock between the valves and the boiler. The rest of the program says which apartments
-// it wants heated, and this decides what each device may be told.
+// The interlock between the valves, the burner and the pump. The rest of the program says which
+// apartments it wants heated, and this decides what each device may be told.
 import ./burner { Burner, Report }
 import ./calls { Call, confirmation_lifetime, order_lifetime }
+import ./pump { Pump }
 import ./valve { Position, Valve }
 
 pub data Timing {
@@ -15,31 +16,28 @@ pub type Plant {
   pub readonly timing: Timing,
   pub readonly burner: Burner,
   pub readonly valves: List<Valve>,
-  // The latest that any order for the pump alone could keep it running.
-  pub readonly pump_until: MonotonicTime? = none,
-  // The end of the last such order's call that got no answer.
-  pub readonly pump_doubt: MonotonicTime? = none,
-  // Whether the boiler has accepted an order in this run. Until then the pump may be running on an
-  // earlier run's, for however long that run's config said.
-  pub readonly has_set_pump: Bool = false,
+  pub readonly pump: Pump,
 }
   claim @burner.min_rest == @timing.min_rest
   claim every method { @timing == old @timing }
   claim every method except [record_valve] { @valves == old @valves }
   claim every method except [record_pump] {
-    @pump_until == old @pump_until and @pump_doubt == old @pump_doubt
+    @pump.runs_until == old @pump.runs_until and @pump.last_doubt == old @pump.last_doubt
   }
-  claim every method except [record_boiler, record_pump] { @has_set_pump == old @has_set_pump }
+  claim every method except [record_boiler, record_pump] {
+    @pump.has_been_set == old @pump.has_been_set
+  }
 
 pub fn Plant.new(timing: Timing, valve_count: Size, started: MonotonicTime) -> Plant {
   claim result.timing == timing and result.valves.all(each => each.confirmed_at is none)
   claim result.burner.phase is :settling and result.burner.last_doubt == started
-  claim not result.has_set_pump
+  claim not result.pump.has_been_set
 
   Plant {
     timing,
     burner: Burner.new(timing.min_rest, started),
     valves: List.filled(valve_count, Valve.new(started)),
+    pump: Pump.new(),
   }
 }
 
@@ -50,7 +48,8 @@ pub fn Plant.valve_order(self, index: Size, to_open: [Bool], now: MonotonicTime)
   // Until the pump has stopped, a valve is only closed if another is open and is staying open.
   claim if result is :close {
     has_overrun = @burner.phase is :resting(since) and now - since >= @timing.pump_overrun
-    has_stopped = @has_set_pump and has_overrun and not (@pump_until is some(end) and now < end)
+    has_stopped =
+      @pump.has_been_set and has_overrun and not (@pump.runs_until is some(end) and now < end)
     has_stopped or any other in 0..@valves.size {
       other != index and to_open[other] and @valves[other].confirmed_at is not none
     }
@@ -58,7 +57,7 @@ pub fn Plant.valve_order(self, index: Size, to_open: [Bool], now: MonotonicTime)
 
   if to_open[index] { return :open }
   is_overrun_over = @burner.has_been_out_for(@timing.pump_overrun, now)
-  if is_overrun_over and not @may_be_pumping(now) { return :close }
+  if is_overrun_over and not @pump.may_be_running(now) { return :close }
 
   // After a firing, the valves stay as they are, to take the heat that the pump carries off.
   if not is_overrun_over and @burner.phase is not :firing(_) { return :leave }
@@ -69,15 +68,10 @@ pub fn Plant.valve_order(self, index: Size, to_open: [Bool], now: MonotonicTime)
   :leave
 }
 
-// Whether an earlier run's order, or one for the pump alone, may still be keeping it running.
-pub fn Plant.may_be_pumping(self, now: MonotonicTime) -> Bool {
-  not @has_set_pump or (@pump_until is some(end) and now < end)
-}
-
-// Whether the pump has to be told to stop before any valve can close. The relay doesn't report on
-// it. With a valve open there's no need, and an order that got no answer would delay the firing.
+// Whether the pump has to be told to stop before any valve can close. With a valve open there's no
+// need, and an order that got no answer would delay the firing.
 pub fn Plant.needs_pump_stopped(self, now: MonotonicTime) -> Bool {
-  not @has_set_pump and not @valves.any(each => each.is_open(now))
+  not @pump.has_been_set and not @valves.any(each => each.is_open(now))
 }
 
 pub fn Plant.record_valve(
@@ -128,14 +122,14 @@ pub fn Plant.boiler_order(edit self, wanted: [Bool], now: MonotonicTime) -> burn
 
   // Nor while a late order for the pump alone could put it out again.
   claim if result == :fire and old @burner.phase is not :firing(_) {
-    not is_in_doubt(@pump_doubt, now)
+    not is_in_doubt(@pump.last_doubt, now)
   }
 
   // Otherwise, once it has rested, an open valve that wants heat gets it as soon as the others that
   // want heat are open too, or have had their time. So a stuck valve doesn't keep a neighbor cold.
   claim if old @burner.phase is :resting(since)
       and now - since >= @timing.min_rest
-      and not is_in_doubt(@pump_doubt, now)
+      and not is_in_doubt(@pump.last_doubt, now)
       and is_fresh(old @burner.seen_at, now)
       and any index, each in @valves { wanted[index] and is_fresh(each.confirmed_at, now) } {
     (result == :fire) == every index, each in @valves {
@@ -166,8 +160,8 @@ pub fn Plant.boiler_order(edit self, wanted: [Bool], now: MonotonicTime) -> burn
   }
 
   // A firing waits to start until the slower valves can share it, but doesn't pause for them.
-  may_be_put_out = @pump_doubt is some(ended) and now - ended < order_lifetime
-  is_held_back = (is_any_opening or may_be_put_out) and @burner.phase is not :firing(_)
+  is_held_back =
+    (is_any_opening or @pump.may_get_late_order(now)) and @burner.phase is not :firing(_)
   @burner.next_order(is_any_open and not is_held_back, now)
 }
 
@@ -184,50 +178,55 @@ pub fn Plant.record_boiler(edit self, order: burner.Order, is_confirmed: Bool, c
     @burner.last_doubt == call.ended and @burner.phase == old @burner.phase
   }
 
-  claim @has_set_pump == (old @has_set_pump or is_confirmed)
+  claim @pump.has_been_set == (old @pump.has_been_set or is_confirmed)
 
   @burner.record(order, is_confirmed, call)
-  if is_confirmed { @has_set_pump = true }
+  @pump.record_burner_order(is_confirmed)
 }
 
-// Returns how long to run the pump for without the burner, if it may be run now. That may be less
-// than `needed`, and 0s stops it. Pass its outcome to `record_pump`.
-pub fn Plant.pump_order(self, needed: Duration, now: MonotonicTime) -> Duration? {
+// Returns the order to send the pump, if it may have one now. A run may be shorter than was asked
+// for. Pass its outcome to `record_pump`.
+pub fn Plant.pump_order(self, asked: pump.Order, now: MonotonicTime) -> pump.Order? {
   // The pump never pushes against shut valves.
-  claim if result is some(time) and time != 0s {
+  claim if result is some(:run(_)) {
     any each in @valves { is_fresh(each.confirmed_at, now) }
   }
 
   // The order neither puts out a firing, nor cuts its overrun short.
-  claim if result is some(time) {
+  claim if result is some(order) {
     @burner.phase is :resting(since)
       and is_fresh(@burner.seen_at, now)
-      and now - since >= @timing.pump_overrun - time
+      and now - since >= @timing.pump_overrun - order.time()
   }
 
   // Nor does it outlast an overrun, so the pump stops soon if the minder dies.
-  claim if result is some(time) { time <= @timing.pump_overrun and time <= needed }
+  claim if result is some(:run(time)) {
+    time <= @timing.pump_overrun and asked is :run(needed) and time <= needed
+  }
 
-  time = min(needed, @timing.pump_overrun)
+  order = if asked is :run(needed) {
+    pump.Order.run(min(needed, @timing.pump_overrun))
+  } else {
+    asked
+  }
+
   is_out = @burner.seen_at is some(at)
     and now - at <= confirmation_lifetime
-    and @burner.has_been_out_for(@timing.pump_overrun - time, now)
-  if is_out and (time == 0s or @valves.any(each => each.is_open(now))) { time } else { none }
+    and @burner.has_been_out_for(@timing.pump_overrun - order.time(), now)
+  if is_out and (order is :stop or @valves.any(each => each.is_open(now))) { order } else { none }
 }
 
-pub fn Plant.record_pump(edit self, time: Duration, is_confirmed: Bool, call: Call) {
+pub fn Plant.record_pump(edit self, order: pump.Order, is_confirmed: Bool, call: Call) {
   // The boiler needs no extra rest for it.
   claim @burner == old @burner
 
   // An order that got no answer may be carried out 30 seconds late, and no order is forgotten.
-  claim @pump_doubt == if is_confirmed { old @pump_doubt } else { some(call.ended) }
-  claim @pump_until is some(end)
-    and end >= call.ended + if is_confirmed { time } else { 30s + time }
-    and end >= (old @pump_until else end)
+  claim @pump.last_doubt == if is_confirmed { old @pump.last_doubt } else { some(call.ended) }
+  claim @pump.runs_until is some(end)
+    and end >= call.ended + if is_confirmed { order.time() } else { 30s + order.time() }
+    and end >= (old @pump.runs_until else end)
 
-  claim @has_set_pump == (old @has_set_pump or is_confirmed)
+  claim @pump.has_been_set == (old @pump.has_been_set or is_confirmed)
 
-  end = call.ended + if is_confirmed { time } else { order_lifetime + time }
-  @pump_until = max(end, @pump_until else end)
-  if is_confirmed { @has_set_pump = true } else { @pump_doubt = call.ended }
+  @pump.record(order, is_confirmed, call)
 }

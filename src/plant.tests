@@ -29,7 +29,7 @@ fn rested() -> Rig {
   now = Clock.monotonic()
   var rig = Rig { plant: Plant.new(timing, 2, now), now }
   for _ in 0..30 { _ = rig.round([false, false], [false, false]) }
-  rig.plant.record_pump(0s, true, Call { began: rig.now, ended: rig.now })
+  rig.plant.record_pump(:stop, true, Call { began: rig.now, ended: rig.now })
   rig
 }
 
@@ -39,9 +39,10 @@ test "a new run stops the pump after one overrun, and closes no valve until that
   for round in 1..=20 {
     expect rig.round([false, false], [true, true]).valves == [:leave, :leave]
     expect rig.plant.needs_pump_stopped(rig.now)
-    expect rig.plant.pump_order(0s, rig.now) == if round >= 7 { some(0s) } else { none }
+    expect rig.plant.pump_order(:stop, rig.now)
+      == if round >= 7 { some(pump.Order.stop) } else { none }
     if round >= 7 {
-      rig.plant.record_pump(0s, round == 20, Call { began: rig.now, ended: rig.now })
+      rig.plant.record_pump(:stop, round == 20, Call { began: rig.now, ended: rig.now })
     }
   }
 
@@ -99,13 +100,14 @@ fn Rig.open_valves(edit self, answer: Position) {
 test "the pump runs alone only with a valve open and the boiler out, for an overrun at most" {
   var rig = rested()
   rig.open_valves(:moving)
-  expect rig.plant.pump_order(5m, rig.now) is none
+  expect rig.plant.pump_order(:run(5m), rig.now) is none
   rig.open_valves(:open)
-  expect rig.plant.pump_order(5m, rig.now) == 3m and rig.plant.pump_order(1m, rig.now) == 1m
-  expect rig.plant.pump_order(5m, rig.now + 21s) is none
+  expect rig.plant.pump_order(:run(5m), rig.now) == :run(3m)
+  expect rig.plant.pump_order(:run(1m), rig.now) == :run(1m)
+  expect rig.plant.pump_order(:run(5m), rig.now + 21s) is none
   rig.is_firing = true
   rig.open_valves(:open)
-  expect rig.plant.pump_order(5m, rig.now) is none
+  expect rig.plant.pump_order(:run(5m), rig.now) is none
 }
 
 test "an order for the pump doesn't cut a firing's overrun short" {
@@ -113,13 +115,14 @@ test "an order for the pump doesn't cut a firing's overrun short" {
   expect rig.round([true, true], [true, true]).boiler == :fire
   expect rig.round([false, false], [true, true]).boiler == :stop
   rig.open_valves(:open)
-  expect rig.plant.pump_order(5m, rig.now) == 3m and rig.plant.pump_order(179s, rig.now) is none
+  expect rig.plant.pump_order(:run(5m), rig.now) == :run(3m)
+  expect rig.plant.pump_order(:run(179s), rig.now) is none
 }
 
 fn pumping(is_confirmed: Bool) -> Rig {
   var rig = rested()
   rig.open_valves(:open)
-  rig.plant.record_pump(2m, is_confirmed, Call { began: rig.now, ended: rig.now + 4s })
+  rig.plant.record_pump(:run(2m), is_confirmed, Call { began: rig.now, ended: rig.now + 4s })
   rig
 }
 
