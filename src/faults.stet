@@ -2,7 +2,7 @@
 import system
 import tasks
 
-pub shared port Faults = FaultList { set, is_failing }
+pub shared port Faults = FaultList { set }
 
 pub type FaultList { failing: Set<Text> }
 
@@ -14,9 +14,6 @@ pub fn FaultList.set(edit self, subject: Str, is_failing: Bool) -> Bool {
   if is_failing { @failing.add(subject) } else { @failing.swap_remove(subject) }
   true
 }
-
-// Whether the log's last word on this subject is of a problem.
-pub fn FaultList.is_failing(self, subject: Str) -> Bool { @failing.has(subject) }
 
 // `problem` is none if the subject is working.
 pub fn note(subject: Str, problem: LogLine?) {

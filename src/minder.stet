@@ -14,6 +14,7 @@ import ./diary { Diary }
 import ./exercise { Exercise, Schedule }
 import ./faults { FaultList, Faults }
 import ./ledger { Ledger, Reading }
+import ./monitor { Monitor }
 import ./pattern
 import ./plant { Plant }
 import ./pump
@@ -37,9 +38,7 @@ type Minder {
   valves: List<devices.Valve>,
   needs: List<Need>,
   wanted: List<Bool>,  // the apartments to heat
-  was_alight: Bool = false,  // by the boiler's latest report, or an order to light it since
-  is_running_away: Bool = false,  // whether that report was of firing without an order
-  is_lighting: Bool = false,  // whether it has accepted an order to light, and not reported since
+  monitor: Monitor,
   ledger: Ledger,
   diary: Diary? = none,  // as it was last read
   schedule: Schedule,
@@ -50,6 +49,7 @@ type Minder {
     and @plant.valves.size == @apartments.size
     and @needs.size == @apartments.size
     and @wanted.size == @apartments.size
+    and @monitor.is_stuck_open.size == @apartments.size
 
 // Minds the building until it's canceled, and then stops the boiler.
 pub fn run(building: Config, local: zone.Zone, saved: Store) {
@@ -78,6 +78,7 @@ pub fn run(building: Config, local: zone.Zone, saved: Store) {
     valves,
     needs: List.filled(count, Need.satisfied),
     wanted: List.filled(count, false),
+    monitor: Monitor.new(count),
     ledger: saved.ledger,
     schedule: Schedule.new(building.exercise, started),
   }
@@ -153,13 +154,13 @@ fn Minder.learn(edit self) {
     opened = if @wanted[index] { @plant.valves[index].confirmed_at } else { none }
 
     // Only a report from the same round will do, since a boiler that's out of reach may be out.
-    was_seen_alight = @was_alight and opened is not none and opened == @plant.burner.seen_at
+    was_seen_alight = @monitor.was_alight and opened is not none and opened == @plant.burner.seen_at
     latest = Observation {
       at: now,
       date,
       hour,
       sensor: Readings.sensor(index, now),
-      is_stuck_open: Faults.is_failing(shutoff_of(each)),
+      is_stuck_open: @monitor.is_stuck_open[index],
       last_need: @needs[index],
       was_heated: was_firing and opened is not none,
       was_firing,
@@ -248,7 +249,7 @@ fn Minder.begin_or_drop_exercise(edit self, began: MonotonicTime) {
   claim identical(self, Minder { ..old self, schedule: @schedule, exercise: @exercise })
 
   if @schedule.take_turn(@local, Clock.now(), began) { @exercise = Exercise.new(began) }
-  if @exercise is not none and (@wanted.has(true) or @is_running_away) {
+  if @exercise is not none and (@wanted.has(true) or @monitor.is_running_away) {
     @exercise = none
     Log.line("exercise dropped")
   }
@@ -294,6 +295,9 @@ fn Minder.call_devices(edit self) {
   // What it's told of the boiler is the boiler's own report.
   claim before Plant.observe_boiler(_, report, _) { devices.Boiler.read returned report }
 
+  // The monitor has the report first, while the burner still shows what was expected of it.
+  claim before Plant.observe_boiler(_, report, _) { Monitor.check_boiler(_, report, _) called }
+
   // The payers only change once the firing so far has been charged to the old ones.
   claim before Minder.choose_payers(_) {
     any devices.Boiler.read returned report { Minder.charge(_, report) called }
@@ -317,62 +321,16 @@ fn Minder.call_devices(edit self) {
   call = Call { began, ended: Clock.monotonic() }
   for index, order in orders { @plant.record_valve(index, order, answers[index], call) }
   for index, answer in answers {
-    @log_opening(index)
-    if answer is some(position) { @log_closing(index, position, call) }
+    name = @apartments[index].settings.name
+    @monitor.check_valve(index, name, @plant.valves[index], answer, @plant.timing.valve_wait)
   }
 
   if report is some(heard) {
-    @log_ignition(heard)
-    @log_burner(heard)
+    @monitor.check_boiler(heard, @plant.burner)
     @plant.observe_boiler(heard, call)
     @charge(heard)
     @choose_payers()
   }
-}
-
-fn Minder.log_opening(self, index: Size) {
-  subject = "{@apartments[index].settings.name}'s heating"
-  if @plant.valves[index].confirmed_at is not none {
-    faults.note(subject, none)
-  } else if @plant.valves[index].is_stuck(@plant.timing.valve_wait) {
-    faults.note(subject, "the valve hasn't opened")
-  }
-}
-
-fn Minder.log_closing(self, index: Size, position: Position, call: Call) {
-  subject = shutoff_of(@apartments[index])
-  if position is :closed {
-    faults.note(subject, none)
-  } else if @plant.valves[index].is_late_closing(@plant.timing.valve_wait, call.began) {
-    faults.note(subject, "the valve hasn't closed")
-  }
-}
-
-fn shutoff_of(home: Apartment) -> Text { "{home.settings.name}'s shutoff" }
-
-// The plant mustn't have seen this report yet, since its count has to be from before the order.
-fn Minder.log_ignition(edit self, report: Report) {
-  if report.is_firing {
-    if @is_lighting or @plant.burner.phase is :firing(_) { faults.note("ignition", none) }
-  } else if @is_lighting and report.fired_seconds <= @plant.burner.fired_seconds {
-    faults.note("ignition", "the boiler didn't light")
-  }
-
-  @is_lighting = false
-}
-
-// Goes by what the boiler reports, since it may accept an order and not carry it out.
-fn Minder.log_burner(edit self, report: Report) {
-  if not report.is_firing {
-    if @was_alight { Log.line("the boiler has stopped") }
-    faults.note("the burner", none)
-    @is_running_away = false
-  } else if @plant.burner.phase is :settling | :resting(_) {
-    faults.note("the burner", "firing without an order")
-    @is_running_away = true
-  }
-
-  @was_alight = report.is_firing
 }
 
 fn Minder.charge(edit self, report: Report) {
@@ -468,8 +426,7 @@ fn Minder.order_boiler(edit self) {
   @plant.record_boiler(order, is_confirmed, Call { began, ended: Clock.monotonic() })
 
   if order is :fire and not was_firing {
-    @was_alight = is_confirmed
-    @is_lighting = is_confirmed
+    @monitor.record_lighting(is_confirmed)
     Log.line("firing for {system.unquoted_line(@names_where(index => @wanted[index]).join(", "))}")
   }
 }
@@ -525,11 +482,10 @@ fn Minder.shut_down(edit self, take store: Store) {
     _ = tasks.sleep(@plant.burner.last_doubt + order_lifetime - Clock.monotonic())
 
     // A firing of under a second might not show on the counter, as if it had never lit.
-    if @is_lighting { _ = tasks.sleep(1s) }
+    if @monitor.is_lighting { _ = tasks.sleep(1s) }
     @order_boiler()
     if @read_boiler() is some(report) {
-      @log_ignition(report)
-      @log_burner(report)
+      @monitor.check_boiler(report, @plant.burner)
       @charge(report)
     }
   }
