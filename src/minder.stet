@@ -151,7 +151,7 @@ fn Minder.learn(edit self) {
   hour = pattern.hour_at(@local, date)
   was_firing = @plant.burner.phase is :firing(_)
   for index, edit each in @apartments {
-    opened = if @wanted[index] { @plant.valves[index].confirmed_at } else { none }
+    opened = @plant.confirmed_for_heat_at(index, @wanted)
 
     // Only a report from the same round will do, since a boiler that's out of reach may be out.
     was_seen_alight = @monitor.was_alight and opened is not none and opened == @plant.burner.seen_at
@@ -371,9 +371,8 @@ fn Minder.choose_payers(edit self) {
     @ledger.payers is none
   }
 
-  payers = Payers.of(
-    @names_where(index => @wanted[index] and @plant.valves[index].confirmed_at is not none)
-  )
+  payers =
+    Payers.of(@names_where(index => @plant.confirmed_for_heat_at(index, @wanted) is not none))
   if payers is not none or @plant.burner.phase is :resting(_) { @ledger.set_payers(payers) }
 }
 

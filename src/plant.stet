@@ -99,6 +99,11 @@ pub fn Plant.record_valve(
   @valves[index].record(order, answer, call)
 }
 
+// When the latest round confirmed a valve open, if that was for heating and not just an exercise.
+pub fn Plant.confirmed_for_heat_at(self, index: Int, wanted: [Bool]) -> MonotonicTime? {
+  if wanted[index] { @valves[index].confirmed_at } else { none }
+}
+
 pub fn Plant.observe_boiler(edit self, report: Report, call: Call) { @burner.observe(report, call) }
 
 // Returns the order to send the boiler now, if any. Pass its outcome to `record_boiler`.
