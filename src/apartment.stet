@@ -3,17 +3,12 @@ import zone
 import ./config
 import ./demand { Need, Room }
 import ./diary { Booking, Diary, is_away_for, is_away_in, warmth_of }
+import ./guess { Guess }
 import ./pattern { Hour, Pattern, Tally }
 import ./plant { Timing }
 import ./thermostats { Sensor }
 import ./timetable { Celsius, Degrees, Span }
 import ./warm_up { Pace }
-
-// What a silent apartment gets in each hour of its timetable, if nobody has a recent record.
-const heat_without_pattern = 20m
-
-// The least that it gets in each hour of a `warm`.
-const heat_when_booked = 20m
 
 pub data Habits { pace: Pace = warm_up.first_guess, pattern: Pattern = Pattern {} }
 
@@ -126,41 +121,18 @@ pub fn Apartment.need(
     if is_above_periods and is_above_bookings { result is :satisfied }
   }
 
-  // A silent one needs heat until it has had its own recent record for this hour, or failing that
-  // its neighbors', or 20 minutes in a timetabled hour. A `warm` that touches the hour raises that
-  // to 20 minutes, and `away` makes no difference.
+  // A silent one needs heat until it has had what it's owed, counting every period and `warm` that
+  // hasn't ended.
   claim if sensor is :silent {
-    hour = pattern.hour_at(local, now)
-    is_timetabled =
-      timetable.upcoming(@settings.timetable, local, now).any(span => span.start < hour.start + 1h)
-    recent = @habits.pattern.usual_heat(hour, now) else neighbors_heat
-    guess = recent else if is_timetabled { 20m } else { 0s }
-    is_booked = any each in @bookings {
-      warmth_of(each, now) is not none and each.request.start < hour.start + 1h
-    }
-
-    usual = if is_booked { max(guess, 20m) } else { guess }
-    had = if @tally is some(tally) and tally.hour == hour { tally.heated } else { 0s }
-    (result is :satisfied) == (had >= usual)
+    owed = @still_owed(neighbors_heat, local, now, end => now < end)
+    (result is :satisfied) == (owed <= 0s)
   }
 
-  // It starts a firing just if five minutes are owed, for its record or for a period or a `warm`
-  // that has five minutes left. Less than that only keeps one going.
+  // It starts a firing just if five minutes are owed, counting only those that have five minutes
+  // left. Less than that only keeps one going.
   claim if sensor is :silent {
-    hour = pattern.hour_at(local, now)
-    is_timetabled = timetable.upcoming(@settings.timetable, local, now)
-      .any(span => span.start < hour.start + 1h and span.end - now >= 5m)
-    recent = @habits.pattern.usual_heat(hour, now) else neighbors_heat
-    guess = recent else if is_timetabled { 20m } else { 0s }
-    is_booked = any each in @bookings {
-      warmth_of(each, now) is not none
-        and each.request.start < hour.start + 1h
-        and each.request.end - now >= 5m
-    }
-
-    usual = if is_booked { max(guess, 20m) } else { guess }
-    had = if @tally is some(tally) and tally.hour == hour { tally.heated } else { 0s }
-    if usual - had >= 5m { result is :pressing } else { result is not :pressing or @is_under_way() }
+    owed = @still_owed(neighbors_heat, local, now, end => end - now >= 5m)
+    if owed >= 5m { result is :pressing } else { result is not :pressing or @is_under_way() }
   }
 
   spans = timetable.upcoming(@settings.timetable, local, now)
@@ -172,13 +144,45 @@ pub fn Apartment.need(
     }
     :silent => {
       hour = pattern.hour_at(local, now)
-      recent = @habits.pattern.usual_heat(hour, now) else neighbors_heat
-      owed = @heat_owed(hour, recent, spans, now, 0s)
-      lasting = @heat_owed(hour, recent, spans, now, demand.shortest_firing)
-      pattern.need(owed, lasting, @calling is not none and @is_firing())
+      guessed = Guess {
+        recorded: @habits.pattern.usual_heat(hour, now) else neighbors_heat,
+        periods: guess.cover_by_periods(spans, hour, now),
+        warmth: guess.cover_by_warmth(@bookings, hour, now),
+        had: if @tally is some(tally) and tally.hour == hour { tally.heated } else { 0s },
+      }
+
+      guessed.need(@calling is not none and @is_firing())
     }
     :awaited => :satisfied
   }
+}
+
+// A silent apartment is owed its own recent record for this hour, or failing that its neighbors',
+// or 20 minutes in a timetabled hour. A `warm` that touches the hour raises that to 20 minutes, and
+// `away` makes no difference. `counts` says whether to count a period or a `warm`, by its end.
+spec fn Apartment.still_owed(
+  self,
+  neighbors_heat: Duration?,
+  local: zone.Zone,
+  now: Moment,
+  counts: fn(Moment) -> Bool,
+) -> Duration {
+  hour = pattern.hour_at(local, now)
+  is_timetabled = any span in timetable.upcoming(@settings.timetable, local, now) {
+    span.start < hour.start + 1h and counts(span.end)
+  }
+
+  is_booked = any each in @bookings {
+    warmth_of(each, now) is not none
+      and each.request.start < hour.start + 1h
+      and counts(each.request.end)
+  }
+
+  recent = @habits.pattern.usual_heat(hour, now) else neighbors_heat
+  usual = recent else if is_timetabled { 20m } else { 0s }
+  due = if is_booked { max(usual, 20m) } else { usual }
+  had = if @tally is some(tally) and tally.hour == hour { tally.heated } else { 0s }
+  due - had
 }
 
 spec fn Apartment.is_too_late(self, end: Moment, now: Moment) -> Bool {
@@ -208,32 +212,6 @@ fn Apartment.time_to_reach(self, temperature: Celsius, target: Celsius) -> Durat
   from_here = warm_up.time_to_reach(@habits.pace, temperature, target)
   some(Calling { from: :reads(first), lasted, waited: _ }) = @calling else return from_here
   max(from_here, warm_up.time_to_reach(@habits.pace, first, target) - lasted)
-}
-
-// Time away is ignored, since this guess is all that stands against frost. Periods and bookings
-// only count if they have `time_left`.
-fn Apartment.heat_owed(
-  self,
-  hour: Hour,
-  recent: Duration?,
-  spans: [Span],
-  now: Moment,
-  time_left: Duration,
-) -> Duration {
-  is_timetabled = spans.any(span => span.start < hour.start + 1h and span.end - now >= time_left)
-  guess = recent else if is_timetabled { heat_without_pattern } else { 0s }
-  usual = if @has_warmth_in(hour, now, time_left) { max(guess, heat_when_booked) } else { guess }
-  if @tally is some(tally) and tally.hour == hour { usual - tally.heated } else { usual }
-}
-
-// Whether a `warm` that hasn't ended touches this hour.
-fn Apartment.has_warmth_in(self, hour: Hour, now: Moment, time_left: Duration) -> Bool {
-  @bookings.any(each => {
-    each.request.kind is :warm(_)
-      and each.stands(now)
-      and each.request.start < hour.start + 1h
-      and each.request.end - now >= time_left
-  })
 }
 
 pub fn Apartment.observe(edit self, latest: Observation, local: zone.Zone) {

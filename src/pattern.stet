@@ -1,6 +1,5 @@
 // How much heat an apartment had in each hour of the week, to repeat if its thermostat goes silent.
 import zone
-import ./demand { Need }
 
 const hours_in_week = 7 * 24
 
@@ -90,12 +89,4 @@ spec fn Pattern.is_recent(self, hour: Hour, days_back: Int, now: Moment) -> Bool
 fn Pattern.recent_heat(self, of_week: HourOfWeek, now: Moment) -> Duration? {
   made = try @made_at[of_week]
   if made <= now and now - made <= record_lifetime { 1s * (try @seconds[of_week]) } else { none }
-}
-
-// The need of a silent apartment that's still owed this much heat in the current hour. Each hour's
-// heat comes at its start, so silent apartments share their firings. `lasting` is what it's owed
-// without the periods and bookings that are nearly over.
-pub fn need(owed: Duration, lasting: Duration, is_under_way: Bool) -> Need {
-  if owed <= 0s { return :satisfied }
-  if is_under_way or lasting >= demand.shortest_firing { :pressing } else { :small }
 }

@@ -43,12 +43,3 @@ test "an hour in which the thermostat was silent isn't kept" {
   pattern.record(Tally { hour: hour(0, 7), heated: 10m, heard: 54m })
   expect pattern.heat_in(7, 7) == 1h
 }
-
-test need {
-  0s, 0s, true   => :satisfied
-  1m, 1m, true   => :pressing
-  4m, 4m, false  => :small
-  5m, 5m, false  => :pressing
-  20m, 0s, true  => :pressing
-  20m, 0s, false => :small
-}
