@@ -1,10 +1,12 @@
 // One apartment's side of the heating: what it needs now, and what has been learned about it.
+part apartment/recording
+
 import zone
 import ./config
 import ./demand { Need, Room }
 import ./diary { Booking, Diary, is_away_for, is_away_in, warmth_of }
 import ./guess { Guess }
-import ./pattern { Hour, Pattern, Tally }
+import ./pattern { Hour, Pattern }
 import ./plant { Timing }
 import ./thermostats { Sensor }
 import ./timetable { Celsius, Degrees, Span }
@@ -218,54 +220,24 @@ pub fn Apartment.observe(edit self, latest: Observation, local: zone.Zone) {
   claim @previous == latest
 
   previous = replace(edit @previous, latest) else return
+  calling = @next_calling(previous, latest)
 
-  // These come first, so that they see what the last round's need was judged by.
-  was_warmed_early = latest.was_heated and @was_warmth_calling(previous, local)
-  was_kept_back = @was_kept_from_early_start(previous, latest.was_firing, local)
-  @follow_call(previous, latest)
+  // This comes first, to see the call and the pace that the last round's need was judged by.
+  @follow_hour(previous, latest, calling?.waited else 0s, local)
+  @calling = calling
   @follow_climb(previous, latest)
-  @follow_hour(previous, latest, was_warmed_early or was_kept_back)
   @follow_date(previous, latest)
 }
 
-// Whether a `warm` that was still to come had any need of heat.
-fn Apartment.was_warmth_calling(self, then: Observation, local: zone.Zone) -> Bool {
-  :reads(temperature) = then.sensor else return false
-  ahead = diary.warm_spans(@bookings, local, then.date).filter(span => then.date < span.start)
-  @need_for(ahead, temperature, then.date) is not :satisfied
-}
-
-// Whether it wasn't to be heated, but without its time away would have been, for a period that was
-// still to come.
-fn Apartment.was_kept_from_early_start(
-  self,
-  then: Observation,
-  was_firing: Bool,
-  local: zone.Zone,
-) -> Bool {
-  :reads(temperature) = then.sensor else return false
-  if not @bookings.any(each => each.request.kind is :away and each.stands(then.date)) {
-    return false
-  }
-
-  spans = timetable.upcoming(@settings.timetable, local, then.date)
-  ahead = spans.filter(span => then.date < span.start)
-  demand.gets_heat(@need_for(ahead, temperature, then.date), was_firing)
-    and not demand.gets_heat(@need(then.sensor, none, local, then.date), was_firing)
-}
-
-fn Apartment.follow_call(edit self, previous: Observation, latest: Observation) {
+fn Apartment.next_calling(self, previous: Observation, latest: Observation) -> Calling? {
   // A small need that's still waiting for its valve isn't a call, or it would outlast the firing
   // that it meant to share.
-  if latest.last_need is not :pressing and not latest.was_heated {
-    @calling = none
-    return
-  }
+  if latest.last_need is not :pressing and not latest.was_heated { return none }
 
   var calling = @calling else Calling { from: previous.sensor }
   calling.lasted += latest.at - previous.at
   if not latest.was_heated { calling.waited += latest.at - previous.at }
-  @calling = calling
+  calling
 }
 
 fn Apartment.follow_climb(edit self, previous: Observation, latest: Observation) {
@@ -288,46 +260,4 @@ fn Apartment.follow_climb(edit self, previous: Observation, latest: Observation)
     reached = max(before, after)
     @habits.pace = warm_up.learn(@habits.pace, climb.from, reached, step, previous.at - climb.since)
   }
-}
-
-fn Apartment.follow_hour(
-  edit self,
-  previous: Observation,
-  latest: Observation,
-  was_start_changed: Bool,  // whether a booking added an early start, or took one away
-) {
-  var tally = @tally else Tally { hour: previous.hour }
-  elapsed = latest.at - previous.at
-
-  // Unordered heat counts toward what a silent apartment is owed, and never toward a record.
-  is_guessed = previous.sensor is :silent and (latest.was_heated or latest.had_unordered_heat)
-  if latest.was_heated or is_guessed { tally.heated += elapsed }
-  if is_guessed { tally.guessed += elapsed }
-  if not latest.was_heated and @has_waited_too_long() { tally.went_without = true }
-  if previous.sensor is :reads(_) { tally.heard += elapsed }
-
-  (from, until) = (tally.hour.start, min(tally.hour.start + 1h, latest.date))
-  if was_start_changed or @bookings.any(each => each.was_in_force(from, until)) {
-    tally.is_booked = true
-  }
-
-  if tally.hour != latest.hour {
-    // A valve that's stuck open takes heat from its neighbors' firings, so it calls for too little.
-    if not latest.is_stuck_open { @habits.pattern.record(tally) }
-    tally = Tally { hour: latest.hour }
-  }
-
-  @tally = tally
-}
-
-// Setting the date back mustn't make the records younger. The two clocks are read one after the
-// other, so they always differ a little.
-fn Apartment.follow_date(edit self, previous: Observation, latest: Observation) {
-  set_back = (latest.at - previous.at) - (latest.date - previous.date)
-  if set_back >= 1s { @habits.pattern.move_dates_back(set_back) }
-}
-
-// With a working boiler and valve, a call waits for no more than a rest and the valves.
-fn Apartment.has_waited_too_long(self) -> Bool {
-  @calling is some(calling) and calling.waited > @timing.min_rest + @timing.valve_wait
 }

@@ -165,6 +165,14 @@ test "a warm-up's rise isn't lost to a room that cools as soon as it ends" {
   expect rig.apartment.habits.pace == 15 * 60
 }
 
+test "an hour in which the thermostat was silent isn't kept" {
+  hour = Hour { start: Moment.epoch() + 7h, of_week: 7 }
+  var records = Pattern {}
+  Tally { hour, heated: 61m, heard: 61m }.finish(edit records)
+  Tally { hour, heated: 10m, heard: 54m }.finish(edit records)
+  expect records.usual_heat(hour, hour.start + 24h * 7) == 1h
+}
+
 test "the heat that a silent apartment is given doesn't replace its pattern" {
   var rig = Rig.new()
   rig.pass(60, :reads(20))

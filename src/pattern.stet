@@ -20,16 +20,6 @@ pub fn hour_at(local: zone.Zone, now: Moment) -> Hour {
   }
 }
 
-// The hour so far.
-pub data Tally {
-  hour: Hour,
-  heated: Duration = 0s,
-  guessed: Duration = 0s,  // the part of that heat that was given while the thermostat was silent
-  heard: Duration = 0s,  // the time for which the thermostat was answering
-  went_without: Bool = false,  // whether a breakdown kept it from the heat that it called for
-  is_booked: Bool = false,  // whether a booking was in force, or changed an early start
-}
-
 // An hour that has never been recorded is none in both lists.
 pub data Pattern {
   seconds: List<Seconds?> = List.filled(hours_in_week, none),
@@ -49,14 +39,10 @@ pub fn Pattern.move_dates_back(edit self, by: Duration) {
   for of_week in 0..hours_in_week { @made_at[of_week] = @made_at[of_week].map(made => made - by) }
 }
 
-// Only an hour that the thermostat governed is kept, so that no repeat, breakdown or holiday
-// becomes the pattern.
-pub fn Pattern.record(edit self, tally: Tally) {
-  if tally.heard < 55m or tally.went_without or tally.is_booked { return }
-
-  // A tally begins and ends between rounds, so it's seldom exactly an hour long.
-  @seconds[tally.hour.of_week] = (tally.heated - tally.guessed).seconds().clamp(0, 3600)
-  @made_at[tally.hour.of_week] = tally.hour.start + 1h
+pub fn Pattern.record(edit self, hour: Hour, heat: Duration) {
+  // Heat is counted from one round to another, so it may come to a little over an hour.
+  @seconds[hour.of_week] = heat.seconds().clamp(0, 3600)
+  @made_at[hour.of_week] = hour.start + 1h
 }
 
 // The recent record of the same hour last week, or failing that of the nearest day before this one.

@@ -21,8 +21,8 @@ test "the same weekday is preferred, and then the nearest day before" {
   var pattern = Pattern {}
   expect pattern.heat_in(0, 7) is none
 
-  pattern.record(Tally { hour: hour(0, 7), heated: 25m, heard: 1h })
-  pattern.record(Tally { hour: hour(5, 7), heated: 0s, heard: 1h })
+  pattern.record(hour(0, 7), 25m)
+  pattern.record(hour(5, 7), 0s)
   expect pattern.heat_in(7, 7) == 25m and pattern.heat_in(8, 7) == 25m
   expect pattern.heat_in(6, 7) == 0s and pattern.heat_in(7, 8) is none
 
@@ -33,13 +33,6 @@ test "the same weekday is preferred, and then the nearest day before" {
 test "a record is used for eight days from the end of its hour, and not before it" {
   (age, heat) = each<(Duration, Duration?)>((-1s, none), (0s, 25m), (192h, 25m), (192h + 1s, none))
   var pattern = Pattern {}
-  pattern.record(Tally { hour: hour(0, 7), heated: 25m, heard: 1h })
+  pattern.record(hour(0, 7), 25m)
   expect pattern.usual_heat(hour(4, 7), hour(0, 8).start + age) == heat
-}
-
-test "an hour in which the thermostat was silent isn't kept" {
-  var pattern = Pattern {}
-  pattern.record(Tally { hour: hour(0, 7), heated: 61m, heard: 61m })
-  pattern.record(Tally { hour: hour(0, 7), heated: 10m, heard: 54m })
-  expect pattern.heat_in(7, 7) == 1h
 }
