@@ -26,11 +26,11 @@ pub data Observation {
   date: Moment,
   hour: Hour,
   sensor: Sensor,
-  is_stuck_open: Bool = false,  // whether its valve is logged as not having closed
+  is_stuck_open: Bool,  // whether its valve is logged as not having closed
   last_need: Need,
   was_heated: Bool,
-  was_firing: Bool,                  // whether the boiler was, for any apartment
-  had_unordered_heat: Bool = false,  // whether firing with no order reached it while it was chosen
+  was_firing: Bool,          // whether the boiler was, for any apartment
+  had_unordered_heat: Bool,  // whether firing with no order reached it while it was chosen
 }
 
 pub type Apartment {

@@ -42,11 +42,19 @@ fn Rig.pass(
   for _ in 0..minutes {
     @now += 1m
     @at += 1m
-    hour = pattern.hour_at(utc(), @now)
-    @apartment.observe(
-      Observation { at: @at, date: @now, hour, sensor, last_need, was_heated, was_firing },
-      utc(),
-    )
+    latest = Observation {
+      at: @at,
+      date: @now,
+      hour: pattern.hour_at(utc(), @now),
+      sensor,
+      is_stuck_open: false,
+      last_need,
+      was_heated,
+      was_firing,
+      had_unordered_heat: false,
+    }
+
+    @apartment.observe(latest, utc())
   }
 }
 

@@ -18,7 +18,7 @@ pub const shortest_firing = 5m
 pub data Room {
   temperature: Celsius,
   is_calling: Bool,  // whether its need was pressing in the last round, or it was being heated
-  is_firing: Bool = false,  // whether a firing is under way
+  is_firing: Bool,   // whether a firing is under way
 }
 
 // `warm_up` says how long the room would take to reach a target.

@@ -31,7 +31,7 @@ test need_at {
 
 test "a call that's still waiting lapses in a span's last five minutes, unless another makes it" {
   now = Moment.epoch()
-  waiting = Room { temperature: 18, is_calling: true }
+  waiting = Room { temperature: 18, is_calling: true, is_firing: false }
   ending = Span { start: now - 1h, end: now + 299s, target: 20 }
   expect need(waiting, [Span { ..ending, end: now + 5m }], now, _ => 0s) == :pressing
   (target, expected) = each<(Celsius, Need)>((18, :satisfied), (18.4, :small), (18.5, :pressing))
@@ -44,7 +44,7 @@ test "the warmest of two spans counts, in either order" {
   now = Moment.epoch()
   cool = Span { start: now, end: now + 1h, target: 18.2 }
   warm = Span { ..cool, target: 21 }
-  room = Room { temperature: 18, is_calling: false }
+  room = Room { temperature: 18, is_calling: false, is_firing: false }
   expect need(room, [cool, warm], now, _ => 0s) == :pressing
   expect need(room, [warm, cool], now, _ => 0s) == :pressing
   expect need(room, [], now, _ => 0s) == :satisfied
