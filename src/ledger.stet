@@ -9,6 +9,10 @@ const longest_ordered = 5m
 
 type OrderedSeconds = Int where 0 <= it <= longest_ordered.seconds()
 
+// How far the counter may run ahead of the time that has passed, as it does if the date is set
+// back.
+const counter_allowance = 5m
+
 pub data Reading { fired_seconds: Size, at: Moment }
 
 pub type Ledger {
@@ -32,10 +36,10 @@ pub fn Ledger.set_payers(edit self, payers: Payers?) {
 }
 
 // Returns none if the counter has been reset or replaced, since it has gone back, or further than
-// the time that has passed. The allowance covers a date that has been set back.
+// the time that has passed.
 fn seconds_fired(last: Reading, reading: Reading) -> Size? {
   seconds = try Size.of(reading.fired_seconds - last.fired_seconds)
-  if 1s * seconds > max(reading.at - last.at, 0s) + longest_ordered { none } else { seconds }
+  if 1s * seconds > max(reading.at - last.at, 0s) + counter_allowance { none } else { seconds }
 }
 
 // Charges what has been fired since the last reading. Returns false if the counter has jumped, and
