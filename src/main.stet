@@ -84,6 +84,8 @@ claim never uses network except [
 
 const program: Literal = "boiler-minder"
 
+// The function that `settings.load` runs may only see the operator's own text, so it can't capture
+// the config's path, and has to read the command line again.
 fn load_config() -> Config {
   settings.load(() => {
     file = match cli.given<Options>().command {
@@ -98,7 +100,7 @@ fn load_config() -> Config {
 
 fn run(folder: Path) -> u8 {
   building = load_config() catch e { return io.report(2, "{program}: {e}") }
-  local = zone.local(system.time_zone()) catch e { return io.report(2, "{program}: {e}") }
+  local = zone.local(system.time_zone())
 
   io.make_folders(folder)
   _lock = io.lock("{folder}/", 0s) catch io.Error { reason: :busy, .. } {
@@ -147,7 +149,7 @@ fn book(name: Text, celsius: Text?, given: Book) -> u8 {
   claim before Console.print(_) { store.change_diary returned _ }
 
   building = load_checked_config() catch e { return io.report(2, "{program}: {e}") }
-  local = zone.local(system.time_zone()) catch e { return io.report(2, "{program}: {e}") }
+  local = zone.local(system.time_zone())
   words = Wording { name, celsius, from: given.from, until: given.until }
   request = words.request(building, local, Clock.now()) catch e {
     return io.report(2, "{program}: {e}")
@@ -175,7 +177,7 @@ fn cancel(folder: Path, number: Int) -> u8 {
 }
 
 fn print_bookings(folder: Path) -> u8 {
-  local = zone.local(system.time_zone()) catch e { return io.report(2, "{program}: {e}") }
+  local = zone.local(system.time_zone())
   _ = require_ledger(folder)
   lines = store.read_diary(folder).standing(Clock.now()).map(each => "{each.text(local)}\n")
   io.write_stdout(if lines.is_empty() { "No bookings\n" } else { lines.join("") })
@@ -192,6 +194,7 @@ fn main() -> u8 {
     :cancel(number, given) => cancel(given.data.path(), number)
     :bookings(given) => print_bookings(given.data.path())
   } catch e {
-    io.report(1, "{program}: {e}")
+    // An unknown time zone is a mistake in the setup, as a bad config is.
+    io.report(if e is zone.UnknownZone(_) { 2 } else { 1 }, "{program}: {e}")
   }
 }

@@ -3,7 +3,7 @@ import json
 import server/scenarios { CommandResult, Peers, peer_address, run_command, write_file }
 import ./building { Building }
 import ./config_file { Entry }
-import ./helpers { edit_config, mistype_config, run_arguments, with_building }
+import ./helpers { edit_config, listing, mistype_config, run_arguments, try_booking, with_building }
 
 with scenarios, Peers = Building {}
 
@@ -49,6 +49,7 @@ test "an unknown time zone is refused" {
   with_building(time_zone: "Nowhere/Else", () => {
     refused = run_command(run_arguments)
     expect refused.exit_code == 2 and refused.stderr.contains("Nowhere/Else")
+    expect try_booking("away Ada --until 2099-01-24T18:00") == refused and listing() == refused
   })
 }
 
