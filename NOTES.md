@@ -26,24 +26,21 @@ The config
 - The refusal of a URL shows nothing that comes before its last @, which could be a password.
 
 Heating
-- Thermostats are polled every minute, and the valves and the boiler every 30 seconds.
-- An apartment starts a firing at 0.5° below its target, and is heated to 0.3° above it.
-- It joins a neighbor's firing if it's at all below its target, or due to start within 20 minutes.
-  If that firing ends before its valve is open, it goes without.
+- An apartment that's only sharing a firing goes without, if that ends before its valve is open.
 - The boiler isn't lit for a period or a `warm` with under five minutes left, even for a silent
   apartment. One that has been waiting is then judged by its other targets as if it hadn't been. A
   firing that's under way goes on.
-- Warming starts early by the learned time for each degree, plus `valve_wait_minutes`. That time
-  begins at 20 minutes, and moves halfway to each unbroken warm-up of a degree or more, or of 0.8°
-  if that came twice as fast as expected. A warm-up that gets ahead of time is still finished.
+- The time that an early start allows for the valve is `valve_wait_minutes`.
+- The time for each degree moves halfway to each unbroken warm-up of a degree or more, or of 0.8° if
+  that came twice as fast as expected. One warm-up can at most halve or double it. A warm-up that
+  gets ahead of time is still finished.
 - A thermostat's step is the smallest change in its readings during a warm-up. If that's over 0.1°,
   the rise counts for one step less, so a coarse thermostat errs toward starting early. The 0.8° go
   by the readings, and a rise of one such step teaches nothing.
-- Every start begins with one whole rest, since neither the date nor the disk can be trusted to say
-  when the boiler last stopped.
-- Nor can they say how long the pump was last told to run. So once the boiler has been out for this
-  run's `pump_overrun_minutes`, a minder that has given it no other order tells the pump to stop,
-  unless a valve is confirmed open. The last valve isn't closed until the boiler accepts an order.
+- A new run can't know how long the pump was last told to run. So once the boiler has been out for
+  this run's `pump_overrun_minutes`, a minder that has given it no other order tells the pump to
+  stop, unless a valve is confirmed open. The last valve isn't closed until the boiler accepts an
+  order.
 - A firing ends when no valve that wants heat is confirmed open, even if one is still opening. It
   also ends when the boiler goes out by itself, or after two rounds in a row in which it couldn't be
   renewed.
@@ -55,24 +52,20 @@ Bookings
   time that it became.
 - A mistake in the command or the config (2) is reported ahead of one in the folder (1). A damaged
   ledger refuses all four commands, as it does `statement`.
-- `away` drops the parts of the timetable that fall within it, and each part that's left is a period
-  of its own. `warm` adds a period, and like the timetable's it isn't warmed for before the previous
-  day.
+- Each part of a period that an `away` leaves is a period of its own. A `warm`, like a period, isn't
+  warmed for before the previous day.
 - The minder logs each booking and cancellation once. When it starts, it logs the bookings that
   haven't ended or been canceled.
-- Bookings that can't be read, or take over 20 seconds to, are logged once, and the minder heats by
-  the last that it read in this run. A missing bookings.json means that there are none, so moving a
-  damaged one away also begins the numbers again.
-- bookings.json keeps the bookings that have ended or been canceled.
+- Bookings that take over 20 seconds to read count as unreadable, which is logged once.
+- bookings.json keeps the bookings that have ended or been canceled, so moving a damaged one away
+  begins the numbers again.
 
 The exercise
 - It's dropped when an apartment is chosen for heating, and not in advance. A small need that's
   waiting for a neighbor's firing doesn't drop it. The firing doesn't wait for the other valves to
   close.
-- It's also dropped if the boiler is firing without an order, if no valve opens, or if it isn't over
-  in `valve_wait_minutes` plus `pump_overrun_minutes` plus ten minutes, as when the boiler doesn't
-  answer.
-- It's done once the pump has had its five minutes and every valve has been told to close.
+- It's also dropped if it isn't over in `valve_wait_minutes` plus `pump_overrun_minutes` plus ten
+  minutes.
 - The pump is ordered for at most `pump_overrun_minutes` at a time, and only with a valve confirmed
   open and the boiler out. After a drop or a stop, it runs until that order ends, or a new run stops
   it.
@@ -83,7 +76,7 @@ The exercise
   the latest exercise unless the minder is restarted.
 
 Silent thermostats
-- A thermostat is silent after five minutes with no reading between -40° and 60°.
+- A reading only counts if it's between -40° and 60°.
 - A silent apartment's heat comes at the start of each hour, and a restart may repeat it. Its 20
   minutes end early if the period or the `warm` does, and don't depend on the temperature.
 - If it's owed under five minutes, it only gets them in a firing that's under way, or in a
@@ -110,7 +103,7 @@ Silent thermostats
 
 Faults
 - A valve is stuck if it doesn't say "open" in the first round that begins `valve_wait_minutes`
-  after it was told to open, which is up to 30 seconds more. It's logged, and the others go ahead.
+  after it was told to open, which is up to 30 seconds more.
 - A valve is logged once if it still answers "open" or "moving" to an order to close,
   `valve_wait_minutes` or more after the first one, answered or not, since it was last told to open
   or said "closed". It's logged again when it next says "closed". A restart begins this afresh.
@@ -122,19 +115,16 @@ Faults
 - A disk that can't be written, or takes over five seconds to save, is logged, and the heating goes
   on. A damaged ledger.json or learned.json stops the minder from starting, until it's mended or
   moved away.
-- A second minder on the same data folder is refused.
 
 Statements
 - `statement` exits with 1 if its folder is missing or has no ledger, and says so. It only says that
   nothing was recorded if the ledger doesn't have that month.
 - Firing belongs to the local month in which it was read from the boiler. A month's last part of a
   minute is charged to nobody.
-- A firing is divided equally among the apartments whose valves are confirmed open, whatever their
-  size, and whether or not it was ordered. When there are none, or the minder can't see, the last
-  payers pay for five more minutes at most, even across a restart. All the apartments share the rest
-  equally, and any firing that begins with no valve confirmed open.
-- A valve only counts here if it was told to open for heating, so one that's stuck open or being
-  exercised doesn't make its tenant a payer for heat that the apartment didn't want.
+- An apartment pays for a firing, ordered or not, while its valve is confirmed open for heating. One
+  that's only stuck open or being exercised doesn't count. When there are none, or the minder can't
+  see, the last payers pay for five more minutes at most, even across a restart. All the apartments
+  share the rest equally, and any firing that begins with no such valve.
 - Spare minutes go to the shares that lost most in rounding, and in a tie to the one listed first.
 - A counter that goes back, or gains over five minutes more than the time that passed, is logged and
   that jump is charged to nobody. After a restart that time runs from the last reading that was
